@@ -1,0 +1,28 @@
+test "a line is taken apart" {
+  line = "> >   - check the disk"
+  expect margin(line) == "> >   " and body(line) == "- check the disk"
+  expect quote(line) == "> > " and unquoted(line) == "  - check the disk"
+  expect depth(line) == 2 and indent(line) == 2
+  expect line[lead_size(line)..] == "check the disk"
+}
+
+test "only the marks in the margin count toward the depth" {
+  expect depth("a > b") == 0 and depth(">>tight") == 2 and depth(" > loose > er") == 1
+  expect quote(">>tight") == ">>" and quote("  plain") == ""
+  expect is_bare("") and is_bare("> >") and not is_bare("> .")
+}
+
+test "these words are markers" {
+  expect is_marker(each("-", "*", "+", "•", "1.", "137.", "2)", "(3)", "a)", "(b)", "[4]"))
+}
+
+test "these words aren't markers" {
+  expect not is_marker(each("", "--", "-j8", "2027.", "1.5", "a.", ".", "()", "[]", "(ok)", "7"))
+}
+
+expect begins_item("> - one") and begins_item("-") and not begins_item("one - two")
+
+test "columns count wide characters and tab stops" {
+  expect columns("naïve") == 5 and columns("構築") == 4
+  expect columns("ab\tc") == 9 and columns("\t\t") == 16 and columns("a\tb", from: 7) == 17
+}

@@ -1,15 +1,14 @@
 // The parts of one line of mail. In ">>   - check the disk", the margin is ">>   ", the depth is 2,
 // and the body is "- check the disk", which begins with the marker "-".
 import unicode
+import ./wording { is_marker_word, looks_like_item, margin_end, quote_depth }
 
 const tab_stop = 8
 
 pub fn is_margin(byte: u8) -> Bool { byte == '>' or byte.is_space() }
 
 pub fn margin_size(line: [u8]) -> Size {
-  claim result <= line.size
-  claim every at in 0..result { is_margin(line[at]) }
-  claim result == line.size or not is_margin(line[result])
+  claim result == margin_end(line)
 
   line.find_where(byte => not is_margin(byte)) else line.size
 }
@@ -21,7 +20,11 @@ pub fn body(line: Str) -> Str { line[margin_size(line)..] }
 // Whether a line has no words. It may still have quote marks.
 pub fn is_bare(line: Str) -> Bool { margin_size(line) == line.size }
 
-pub fn depth(line: [u8]) -> Int { line[..margin_size(line)].count(byte => byte == '>') }
+pub fn depth(line: [u8]) -> Int {
+  claim result == quote_depth(line)
+
+  line[..margin_size(line)].count(byte => byte == '>')
+}
 
 // The quote marks of a line, with the one space that usually follows them.
 pub fn quote(line: Str) -> Str {
@@ -34,18 +37,14 @@ pub fn unquoted(line: Str) -> Str { line[quote(line).size..] }
 
 pub fn indent(line: Str) -> Int { columns(margin(line)[quote(line).size..]) }
 
-pub fn first_word_size(text: [u8]) -> Size {
-  claim result <= text.size
-  claim every at in 0..result { not text[at].is_space() }
-  claim result == text.size or text[result].is_space()
-
-  text.find_where(byte => byte.is_space()) else text.size
-}
+fn first_word_size(text: [u8]) -> Size { text.find_where(byte => byte.is_space()) else text.size }
 
 pub fn first_word(text: Str) -> Str { text[..first_word_size(text)] }
 
 // Whether a word makes a list item of the line that it begins, as "-", "2.", "(b)" and "[3]" do.
 pub fn is_marker(word: [u8]) -> Bool {
+  claim result == is_marker_word(word)
+
   match word {
     ['-' | '*' | '+'] => true
     ['a'..='z', ')'] | ['(', 'a'..='z', ')'] => true
@@ -59,6 +58,8 @@ pub fn is_marker(word: [u8]) -> Bool {
 fn is_count(label: [u8]) -> Bool { 1 <= label.size <= 3 and label.all(byte => byte.is_digit()) }
 
 pub fn begins_item(line: [u8]) -> Bool {
+  claim result == looks_like_item(line)
+
   text = line[margin_size(line)..]
   is_marker(text[..first_word_size(text)])
 }

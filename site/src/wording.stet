@@ -1,0 +1,80 @@
+// What a line says, which is what rewrapping has to keep, and the lemmas about it. Nothing here
+// runs in the page.
+import ./line { is_margin }
+
+pub spec fn margin_end(line: [u8]) -> Int {
+  line.find_where(byte => not is_margin(byte)) else line.size
+}
+
+pub spec fn quote_depth(line: [u8]) -> Int { line[..margin_end(line)].count(byte => byte == '>') }
+
+spec fn word_end(text: [u8]) -> Int { text.find_where(byte => byte.is_space()) else text.size }
+
+pub spec fn looks_like_item(line: [u8]) -> Bool {
+  text = line[margin_end(line)..]
+  is_marker_word(text[..word_end(text)])
+}
+
+pub spec fn is_marker_word(word: [u8]) -> Bool {
+  if word == "-" or word == "*" or word == "+" or word == "•" { return true }
+  if word.size < 2 { return false }
+  (first, last) = (word[0], word[word.size - 1])
+  is_bracketed = first == '(' and last == ')' or first == '[' and last == ']'
+  label = word[if is_bracketed { 1 } else { 0 }..word.size - 1]
+  is_number = 1 <= label.size <= 3 and every byte in label { '0' <= byte <= '9' }
+  is_letter = label.size == 1 and 'a' <= label[0] <= 'z'
+  is_number and (is_bracketed or last == '.' or last == ')') or is_letter and last == ')'
+}
+
+pub spec fn words(line: [u8]) -> List<List<u8>> { line[margin_end(line)..].word_list() }
+
+// A line's words in order, each with its quote depth.
+pub spec fn wording(line: [u8]) -> List<(Int, List<u8>)> {
+  at_depth(quote_depth(line), words(line))
+}
+
+pub spec fn at_depth(level: Int, some_words: [List<u8>]) -> List<(Int, List<u8>)> {
+  some_words.map(word => (level, word))
+}
+
+proof fn words_part_at_space(before: [u8], after: [u8]) {
+  claim (before + [' '] + after).word_list() == before.word_list() + after.word_list()
+}
+
+// A margin in front of some text gives it a depth, and changes nothing else.
+pub proof fn margin_adds_depth(line: [u8], margin: [u8], text: [u8]) {
+  require line == margin + text, text.size > 0, not is_margin(text[0])
+  require every byte in margin { is_margin(byte) }
+  claim margin_end(line) == margin.size and quote_depth(line) == quote_depth(margin)
+  claim words(line) == text.word_list()
+  claim looks_like_item(line) == looks_like_item(text)
+}
+
+// A line that's cut short at a space keeps its margin, and the words up to there.
+pub proof fn cut_at_space(line: [u8], at: Int) {
+  require margin_end(line) < at < line.size, line[at] == ' '
+  claim margin_end(line[..at]) == margin_end(line) and quote_depth(line[..at]) == quote_depth(line)
+  claim words(line) == words(line[..at]) + line[at + 1..].word_list()
+  claim looks_like_item(line[..at]) == looks_like_item(line)
+
+  start = margin_end(line)
+  prove margin_end(line[..at]) == start
+  prove line[start..] == line[start..at] + [' '] + line[at + 1..]
+  words_part_at_space(line[start..at], line[at + 1..])
+  prove word_end(line[start..at]) == word_end(line[start..])
+}
+
+// The heart of it: `line` says just what its two halves do, if the second is given a margin of the
+// same depth.
+pub proof fn break_keeps_wording(line: [u8], at: Int, margin: [u8], second: [u8]) {
+  require margin_end(line) < at < line.size - 1, line[at] == ' ', not is_margin(line[at + 1])
+  require second == margin + line[at + 1..], quote_depth(margin) == quote_depth(line)
+  require every byte in margin { is_margin(byte) }
+  claim wording(line) == wording(line[..at]) + wording(second)
+  claim quote_depth(line[..at]) == quote_depth(line) and quote_depth(second) == quote_depth(line)
+  claim looks_like_item(line[..at]) == looks_like_item(line)
+  claim looks_like_item(second) == looks_like_item(line[at + 1..])
+
+  cut_at_space(line, at)
+  margin_adds_depth(second, margin, line[at + 1..])
+}

@@ -37,8 +37,9 @@ pub spec fn at_depth(level: Int, some_words: [List<u8>]) -> List<(Int, List<u8>)
   some_words.map(word => (level, word))
 }
 
-proof fn words_part_at_space(before: [u8], after: [u8]) {
-  claim (before + [' '] + after).word_list() == before.word_list() + after.word_list()
+proof fn words_part_at_space(before: [u8], space: u8, after: [u8]) {
+  require space.is_space()
+  claim (before + [space] + after).word_list() == before.word_list() + after.word_list()
 }
 
 // A margin in front of some text gives it a depth, and changes nothing else.
@@ -60,7 +61,7 @@ pub proof fn cut_at_space(line: [u8], at: Int) {
   start = margin_end(line)
   prove margin_end(line[..at]) == start
   prove line[start..] == line[start..at] + [' '] + line[at + 1..]
-  words_part_at_space(line[start..at], line[at + 1..])
+  words_part_at_space(line[start..at], ' ', line[at + 1..])
   prove word_end(line[start..at]) == word_end(line[start..])
 }
 
@@ -77,4 +78,29 @@ pub proof fn break_keeps_wording(line: [u8], at: Int, margin: [u8], second: [u8]
 
   cut_at_space(line, at)
   margin_adds_depth(second, margin, line[at + 1..])
+}
+
+proof fn spaces_add_no_words(text: [u8], end: Int) {
+  require 0 <= end <= text.size, every at in end..text.size { text[at].is_space() }
+  claim text.word_list() == text[..end].word_list()
+
+  if end == text.size { return }
+  prove text == text[..end] + [text[end]] + text[end + 1..]
+  words_part_at_space(text[..end], text[end], text[end + 1..])
+  prove text[end + 1..].word_list().size == 0
+}
+
+// Text that's added to a line, after one space, adds its words at the line's depth.
+pub proof fn join_keeps_words(line: [u8], text: [u8]) {
+  require margin_end(line) < line.size
+
+  spec whole = line.trim_end() + [' '] + text
+  claim words(whole) == words(line) + text.word_list()
+  claim quote_depth(whole) == quote_depth(line)
+
+  (start, end) = (margin_end(line), line.trim_end().size)
+  prove margin_end(whole) == start and whole[..start] == line[..start]
+  prove whole[start..] == line[start..end] + [' '] + text
+  spaces_add_no_words(line[start..], end - start)
+  words_part_at_space(line[start..end], ' ', text)
 }

@@ -1,0 +1,85 @@
+// Makes blocks of pasted lines. The guesses come from elsewhere and may be wrong, so what's claimed
+// here holds whatever they are.
+import ./block { Block, Kind, fixed_lines, message_wording }
+import ./line { body, depth, is_bare }
+import ./wording { join_keeps_words, quote_depth, wording, words }
+
+// A line that `mends` continues a quotation, though earlier wrapping has cost it some quote marks.
+pub type Role = begins(Kind) | continues | mends
+
+pub data Guess { line: Text, role: Role }
+
+pub fn gather(guesses: [Guess]) -> List<Block> {
+  // Every line goes into one block, in order, and no word is lost, added or moved.
+  claim result.flat_map(block => block.pasted) == guesses.map(guess => guess.line)
+  claim every block in result { is_faithful(block) }
+
+  // Only mending changes a word's depth.
+  claim if guesses.all(guess => guess.role != :mends) {
+    message_wording(result) == guesses.flat_map(guess => wording(guess.line))
+  }
+
+  // Each line of a log or a table is a block of its own, byte for byte.
+  claim fixed_lines(result) == guesses.filter(is_fixed).map(guess => guess.line)
+
+  var blocks = List<Block>()
+  for guess in guesses { add(edit blocks, guess) }
+
+  blocks
+}
+
+fn add(edit blocks: List<Block>, guess: Guess) {
+  proved require every block in blocks { is_faithful(block) }
+  claim every block in blocks { is_faithful(block) }
+  claim blocks.flat_map(block => block.pasted)
+    == (old blocks).flat_map(block => block.pasted) + [guess.line]
+  claim if guess.role != :mends {
+    message_wording(blocks) == message_wording(old blocks) + wording(guess.line)
+  }
+
+  claim fixed_lines(blocks)
+    == fixed_lines(old blocks) + if is_fixed(guess) { [guess.line] } else { [] }
+
+  if blocks.last() is some(last) and can_join(last, guess) {
+    longer = joined(last, guess.line)
+    prove blocks == blocks[..blocks.size - 1] + [last]
+    blocks.truncate(blocks.size - 1)
+    blocks.push(longer)
+  } else {
+    blocks.push(Block { text: guess.line, kind: kind_alone(guess), pasted: [guess.line] })
+  }
+}
+
+// A block has the words of its pasted lines, at the depth of the first. None of them was deeper, so
+// nobody's words are ever passed off as those of someone who replied to them.
+pub spec fn is_faithful(block: Block) -> Bool {
+  block.pasted.size > 0
+    and words(block.text) == block.pasted.flat_map(line => words(line))
+    and quote_depth(block.text) == quote_depth(block.pasted[0])
+    and every line in block.pasted { quote_depth(line) <= quote_depth(block.text) }
+}
+
+fn is_fixed(guess: Guess) -> Bool { guess.role is :begins(kind) and not kind.wraps }
+
+fn kind_alone(guess: Guess) -> Kind {
+  if guess.role is :begins(kind) { kind } else { :prose }
+}
+
+fn can_join(block: Block, guess: Guess) -> Bool {
+  if not block.kind.wraps or block.is_blank() or is_bare(guess.line) { return false }
+  match guess.role {
+    :begins(_) => false
+    :continues => depth(guess.line) == block.depth()
+    :mends => depth(guess.line) <= block.depth()
+  }
+}
+
+fn joined(block: Block, line: Str) -> Block {
+  proved require not block.is_blank() and not is_bare(line)
+  claim words(result.text) == words(block.text) + words(line)
+  claim quote_depth(result.text) == quote_depth(block.text)
+  claim result.pasted == block.pasted + [line] and result.kind == block.kind
+
+  proof join_keeps_words(block.text, body(line))
+  Block { ..block, text: "{block.text.trim_end()} {body(line)}", pasted: block.pasted + [line] }
+}

@@ -1,0 +1,153 @@
+// Finds the lines that mustn't be wrapped. Where it's in doubt it says that one mustn't, since a
+// paragraph that stays ragged does less harm than a log that's scrambled.
+import ./block { Kind }
+import ./clues { clue_in, is_wordy }
+import ./line {
+  begins_item, body, columns, depth, indent, is_bare, lead_size, margin_size, unquoted,
+}
+import ./sentences { ends_sentence, is_full, reads_as_prose, starts_lower }
+
+// The kind of each line, or none for one that may be wrapped.
+pub fn fixed_kinds(lines: [Text]) -> List<Kind?> {
+  var kinds = lines.map(line => clue_in(line)?.kind)
+  excuse_prose(lines, edit kinds)
+  mark_fences(lines, edit kinds)
+  mark_hunks(lines, edit kinds)
+  mark_columns(lines, edit kinds)
+  mark_indented(lines, edit kinds)
+  spread(lines, edit kinds)
+  kinds
+}
+
+// Whether the line at `index` follows another, with no blank line or change of speaker between.
+fn is_attached(lines: [Text], index: Int) -> Bool {
+  if not 0 < index < lines.size { return false }
+  (above, line) = (lines[index - 1], lines[index])
+  not is_bare(above) and not is_bare(line) and depth(above) == depth(line)
+}
+
+// Earlier wrapping can put a word such as "03:12:44" at the start of a line in mid-sentence.
+fn excuse_prose(lines: [Text], edit kinds: List<Kind?>) {
+  for index, line in lines {
+    if clue_in(line) is not some(:timestamp | :level) or not is_attached(lines, index) { continue }
+    above = lines[index - 1]
+    is_unfinished = reads_as_prose(above) and is_full(above, line) and not ends_sentence(above)
+    is_alone = kinds[index - 1] is none
+      and not (is_attached(lines, index + 1) and kinds[index + 1] is not none)
+    rest = line[lead_size(line)..]
+    if is_unfinished and is_alone and starts_lower(rest) and is_wordy(rest) { kinds[index] = none }
+  }
+}
+
+fn mark_fences(lines: [Text], edit kinds: List<Kind?>) {
+  var opening: Int? = none
+  for index, line in lines {
+    if not body(line).starts_with("```") { continue }
+    if opening is some(first) {
+      for inside in first..index { kinds[inside] = :log }
+      opening = none
+    } else {
+      opening = index
+    }
+  }
+}
+
+// A patch's lines would otherwise pass for list items.
+fn mark_hunks(lines: [Text], edit kinds: List<Kind?>) {
+  var hunk_depth: Int? = none
+  for index, line in lines {
+    text = unquoted(line)
+    if text.starts_with("@@ -") {
+      hunk_depth = depth(line)
+    } else if hunk_depth == depth(line) and text.get(0) is some('+' | '-' | ' ') {
+      kinds[index] = :log
+    } else {
+      hunk_depth = none
+    }
+  }
+}
+
+// A cell begins at `column`, after a gap. One that `is_wide` is more than a typist's slip.
+data Cell { column: Int, is_wide: Bool }
+
+fn cells(line: Str) -> List<Cell> {
+  start = if begins_item(line) { lead_size(line) } else { margin_size(line) }
+  var found = List<Cell>(), gap = 0
+  for at in start..line.size {
+    if line[at].is_space() {
+      gap += if line[at] == '\t' { 3 } else { 1 }
+      continue
+    }
+
+    // Many people put two spaces after a sentence.
+    if gap > 2 or gap == 2 and not ends_sentence(line[..at]) {
+      found.push(Cell { column: columns(line[..at]), is_wide: gap > 2 })
+    }
+
+    gap = 0
+  }
+
+  found
+}
+
+// Whether a line has gaps enough to be a table's row, whatever is around it.
+pub fn has_columns(line: Str) -> Bool { cells(line).count(cell => cell.is_wide) >= 2 }
+
+fn mark_columns(lines: [Text], edit kinds: List<Kind?>) {
+  rows = lines.map(line => cells(line))
+  for index, row in rows {
+    if row.is_empty() or kinds[index] is not none { continue }
+    fits_above =
+      is_attached(lines, index) and (lines_up(row, rows[index - 1]) or kinds[index - 1] == :tabular)
+    fits_below = is_attached(lines, index + 1)
+      and (lines_up(row, rows[index + 1]) or kinds[index + 1] == :tabular)
+    if fits_above or fits_below or has_columns(lines[index]) { kinds[index] = :tabular }
+  }
+}
+
+// Numbers are often aligned at the right, so two rows with wide gaps needn't share a column.
+fn lines_up(row: [Cell], other: [Cell]) -> Bool {
+  row.any(cell => other.any(near => near.column == cell.column or near.is_wide and cell.is_wide))
+}
+
+// Deeply indented lines are code, unless they belong to a list or go on from a line of prose.
+fn mark_indented(lines: [Text], edit kinds: List<Kind?>) {
+  var is_in_list = false
+  for index, line in lines {
+    if is_bare(line) or kinds[index] is not none { continue }
+    if begins_item(line) or indent(line) == 0 { is_in_list = begins_item(line) }
+    goes_on =
+      is_attached(lines, index) and kinds[index - 1] is none and indent(lines[index - 1]) >= 4
+    if indent(line) >= 4 and not is_in_list and not goes_on and not reads_as_prose(line) {
+      kinds[index] = :log
+    }
+  }
+}
+
+// What follows a log or a signature is more of it, until someone is plainly talking again.
+fn spread(lines: [Text], edit kinds: List<Kind?>) {
+  for index, line in lines {
+    if not is_attached(lines, index) { continue }
+    above = kinds[index - 1] else continue
+    is_enclosed = is_attached(lines, index + 1) and kinds[index + 1] == above
+    is_talk = reads_as_prose(line) and not starts_lower(line) and indent(line) == 0
+    if above == :signature {
+      kinds[index] = above
+    } else if kinds[index] is none
+        and (is_enclosed or not is_talk and (above == :log or not is_wordy(body(line)))) {
+      kinds[index] = above
+    }
+  }
+
+  // A log's first lines may have no clue, but nor do they read like an introduction.
+  for index in reverse 1..lines.size {
+    above = lines[index - 1]
+    is_talk = is_wordy(body(above)) or ends_sentence(above) or begins_item(above)
+    if is_attached(lines, index)
+        and kinds[index] == :log
+        and kinds[index - 1] is none
+        and not is_talk {
+      kinds[index - 1] = :log
+    }
+  }
+}

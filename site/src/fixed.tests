@@ -1,0 +1,99 @@
+// Each line is written after the first letter of the kind that it should get, or a dot for none.
+fn check(marked: Str) {
+  lines = marked.lines().map(line => Text(line.slice(2, line.size) else ""))
+  found =
+    fixed_kinds(lines).map(kind => Text(if kind is some(fixed) { fixed.name[..1] } else { "." }))
+  expect found.join("") == marked.lines().map(line => Text(line[..1])).join("")
+}
+
+test "a log takes in its output, and stops where the talk begins" {
+  check("""
+    . Here is what I get:
+    l $ make check
+    l all tests were skipped on this host
+    l Killed
+    . That last line is the one that worries me.
+    .
+    . Thanks
+    """)
+}
+
+test "a line between two lines of a log belongs to it, however it reads" {
+  check("""
+    l ld.lld-17 -o out/farm obj/a.o
+    l [ERROR] no space left
+    l See the manual for more about this error.
+    l [ERROR] giving up
+    """)
+}
+
+test "a log ends where the speaker changes" {
+  check("""
+    l > $ make
+    . odd
+    """)
+}
+
+test "columns make a table, but two spaces after a sentence don't" {
+  check("""
+    t host    jobs
+    t arm-01    16
+    .
+    t name  size
+    t ----  ----
+    t abcd  1234
+    .
+    . It broke.  Then it ran.
+    . It is up.  Then it died.
+    .
+    . -   one item
+    . -   another
+    """)
+}
+
+test "a patch's lines aren't list items" {
+  check("""
+    l @@ -1,2 +1,2 @@
+    l - We link with sixteen jobs on every builder.
+    l + We link with four jobs on every builder.
+    .
+    . - a real item
+    """)
+}
+
+test "fenced and indented code is kept, but a list's indented lines aren't code" {
+  check("""
+    l ```
+    l These are words that would read as prose.
+    l
+    l ```
+    .
+    l     retry = 3
+    .
+    . 10. an item
+    .     goes on
+    """)
+}
+
+test "a signature runs to the next blank line" {
+  check("""
+    s --
+    s Priya Raman, who looks after the build farm
+    .
+    . P.S. It's fixed.
+    """)
+}
+
+test "a time that wrapping put at the start of a line is still prose" {
+  check("""
+    . The last good build that I can find in the archive finished at
+    . 03:12:44 and nothing has passed since.
+    .
+    . The last good build that I can find in the archive printed this:
+    l 03:12:44 all done
+    """)
+}
+
+test "every line gets an answer" (lines: List<Text>) {
+  expect fixed_kinds(lines).size == lines.size
+}

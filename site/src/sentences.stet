@@ -1,0 +1,25 @@
+// How a line reads to a person, which is the evidence for where paragraphs begin and end.
+import unicode
+import ./clues { is_wordy }
+import ./line { body, columns, first_word }
+
+// Mail is seldom wrapped at fewer columns than this.
+const narrowest_wrap = 56
+
+const closers = ascii_set(")\"' \t")
+
+pub fn ends_sentence(line: Str) -> Bool {
+  line.trim_end_chars(closers).bytes.last() is some('.' | '?' | '!' | ':')
+}
+
+pub fn starts_lower(line: Str) -> Bool { body(line).first_chars(1).chars.any(unicode.is_lower) }
+
+// Whether a program may have ended `line` because the first word of `next` wouldn't fit on it.
+pub fn is_full(line: Str, next: Str) -> Bool {
+  columns(line.trim_end()) + 1 + columns(first_word(body(next))) > narrowest_wrap
+}
+
+pub fn reads_as_prose(line: Str) -> Bool {
+  text = body(line)
+  is_wordy(text) and text.words().list().size >= 6
+}

@@ -1,0 +1,73 @@
+// Works out where the paragraphs and list items of pasted text begin and end.
+import ./block { Block, flowing_kind }
+import ./fixed { fixed_kinds }
+import ./gather { Guess, Role, gather }
+import ./line { begins_item, body, columns, depth, first_word, indent, is_bare }
+import ./sentences { ends_sentence, is_full, starts_lower }
+
+// A line that's wider than this was never wrapped, so the break after it was typed.
+const widest_wrap = 110
+
+// A line that's narrower than this may be a name or a heading, even with no full stop.
+const narrowest_clause = 32
+
+// The lines of a text. Unlike `Str.lines`, this keeps an empty one at the end.
+pub fn lines_of(text: Str) -> List<Text> {
+  text.replace("\r\n", "\n").replace("\r", "\n").split('\n').map(line => Text(line))
+}
+
+pub fn read_text(text: Str) -> List<Block> { gather(guess_roles(lines_of(text))) }
+
+pub fn guess_roles(lines: [Text]) -> List<Guess> {
+  kinds = fixed_kinds(lines)
+  var guesses = List<Guess>(), start = 0
+  for index, line in lines {
+    // The paragraph that this line might go on with. It's empty if there's none.
+    paragraph = lines[start..index]
+    role: Role = if kinds[index] is some(kind) {
+      :begins(kind)
+    } else if not paragraph.is_empty() and not is_bare(line) and goes_on(paragraph, line) {
+      :continues
+    } else {
+      :begins(flowing_kind(line))
+    }
+
+    if role is :begins(kind) {
+      start = if kind.wraps and not is_bare(line) { index } else { index + 1 }
+    }
+
+    guesses.push(Guess { line, role })
+  }
+
+  guesses
+}
+
+fn goes_on(paragraph: [Text], line: Str) -> Bool {
+  (first, above) = (paragraph[0], paragraph[paragraph.size - 1])
+  if depth(line) != depth(first) or above.trim_end().ends_with("wrote:") { return false }
+  if begins_item(line) { return is_false_item(paragraph, line) }
+
+  is_hanging = begins_item(first) and indent(line) > indent(first)
+  is_aligned = is_hanging or not begins_item(first) and indent(line) == indent(above)
+  if ends_sentence(above) {
+    (is_aligned or paragraph.size == 1 and indent(line) < indent(first) and not begins_item(first))
+      and is_full(above, line)
+      and columns(above) <= widest_wrap
+  } else {
+    is_full(above, line)
+      or is_aligned and follows_full_line(paragraph)
+      or is_aligned and starts_lower(line) and (is_hanging or columns(above) >= narrowest_clause)
+  }
+}
+
+// A short line after a full one is what's left when a paragraph has been wrapped twice.
+fn follows_full_line(paragraph: [Text]) -> Bool {
+  paragraph.size >= 2 and is_full(paragraph[paragraph.size - 2], paragraph[paragraph.size - 1])
+}
+
+// A careless wrap can leave "137. That means…" at the start of a line, where no list begins.
+fn is_false_item(paragraph: [Text], line: Str) -> Bool {
+  above = paragraph[paragraph.size - 1]
+  number = first_word(body(line)).trim_suffix(".").to_int() else return false
+  number > 1 and not begins_item(paragraph[0]) and is_full(above, line) and not ends_sentence(above)
+}

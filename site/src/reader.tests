@@ -1,0 +1,48 @@
+const full = "The linker ran out of memory on all of the arm64 builders last"
+
+fn texts(text: Str) -> List<Text> { read_text(text).map(block => block.text) }
+
+expect lines_of("a\r\nb\rc\n") == ["a", "b", "c", ""]
+
+test "a wrapped paragraph becomes one block" {
+  expect texts("> {full}\n> night.\n>\n> Again.") == ["> {full} night.", ">", "> Again."]
+  expect texts("{full} night.\nThen it died.") == ["{full} night. Then it died."]
+  expect texts("  {full} night.\nThen it died.") == ["  {full} night. Then it died."]
+}
+
+test "so does one that was wrapped twice" {
+  expect texts("{full}\nnight, and\nI had to restart them.")
+    == ["{full} night, and I had to restart them."]
+}
+
+test "lines that were broken on purpose stay apart" {
+  text = each(
+    "Thanks,\nPriya",
+    "arm-01\narm-02\narm-03",
+    "It's fixed.\nThanks for looking.",
+    "On Thursday, 7 January 2027, Priya Raman <priya@farm.example> wrote:\nHello",
+    "{full} and {full} night.\nA new paragraph.",
+  )
+  expect texts(text) == lines_of(text)
+}
+
+test "each item is a block, with the lines that hang from it" {
+  blocks = read_text("Steps:\n1. Drain the\n   queue.\n2. {full}\nnight.\n   - Check.\nDone.")
+  expect blocks.map(block => (block.kind, block.text)) == [
+    (:prose, "Steps:"),
+    (:item, "1. Drain the queue."),
+    (:item, "2. {full} night."),
+    (:item, "   - Check."),
+    (:prose, "Done."),
+  ]
+}
+
+test "a number that ends a sentence doesn't begin a list" {
+  expect texts("{full} with\n137. That's a kill.") == ["{full} with 137. That's a kill."]
+  expect texts("{full} night:\n2. Drain it.").size == 2
+  expect texts("1. {full}\n2. Drain it.").size == 2
+}
+
+test "a paragraph doesn't swallow the log that follows it" {
+  expect texts("{full}\nld: out of memory") == [full, "ld: out of memory"]
+}

@@ -3,6 +3,7 @@ import ./block { Block, flowing_kind }
 import ./fixed { fixed_kinds }
 import ./gather { Guess, Role, gather }
 import ./line { begins_item, body, columns, depth, first_word, indent, is_bare }
+import ./scraps { is_scrap }
 import ./sentences { ends_sentence, is_full, starts_lower }
 
 // A line that's wider than this was never wrapped, so the break after it was typed.
@@ -28,6 +29,8 @@ pub fn guess_roles(lines: [Text]) -> List<Guess> {
       :begins(kind)
     } else if not paragraph.is_empty() and not is_bare(line) and goes_on(paragraph, line) {
       :continues
+    } else if is_scrap(paragraph, line, lines.get(index + 1) else "") {
+      :mends
     } else {
       :begins(flowing_kind(line))
     }
@@ -46,6 +49,9 @@ fn goes_on(paragraph: [Text], line: Str) -> Bool {
   (first, above) = (paragraph[0], paragraph[paragraph.size - 1])
   if depth(line) != depth(first) or above.trim_end().ends_with("wrote:") { return false }
   if begins_item(line) { return is_false_item(paragraph, line) }
+
+  // A scrap is where a line was cut, and so says nothing about where the paragraph ends.
+  if depth(above) < depth(first) { return true }
 
   is_hanging = begins_item(first) and indent(line) > indent(first)
   is_aligned = is_hanging or not begins_item(first) and indent(line) == indent(above)

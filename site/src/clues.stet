@@ -57,13 +57,11 @@ const quoting = ascii_set("()\"'.,;:!?*")
 
 // The start of a line with each number written as one 9, so that "12:05" is "9:9".
 fn shape(text: Str) -> Text {
-  var result = ""
+  var result = "", is_in_number = false
   for char in text.first_chars(40).chars {
-    if char is not '0'..='9' {
-      result.push_char(char)
-    } else if not result.ends_with("9") {
-      result.push('9')
-    }
+    is_digit = char is '0'..='9'
+    if not is_digit { result.push_char(char) } else if not is_in_number { result.push('9') }
+    is_in_number = is_digit
   }
 
   result

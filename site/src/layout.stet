@@ -1,0 +1,143 @@
+// Lays a message out at some width, as the text that's shown and sent, and maps places in the
+// message to positions in that text and back.
+import ./block { Block }
+import ./wording { looks_like_item, wording }
+import ./wrap { Row, covers, wrap }
+
+// A place in a message, which doesn't depend on how it's wrapped. It's before the byte at `offset`.
+pub data Spot { block: Size, offset: Size }
+
+Spot is Ordered
+
+pub data Wrapped { line: Text, rows: List<Row> }
+
+pub type Layout { pub readonly blocks: List<Wrapped>, pub readonly text: Text }
+  claim every block in @blocks { covers(block.rows, block.line) }
+  // The text is the rows and nothing else, with a line break between each two.
+  claim @blocks.is_empty() or @text.bytes + ['\n'] == all_bytes(@blocks)
+
+spec fn row_bytes(rows: [Row]) -> [u8] { rows.flat_map(row => row.text.bytes + ['\n']) }
+
+spec fn all_bytes(blocks: [Wrapped]) -> [u8] { blocks.flat_map(block => row_bytes(block.rows)) }
+
+pub fn rows_of(block: Block, width: Int) -> List<Row> {
+  claim is_laid_out(result, block)
+
+  if block.kind.wraps { return wrap(block.text, block.kind == :item, width) }
+  [Row { text: block.text, from: 0, to: block.text.size }]
+}
+
+// The rules of rewrapping, for one block.
+pub spec fn is_laid_out(rows: [Row], block: Block) -> Bool {
+  covers(rows, block.text)
+    and rows.flat_map(row => wording(row.text)) == wording(block.text)
+    and (block.kind.wraps or rows.size == 1 and rows[0].text == block.text)
+    and every index, row in rows {
+      looks_like_item(row.text) == (index == 0 and looks_like_item(block.text))
+    }
+}
+
+pub fn lay_out(blocks: [Block], width: Int) -> Layout {
+  claim result.blocks.size == blocks.size
+  claim every index, block in blocks {
+    result.blocks[index].line == block.text and is_laid_out(result.blocks[index].rows, block)
+  }
+
+  var wrapped = List<Wrapped>(), text = ""
+  for block in blocks {
+    invariant text == all_bytes(wrapped)
+
+    rows = rows_of(block, width)
+    text.add(text_of(rows))
+    wrapped.push(Wrapped { line: block.text, rows })
+  }
+
+  text.truncate(max(text.size - 1, 0))
+  Layout { blocks: wrapped, text }
+}
+
+fn text_of(rows: [Row]) -> Text {
+  claim result == row_bytes(rows)
+  claim rows.is_empty() or result.ends_with("\n")
+
+  var text = ""
+  for row in rows { text.add("{row.text}\n") }
+
+  text
+}
+
+// Where a spot is in the text.
+pub fn Layout.position(self, spot: Spot) -> Int {
+  require spot.block < @blocks.size and spot.offset <= @blocks[spot.block].line.size
+
+  // At any width, the cursor is before the same byte. Only a space can have become a line break.
+  spec line = @blocks[spot.block].line
+  claim 0 <= result <= @text.size
+  claim if spot.offset < line.size {
+    @text[result] == line[spot.offset] or line[spot.offset] == ' ' and @text[result] == '\n'
+  } else {
+    result == @text.size or @text[result] == '\n'
+  }
+
+  var start = 0
+  for index in 0..spot.block {
+    invariant start == all_bytes(@blocks[..index]).size
+
+    start += size_of(@blocks[index].rows)
+  }
+
+  block = @blocks[spot.block]
+  prove @blocks == @blocks[..spot.block] + [block] + @blocks[spot.block + 1..]
+  prove all_bytes(@blocks)
+    == all_bytes(@blocks[..spot.block])
+      + row_bytes(block.rows)
+      + all_bytes(@blocks[spot.block + 1..])
+  start + position_in(block, spot.offset)
+}
+
+fn position_in(block: Wrapped, offset: Size) -> Int {
+  proved require covers(block.rows, block.line) and offset <= block.line.size
+  spec shown = row_bytes(block.rows)
+  claim 0 <= result < shown.size
+  claim if offset < block.line.size {
+    shown[result] == block.line[offset] or block.line[offset] == ' ' and shown[result] == '\n'
+  } else {
+    shown[result] == '\n'
+  }
+
+  rows = block.rows
+  index = row_holding(rows, offset)
+  row = rows[index]
+  prove rows == rows[..index] + [row] + rows[index + 1..]
+  prove shown == row_bytes(rows[..index]) + (row.text.bytes + ['\n']) + row_bytes(rows[index + 1..])
+  size_of(rows[..index]) + row.hang_size() + offset - row.from
+}
+
+fn size_of(rows: [Row]) -> Int {
+  claim result == row_bytes(rows).size
+
+  var size = 0
+  for row in rows { size += row.text.size + 1 }
+
+  size
+}
+
+pub fn row_holding(rows: [Row], offset: Size) -> Size {
+  rows.find_where(row => offset <= row.to) else panic("the rows cover their line")
+}
+
+// The spot at a position in the text. One in a later row's margin counts as the start of its words.
+pub fn Layout.spot_at(self, position: Int) -> Spot {
+  var left = position
+  for index, block in @blocks {
+    for row in block.rows {
+      if left <= row.text.size {
+        return Spot { block: index, offset: row.from + max(left - row.hang_size(), 0) }
+      }
+
+      left -= row.text.size + 1
+    }
+  }
+
+  panic("the position is in the text")
+}

@@ -1,0 +1,19 @@
+// A typewriter's ruler, whose stop sets the width.
+import ./editor { narrowest, widest }
+
+pub view Ruler() {
+  <div class="ruler" style.--narrowest="{narrowest}" style.--widest="{widest}">
+    for column in 10..widest by 10 {
+      <span class="numeral" style.--at="{column}" aria-hidden="true">"{column}"</span>
+    }
+    <input
+      type="range"
+      aria-label="Width in columns"
+      min={narrowest}
+      max={widest}
+      value={editor.width}
+      on.input={editor.set_width(value)}
+    />
+    <span class="stop" aria-hidden="true">"{editor.width}"</span>
+  </div>
+}

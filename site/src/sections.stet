@@ -1,0 +1,98 @@
+// What the sheet draws. A section is what one margin mark stands for: a paragraph, a list item, or
+// a run of lines that aren't wrapped.
+import ./block { Block, Kind }
+import ./layout { Layout }
+import ./line { body, depth, lead_size, margin_size }
+import ./wrap { Row }
+
+// The blocks `first..end` of a message.
+pub data Span { first: Size, end: Size }
+
+pub fn Span.has(self, index: Int) -> Bool { @first <= index < @end }
+
+pub type Ink = plain | marker | mended | level(Int)
+
+pub data Piece { text: Text, ink: Ink }
+
+pub data Painted { depth: Int, pieces: List<Piece> }
+
+// A blank line has no kind.
+pub data Section { kind: Kind?, is_mended: Bool, is_chosen: Bool, rows: List<Painted> }
+
+pub fn spans(blocks: [Block]) -> List<Span> {
+  var found = List<Span>(), first: Size = 0
+  for end in 1..=blocks.size {
+    if end < blocks.size and is_same_run(blocks[end - 1], blocks[end]) { continue }
+    found.push(Span { first, end })
+    first = end
+  }
+
+  found
+}
+
+fn is_same_run(above: Block, block: Block) -> Bool {
+  not block.kind.wraps
+    and above.kind == block.kind
+    and not above.is_blank()
+    and not block.is_blank()
+}
+
+pub fn section(blocks: [Block], layout: Layout, span: Span) -> Section {
+  var rows = List<Painted>()
+  for index in span.first..span.end {
+    accents = accents_of(blocks[index])
+    for row in layout.blocks[index].rows { rows.push(paint(row, accents)) }
+  }
+
+  first = blocks[span.first]
+  Section {
+    kind: if first.is_blank() { none } else { first.kind },
+    is_mended: first.is_mended(),
+    is_chosen: blocks[span.first..span.end].any(block => block.is_chosen),
+    rows,
+  }
+}
+
+// Some bytes of a block that stand out.
+data Accent { from: Int, to: Int, ink: Ink }
+
+fn accents_of(block: Block) -> List<Accent> {
+  var accents = List<Accent>(), end = 0
+  if block.kind == :item {
+    accents.push(Accent { from: margin_size(block.text), to: lead_size(block.text), ink: :marker })
+  }
+
+  for index, line in block.pasted {
+    from = end + 1
+    end = if index == 0 { line.trim_end().size } else { from + body(line).trim_end().size }
+    if depth(line) != block.depth() { accents.push(Accent { from, to: end, ink: :mended }) }
+  }
+
+  accents
+}
+
+fn paint(row: Row, accents: [Accent]) -> Painted {
+  var at: Int = margin_size(row.text)
+  var pieces = paint_margin(row.text[..at])
+  shift = row.hang_size() - row.from
+  for accent in accents {
+    (from, to) = (max(accent.from + shift, at), min(accent.to + shift, row.text.size))
+    if from >= to { continue }
+    pieces.push(Piece { text: row.text[at..from], ink: :plain })
+    pieces.push(Piece { text: row.text[from..to], ink: accent.ink })
+    at = to
+  }
+
+  pieces.push(Piece { text: row.text[at..], ink: :plain })
+  Painted { depth: depth(row.text), pieces: pieces.filter(piece => not piece.text.is_empty()) }
+}
+
+// Each quote mark has the color of its own level.
+fn paint_margin(margin: Str) -> List<Piece> {
+  var pieces = List<Piece>()
+  for index, part in margin.split_inclusive('>') {
+    pieces.push(Piece { text: part, ink: if part.has('>') { :level(index + 1) } else { :plain } })
+  }
+
+  pieces
+}

@@ -1,0 +1,43 @@
+// The message as it's shown, in color and with its margin marks.
+import ./editor
+import ./marks { Mark }
+import ./ruler { Ruler }
+import ./sections { Ink, Section, section }
+
+pub view Sheet() {
+  <div class="scroller" style.--columns="{editor.width}">
+    <Ruler/>
+    <div class="sheet">
+      for index, span in editor.section_spans key index {
+        <Passage passage={section(editor.blocks, editor.laid_out, span)}/>
+      }
+    </div>
+  </div>
+}
+
+view Passage(passage: Section) {
+  <div class="passage" data-kind={passage.kind?.name} class.is-mended={passage.is_mended}>
+    if passage.kind is some(kind) { <Mark kind={kind} is_mended={passage.is_mended}/> }
+    for index, row in passage.rows key index {
+      <div class="line level-{hue(row.depth)}" aria-hidden="true">
+        for at, piece in row.pieces key at {
+          <span class={ink_class(piece.ink)}>{piece.text}</span>
+        }
+      </div>
+    }
+  </div>
+}
+
+// Quotations take turns at three colors, and the writer's own text has none.
+fn hue(depth: Int) -> Int {
+  if depth == 0 { 0 } else { (depth - 1) % 3 + 1 }
+}
+
+fn ink_class(ink: Ink) -> HtmlName? {
+  match ink {
+    :plain => none
+    :marker => "marker"
+    :mended => "mended"
+    :level(depth) => "level-{hue(depth)}"
+  }
+}

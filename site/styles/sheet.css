@@ -1,0 +1,121 @@
+/* Everything here is measured in the message's own columns (ch) and rows (--row). */
+.scroller {
+  --row: 22px;
+  --gutter: 60px;
+  display: grid;
+  flex: 1;
+  grid-template: auto 1fr / minmax(max-content, 1fr);
+  min-height: 0;
+  overflow: auto;
+  scroll-padding: 4rem 2rem 2rem var(--gutter);
+  color: var(--ink);
+  font: 14px / var(--row) var(--mono);
+  font-kerning: none;
+  font-variant-ligatures: none;
+  tab-size: 8;
+}
+
+.sheet {
+  position: relative;
+  min-width: calc(var(--gutter) + (var(--columns) + 2) * 1ch);
+  padding: 14px 2ch calc(3 * var(--row)) var(--gutter);
+}
+
+/* The line that prose never crosses. */
+.sheet::after {
+  content: "";
+  position: absolute;
+  inset: 0 auto 0 calc(var(--gutter) + var(--columns) * 1ch);
+  border-left: 1px dashed var(--stop);
+  opacity: .45;
+  pointer-events: none;
+}
+
+.passage { position: relative }
+.line { height: var(--row); white-space: pre }
+.level-1 { color: var(--level-1) }
+.level-2 { color: var(--level-2) }
+.level-3 { color: var(--level-3) }
+.marker { color: var(--stop) }
+.mended { border-radius: 3px; background: var(--mend) }
+
+.passage:is([data-kind=log], [data-kind=tabular]) {
+  border-radius: 1px;
+  background: var(--fixed);
+  box-shadow: -7px 0 var(--fixed), 7px 0 var(--fixed);
+}
+
+/* A mark is an icon, and a bracket as tall as its passage. */
+.mark {
+  position: absolute;
+  inset: 1px auto 1px calc(12px - var(--gutter));
+  display: flex;
+  align-items: start;
+  justify-content: center;
+  width: calc(var(--gutter) - 28px);
+  padding-top: 3px;
+  border-right: 2px solid var(--rule);
+  border-radius: 5px 0 0 5px;
+  color: var(--muted-foreground);
+}
+
+.mark svg { width: 14px; height: 14px }
+.is-mended .mark { border-color: var(--mend-ink); color: var(--mend-ink) }
+
+.ruler {
+  position: sticky;
+  top: 0;
+  z-index: 2;
+  height: 32px;
+  overflow: hidden;
+  border-bottom: 1px solid var(--rule);
+  background: var(--paper);
+}
+
+.ruler::before {
+  content: "";
+  position: absolute;
+  inset: auto auto 0 var(--gutter);
+  width: calc(var(--widest) * 1ch + 1px);
+  height: 9px;
+  background:
+    linear-gradient(90deg, var(--muted-foreground) 1px, transparent 0) 0 100% / 10ch 9px repeat-x,
+    linear-gradient(90deg, var(--rule) 1px, transparent 0) 0 100% / 1ch 5px repeat-x;
+}
+
+.numeral, .stop { position: absolute; translate: -50%; pointer-events: none }
+
+/* These are scaled, since a smaller font would have narrower columns. */
+.numeral { left: calc(var(--gutter) + var(--at) * 1ch); top: 2px; scale: .75; color: var(--muted-foreground) }
+
+.stop {
+  left: calc(var(--gutter) + var(--columns) * 1ch);
+  top: 2px;
+  width: 36px;
+  height: 30px;
+  background: var(--stop);
+  clip-path: polygon(0 0, 100% 0, 100% 70%, 50% 100%, 0 70%);
+  color: var(--paper);
+  font-weight: 700;
+  text-align: center;
+  scale: .9;
+  transform-origin: bottom;
+}
+
+/* The slider itself can't be seen, and its thumb lies over the stop. */
+.ruler input {
+  position: absolute;
+  inset: 0 auto 0 calc(var(--gutter) + var(--narrowest) * 1ch - 18px);
+  width: calc((var(--widest) - var(--narrowest)) * 1ch + 36px);
+  max-width: none;
+  height: 100%;
+  margin: 0;
+  appearance: none;
+  opacity: 0;
+  font: inherit;
+  cursor: ew-resize;
+}
+
+.ruler input::-webkit-slider-thumb { appearance: none; width: 36px; height: 32px }
+.ruler input::-moz-range-thumb { width: 36px; height: 32px; border: 0 }
+.ruler input:focus-visible + .stop { background: var(--ink) }

@@ -31,6 +31,9 @@ pub fn Block.is_blank(self) -> Bool { is_bare(@text) }
 
 pub fn Block.depth(self) -> Int { depth(@text) }
 
+// Whether these are someone else's words.
+pub fn Block.is_quotation(self) -> Bool { @depth() > 0 and not @is_typed }
+
 // Whether it has taken in a scrap that had lost some of its quote marks.
 pub fn Block.is_mended(self) -> Bool { @pasted.any(line => depth(line) != depth(@text)) }
 

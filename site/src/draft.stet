@@ -1,0 +1,109 @@
+// A message with its cursor, and the plainest edits to it.
+import ./block { Block, Kind, flowing_kind }
+import ./clues { clue_in }
+import ./fixed { has_columns }
+import ./layout { Spot }
+import ./line { body, columns, is_bare, margin_size, quote }
+
+// Once a paragraph is wider than this, no edit makes it spring out into one line.
+const widest_to_unwrap = 72
+
+// What's selected lies between `anchor` and `caret`. There's always at least one block.
+pub data Draft { blocks: List<Block>, anchor: Spot, caret: Spot }
+
+// The cursor starts at the end.
+pub fn Draft.new(take blocks: List<Block>) -> Draft {
+  if blocks.is_empty() { blocks.push(Block { text: "" }) }
+  end = Spot { block: blocks.size - 1, offset: blocks[blocks.size - 1].text.size }
+  Draft { blocks, anchor: end, caret: end }
+}
+
+pub fn Draft.block(self) -> read Block { @blocks[@caret.block] }
+
+pub fn Draft.selection(self) -> (Spot, Spot) {
+  if @anchor < @caret { (@anchor, @caret) } else { (@caret, @anchor) }
+}
+
+pub fn Draft.move_to(edit self, block: Size, offset: Size) {
+  @caret = Spot { block, offset }
+  @anchor = @caret
+}
+
+pub fn Draft.splice(edit self, first: Size, end: Size, blocks: [Block]) {
+  @blocks = @blocks[..first] + blocks + @blocks[end..]
+}
+
+// Adds text that has no line breaks at the cursor.
+pub fn Draft.insert(edit self, text: Str) {
+  Spot { block: index, offset } = @caret
+  line = @blocks[index].text
+  @blocks[index] = @rewritten(index, line[..offset] + text + line[offset..])
+  @move_to(index, offset + text.size)
+}
+
+// Deletes what's selected. The words that are left keep their quote depth, unless all that was
+// selected is part of a margin.
+pub fn Draft.delete_selection(edit self) {
+  (from, to) = @selection()
+  if from == to { return }
+  (first, last) = (copy @blocks[from.block], copy @blocks[to.block])
+  (head, tail) = (first.text[..from.offset], last.text[to.offset..])
+  is_one_block = from.block == to.block
+  marks = quote(last.text)
+  rest = marks + last.text[max(to.offset, marks.size)..]
+  takes_marks = from.offset < marks.size < to.offset and not is_bare(tail)
+
+  var left: List<Block> = [], offset = from.offset
+  if is_one_block and not takes_marks or tail.is_empty() {
+    left = [@rewritten(from.block, head + tail)]
+  } else if is_bare(head) {
+    left = [@rewritten(to.block, rest)]
+    offset = if to.offset < marks.size { to.offset } else { marks.size }
+  } else if is_bare(rest) or can_join(first, last) {
+    left = [@rewritten(from.block, joined(head, last.text, to.offset))]
+  } else {
+    left = [@rewritten(from.block, head), @rewritten(to.block, rest)]
+  }
+
+  @splice(from.block, to.block + 1, left)
+  @move_to(from.block, offset)
+}
+
+// One person's words never run on into another's, and a pasted log never runs into a paragraph.
+fn can_join(first: Block, last: Block) -> Bool {
+  mixes_speakers = first.depth() != last.depth() and (first.is_quotation() or last.is_quotation())
+  spoils_log = first.kind.wraps and not last.kind.wraps and not last.pasted.is_empty()
+  not mixes_speakers and not spoils_log
+}
+
+// Quote marks mustn't end up among the words, so a space takes their place.
+fn joined(head: Str, line: Str, from: Size) -> Text {
+  if from > margin_size(line) or quote(line).is_empty() { return head + line[from..] }
+  if head.ends_with(" ") or is_bare(line) { head + body(line) } else { "{head} {body(line)}" }
+}
+
+// The block at `index` as it would be with other text.
+pub fn Draft.rewritten(self, index: Size, text: Str) -> Block {
+  block = @blocks[index]
+  if text == block.text { return block }
+  is_typed = block.is_typed or block.depth() == 0
+  if is_bare(text) { return Block { text, is_typed } }
+  Block { text, kind: @kind_after_edit(index, text), is_chosen: block.is_chosen, is_typed }
+}
+
+// A kind is only guessed again if the edit has changed what the line itself looks like. The first
+// guess had the lines around it to go on, and so was the better one.
+fn Draft.kind_after_edit(self, index: Size, text: Str) -> Kind {
+  block = @blocks[index]
+  if block.is_chosen { return block.kind }
+  if block.kind.wraps and columns(block.text) > widest_to_unwrap { return flowing_kind(text) }
+
+  is_in_run = [index - 1, index + 1].any(near => @blocks.get(near)?.kind == block.kind)
+  if not block.kind.wraps and is_in_run { return block.kind }
+  if own_kind(text) == own_kind(block.text) { block.kind } else { own_kind(text) }
+}
+
+fn own_kind(line: Str) -> Kind {
+  if clue_in(line) is some(clue) { return clue.kind }
+  if has_columns(line) { :tabular } else { flowing_kind(line) }
+}

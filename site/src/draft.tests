@@ -1,0 +1,58 @@
+import ./helpers { draft_of, shown }
+
+fn deleted(marked: Str) -> Text {
+  var draft = draft_of(marked)
+  draft.delete_selection()
+  shown(draft)
+}
+
+fn kind_after_typing(marked: Str, text: Str) -> Kind {
+  var draft = draft_of(marked)
+  for char in text.chars { draft.insert("{char}") }
+
+  draft.block().kind
+}
+
+test "a paragraph rewraps around what's typed, and the cursor goes with it" {
+  var draft = draft_of("one ‸three four")
+  draft.insert("and two ")
+  expect shown(draft, width: 12) == "one and two\n‸three four"
+}
+
+test "a line is recognized as it's typed" {
+  expect kind_after_typing("‸", "Hello there") == :prose
+  expect kind_after_typing("‸", "- milk") == :item
+  expect kind_after_typing("‸", "-j8 is too many") == :prose
+  expect kind_after_typing("‸", "$ make") == :log
+  expect kind_after_typing("‸", "| a | b |") == :tabular
+}
+
+test "an edit doesn't unwrap a long paragraph, or wrap one line of a log" {
+  expect kind_after_typing("‸" + "word ".repeat(20), "$ ") == :prose
+  expect kind_after_typing("[1/2] cc\n‸[2/2] ld", "x") == :log
+  expect kind_after_typing("$ make\nKilled‸", " twice") == :log
+}
+
+test "deleting a line break joins two paragraphs" {
+  expect deleted("One.‸\n‸Two.") == "One.‸Two."
+  expect deleted("> One.‸\n‸> Two.") == "> One.‸ Two."
+  expect deleted("> One‸ more.\n>\n> And‸ two.") == "> One‸ two."
+}
+
+test "it doesn't join two speakers, or a paragraph and a pasted log" {
+  expect deleted("> Why?‸\n‸Because.") == "> Why?‸\nBecause."
+  expect deleted("Mine‸ own.\n> Not ‸yours.") == "Mine‸\n> yours."
+  expect deleted("Look:‸\n‸$ make") == "Look:‸\n$ make"
+}
+
+test "what's left of a quotation stays quoted" {
+  expect deleted("‸> > One. ‸Two.") == "> > ‸Two."
+  expect deleted("‸Hello.\n> One. ‸Two.") == "> ‸Two."
+  expect deleted("‸\n‸> One.") == "‸> One."
+}
+
+test "quote marks can be deleted on purpose, and so can everything" {
+  expect deleted("‸> ‸> One.") == "‸> One."
+  expect deleted("‸> One.\n$ make‸") == "‸"
+  expect deleted("> One.‸\n>‸") == "> One.‸"
+}

@@ -1,0 +1,22 @@
+import ./draft { Draft }
+import ./layout { lay_out }
+import ./reader { read_text }
+
+// Makes a draft whose cursor is at "‸", or whose selection lies between two of them. Each line of
+// `marked` has to be a block of its own.
+pub fn draft_of(marked: Str) -> Draft {
+  parts = marked.split_text("‸")
+  text = parts.join("")
+  blocks = read_text(text)
+  layout = lay_out(blocks, 1000)
+  expect layout.text == text
+  anchor = layout.spot_at(parts[0].size)
+  Draft { blocks, anchor, caret: layout.spot_at(text.size - parts[parts.size - 1].size) }
+}
+
+// A draft's text, with "‸" at its cursor.
+pub fn shown(draft: Draft, width: Int = 1000) -> Text {
+  layout = lay_out(draft.blocks, width)
+  at = layout.position(draft.caret)
+  "{layout.text[..at]}‸{layout.text[at..]}"
+}

@@ -49,3 +49,8 @@ pub spec fn message_wording(blocks: [Block]) -> List<(Int, List<u8>)> {
 pub spec fn fixed_lines(blocks: [Block]) -> List<Text> {
   blocks.filter(block => not block.kind.wraps).map(block => block.text)
 }
+
+pub proof fn wording_joins(a: [Block], b: [Block], c: [Block]) {
+  claim message_wording(a + b + c) == message_wording(a) + message_wording(b) + message_wording(c)
+  claim fixed_lines(a + b + c) == fixed_lines(a) + fixed_lines(b) + fixed_lines(c)
+}

@@ -1,0 +1,122 @@
+// What typing, Enter and pasting do at the cursor.
+import ./answer { open_answer }
+import ./block { Block }
+import ./draft { Draft }
+import ./gather { gather }
+import ./line { begins_item, body, first_word, is_bare, lead_size, margin, margin_size, quote }
+import ./reader { guess_roles, lines_of }
+import ./wrap { hang }
+
+// Puts `text` in place of the selection. If `answers` is true, it never goes inside a quotation.
+pub fn enter_text(edit draft: Draft, text: Str, answers: Bool) {
+  draft.delete_selection()
+  if text.is_empty() { return }
+  if answers and draft.block().is_quotation() {
+    open_answer(edit draft)
+
+    // A space or Enter only asks for the gap.
+    if text.is_blank() { return }
+  }
+
+  if text == "\n" {
+    break_line(edit draft)
+  } else if text.has('\n') or text.char_count() > 1 and draft.block().is_blank() {
+    paste(edit draft, text)
+  } else {
+    draft.insert(text)
+  }
+}
+
+fn break_line(edit draft: Draft) {
+  (index, offset, block) = (draft.caret.block, draft.caret.offset, copy draft.block())
+  line = block.text
+  is_item = block.kind == :item and begins_item(line)
+  if block.is_blank() and block.depth() > 0 or is_item and lead_size(line) == line.size {
+    // Enter on an empty item ends the list, and on an empty quoted line it ends the quotation.
+    ending = if is_item { quote(line) } else { "" }
+    draft.blocks[index] = draft.rewritten(index, ending)
+    draft.move_to(index, ending.size)
+  } else if offset <= margin_size(line) and not block.is_blank() {
+    draft.splice(index, index, [draft.rewritten(index, quote(line).trim_end())])
+    draft.move_to(index + 1, offset)
+  } else {
+    split_block(edit draft, new_lead(block, offset))
+  }
+}
+
+// What the line after a break begins with.
+fn new_lead(block: Block, offset: Size) -> Text {
+  line = block.text
+  if block.is_blank() or not block.kind.wraps { return quote(line) }
+  if block.kind != :item or not begins_item(line) or offset < lead_size(line) {
+    return margin(line)
+  }
+
+  "{margin(line)}{next_marker(first_word(body(line)))} "
+}
+
+const around_label = ascii_set("()[].")
+
+fn next_marker(marker: Str) -> Text {
+  label = marker.trim_chars(around_label)
+  if label.parse_digits(10) is some(number) { return marker.replace(label, "{number + 1}") }
+  if label.bytes is ['a'..='y'] { marker.replace(label, "{Char(label[0] + 1)}") } else { marker }
+}
+
+// Cuts a block in two at the cursor. Spaces stay with a paragraph's first half, so that deleting
+// the break puts it back as it was.
+fn split_block(edit draft: Draft, lead: Str) {
+  (index, line) = (draft.caret.block, copy draft.block().text)
+  rest = line[draft.caret.offset..]
+  tail = if draft.block().kind.wraps { rest.trim_start() } else { rest }
+  halves = [
+    draft.rewritten(index, line[..line.size - tail.size]),
+    draft.rewritten(index, lead + tail),
+  ]
+  draft.splice(index, index + 1, halves)
+  draft.move_to(index + 1, lead.size)
+}
+
+fn paste(edit draft: Draft, text: Str) {
+  (index, block) = (draft.caret.block, copy draft.block())
+
+  // What's pasted after a typed ">" is pasted as a quotation.
+  lead = if block.is_blank() and block.depth() > 0 { block.text[..] } else { "" }
+  var blocks = gather(guess_roles(lines_of(text).map(line => lead + line)))
+  if block.is_blank() {
+    draft.splice(index, index + 1, blocks)
+    draft.move_to(index + blocks.size - 1, blocks[blocks.size - 1].text.size)
+  } else if blocks is [only] and only.kind == :prose and only.depth() == 0 and block.kind.wraps {
+    draft.insert(only.text)
+  } else {
+    paste_between(edit draft, blocks)
+  }
+}
+
+// Pasted lines get lines of their own, so that a log's first and last don't run into a paragraph.
+fn paste_between(edit draft: Draft, take blocks: List<Block>) {
+  (index, offset, block) = (draft.caret.block, draft.caret.offset, copy draft.block())
+  (head, tail) = (block.text[..offset], block.text[offset..])
+  var above = List<Block>(), below = List<Block>()
+  if is_bare(head) {
+    below.push(block)
+  } else if tail.is_blank() {
+    above.push(block)
+  } else {
+    above.push(draft.rewritten(index, head))
+    below.push(draft.rewritten(index, hang(block.text, block.kind == :item) + tail.trim_start()))
+  }
+
+  // A line break at either end of what's pasted is the one that it would have been given anyway.
+  if not above.is_empty() and blocks[0].text.is_empty() { _ = blocks.remove(0) }
+  ends_line = not below.is_empty() and blocks.last()?.text == ""
+  if ends_line { blocks.truncate(blocks.size - 1) }
+
+  end = index + above.size + blocks.size
+  draft.splice(index, index + 1, above + blocks + below)
+  if ends_line {
+    draft.move_to(end, 0)
+  } else {
+    draft.move_to(end - 1, draft.blocks[end - 1].text.size)
+  }
+}

@@ -1,0 +1,59 @@
+import ./helpers { draft_of, shown }
+
+fn typed(marked: Str, keys: Str, answers: Bool = true) -> Text {
+  var draft = draft_of(marked)
+  for key in keys.chars { enter_text(edit draft, "{key}", answers) }
+
+  shown(draft)
+}
+
+fn pasted(marked: Str, text: Str) -> Text {
+  var draft = draft_of(marked)
+  enter_text(edit draft, text, true)
+  shown(draft)
+}
+
+test "typing in a quotation answers it" {
+  expect typed("> Is it up?‸ Why?", "No.") == "> Is it up?\n\nNo.‸\n\n> Why?"
+  expect typed("> Is it up?‸ Why?", each(" ", "\n")) == "> Is it up?\n\n‸\n\n> Why?"
+  expect typed("> One. ‸Two.‸ Three.", "No.") == "> One. \n\nNo.‸\n\n> Three."
+  expect typed("> Is it‸ up?", " [arm-03]", answers: false) == "> Is it [arm-03]‸ up?"
+}
+
+test "a quotation of the writer's own is typed like any other text" {
+  expect typed("‸", "> One.\nTwo.\n\nMine.") == "> One.\n> Two.\nMine.‸"
+  expect typed("‸One.", "> ") == "> ‸One."
+}
+
+test "Enter goes on with a list, and a second Enter ends it" {
+  expect typed("‸", "- a\nb\n\nDone") == "- a\n- b\nDone‸"
+  expect typed("  9. a‸", "\n") == "  9. a\n  10. ‸"
+  expect typed("(a) one‸ two", "\n") == "(a) one \n(b) ‸two"
+  expect typed("‸- a", "\n") == "\n‸- a"
+}
+
+test "Enter after a log starts a line of prose" {
+  var draft = draft_of("$ make\nKilled‸")
+  for key in "\nOh".chars { enter_text(edit draft, "{key}", true) }
+
+  expect draft.blocks.map(block => block.kind) == [:log, :log, :prose]
+}
+
+test "a log that's pasted into a paragraph gets lines of its own" {
+  expect pasted("See‸ here.", "$ make\n  Killed") == "See\n$ make\n  Killed‸\nhere."
+  expect pasted("See:‸", "\n$ make\n") == "See:\n$ make\n‸"
+  expect pasted("‸See.", "$ make\n") == "$ make\n‸See."
+  expect pasted("> A.‸ B.", "$ make") == "> A.\n\n$ make‸\n\n> B."
+}
+
+test "prose that's pasted into a paragraph becomes part of it" {
+  text = "the linker ran out of memory on the\nbuilders"
+  expect pasted("So ‸.", text) == "So the linker ran out of memory on the builders‸."
+}
+
+test "text that's pasted after a quote mark is quoted" {
+  var draft = draft_of("‸")
+  for text in [">", " ", "Hi,\n\nBye"] { enter_text(edit draft, text, true) }
+
+  expect shown(draft) == "> Hi,\n> \n> Bye‸"
+}

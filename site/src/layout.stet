@@ -1,6 +1,7 @@
 // Lays a message out at some width, as the text that's shown and sent, and maps places in the
 // message to positions in that text and back.
 import ./block { Block }
+import ./line { columns }
 import ./wording { looks_like_item, wording }
 import ./wrap { Row, covers, wrap }
 
@@ -122,7 +123,7 @@ fn size_of(rows: [Row]) -> Int {
   size
 }
 
-pub fn row_holding(rows: [Row], offset: Size) -> Size {
+fn row_holding(rows: [Row], offset: Size) -> Size {
   rows.find_where(row => offset <= row.to) else panic("the rows cover their line")
 }
 
@@ -140,4 +141,17 @@ pub fn Layout.spot_at(self, position: Int) -> Spot {
   }
 
   panic("the position is in the text")
+}
+
+// Where a spot is on the screen. Both count from 0.
+pub data Place { row: Int, column: Int }
+
+pub fn Layout.place(self, spot: Spot) -> Place {
+  rows = @blocks[spot.block].rows
+  index = row_holding(rows, spot.offset)
+  row = rows[index]
+  Place {
+    row: @blocks[..spot.block].sum(block => block.rows.size) + index,
+    column: columns(row.text[..row.hang_size() + spot.offset - row.from]),
+  }
 }

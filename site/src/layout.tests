@@ -13,6 +13,9 @@ test "a spot follows its word from one width to another" {
   expect lay_out(read_text(message), 12).position(three) == 12
 }
 
+expect lay_out(read_text(message), 12).place(Spot { block: 4, offset: 13 })
+  == Place { row: 6, column: 4 }
+
 test "a position in a later row's margin is at the start of its words" {
   expect lay_out(read_text(message), 12).spot_at(each(10, 11, 12)) == Spot { block: 0, offset: 10 }
 }

@@ -1,5 +1,6 @@
 // The message as it's shown, in color and with its margin marks.
 import ./editor
+import ./field { Field }
 import ./marks { Mark }
 import ./ruler { Ruler }
 import ./sections { Ink, Section, section }
@@ -7,7 +8,8 @@ import ./sections { Ink, Section, section }
 pub view Sheet() {
   <div class="scroller" style.--columns="{editor.width}">
     <Ruler/>
-    <div class="sheet">
+    <div class="sheet" class.is-composing={field.composition is not none}>
+      <Field/>
       for index, span in editor.section_spans key index {
         <Passage passage={section(editor.blocks, editor.laid_out, span)}/>
       }

@@ -31,6 +31,48 @@
   pointer-events: none;
 }
 
+.sheet textarea {
+  position: absolute;
+  inset: 0 0 0 calc(var(--gutter) - 12px);
+  z-index: 1;
+  width: calc(100% - var(--gutter) + 12px);
+  max-width: none;
+  height: 100%;
+  max-height: none;
+  padding: 14px 0 0 12px;
+  overflow: hidden;
+  border: 0;
+  border-radius: 0;
+  outline: 0;
+  background: none;
+  box-shadow: none;
+  color: transparent;
+  caret-color: var(--ink);
+  font: inherit;
+  field-sizing: fixed;
+  white-space: pre;
+  resize: none;
+}
+
+.sheet textarea::selection { background: light-dark(#1f6f6b33, #72cfc440) }
+
+#cursor {
+  position: absolute;
+  top: calc(14px + var(--cursor-row) * var(--row));
+  left: calc(var(--gutter) + var(--cursor-column) * 1ch - 1px);
+  z-index: 1;
+  width: 2px;
+  height: var(--row);
+  background: var(--stop);
+  pointer-events: none;
+}
+
+textarea:focus + #cursor { opacity: 0 }
+
+/* The sheet doesn't know of a word that's being composed, so the field shows its own text. */
+.is-composing textarea { color: var(--ink) }
+.is-composing .line { visibility: hidden }
+
 .passage { position: relative }
 .line { height: var(--row); white-space: pre }
 .level-1 { color: var(--level-1) }

@@ -1,0 +1,32 @@
+// The browser edits the wrapped text. This works out what it did, and does that to the message.
+import ./draft { Draft }
+import ./layout { Layout }
+import ./typing { enter_text }
+
+// The bytes `from..to` were replaced by `text`.
+pub data Change { from: Int, to: Int, text: Text }
+
+// Comparing the texts isn't enough, since an "l" typed into "hello" might be any of three. So the
+// change is taken to start no later than the old selection did, and to end at the new cursor.
+pub fn change_between(before: Str, after: Str, selection_start: Size, cursor: Size) -> Change {
+  claim before.bytes[..result.from] + result.text.bytes + before.bytes[result.to..] == after.bytes
+
+  kept_end = before.common_suffix(after[after.first_bytes(cursor).size..]).size
+  (old_part, new_part) = (before[..before.size - kept_end], after[..after.size - kept_end])
+  from = old_part.first_bytes(selection_start).common_prefix(new_part).size
+  Change { from, to: old_part.size, text: new_part[from..] }
+}
+
+// `layout` is the draft's, from before the change.
+pub fn apply(edit draft: Draft, layout: Layout, change: Change, is_backspace: Bool, answers: Bool) {
+  draft.anchor = layout.spot_at(change.from)
+  draft.caret = layout.spot_at(change.to)
+
+  // A later row's margin isn't part of the paragraph, so Backspace there deletes the space that the
+  // row was broken at.
+  if is_backspace and change.from < change.to and draft.anchor == draft.caret {
+    draft.anchor.offset -= 1
+  }
+
+  enter_text(edit draft, change.text, answers)
+}

@@ -1,0 +1,96 @@
+// The textarea that takes the typing. It lies over the sheet, and its own text is transparent, so
+// the browser does the cursor, the selection and the input methods, and the sheet does the colors.
+import browser
+import ./editor
+
+pub const field_id = "message"
+
+// While an input method is composing a word, the field has to be left as the browser has it.
+pub var composition: Text? = none
+
+// Where the selection began before the edit that's under way.
+var selection_start: Size = 0
+
+pub view Field() {
+  <textarea
+    id={field_id}
+    aria-label="Message"
+    placeholder="Write here, or paste a ragged thread or a log."
+    wrap="off"
+    spellcheck="false"
+    autocapitalize="off"
+    value={@composition else editor.laid_out.text}
+    on.mount={document.on_selectionchange(_ => read_selection())}
+    on.beforeinput={before_input(event)}
+    on.input={take_input(event, value)}
+    on.compositionend={finish_composing()}
+    on.dragstart.prevent={}
+  ></textarea>
+
+  // This stands in for the cursor while the focus is elsewhere, and is what gets scrolled to.
+  <span
+    id="cursor"
+    style.--cursor-row="{editor.cursor_place.row}"
+    style.--cursor-column="{editor.cursor_place.column}"
+  ></span>
+}
+
+fn field() -> HTMLTextAreaElement? {
+  document.get_element_by_id(field_id)?.as<HTMLTextAreaElement>()
+}
+
+fn before_input(event: TextEvent) {
+  if @composition is none and event.selection is some((start, _)) { @selection_start = start }
+}
+
+fn take_input(event: TextEvent, text: Str) {
+  if event.is_composing {
+    @composition = text
+    return
+  }
+
+  @composition = none
+  editor.take_input(text, @selection_start, event.selection?.1 else text.size, event.input_type)
+}
+
+fn finish_composing() {
+  text = @composition.take() else return
+  element = field() else return
+  editor.take_input(text, @selection_start, to_bytes(text, element.selection_end), "insertText")
+}
+
+fn read_selection() {
+  element = field() else return
+  text = editor.laid_out.text
+  if element.value != text { return }
+  (start, end) = (to_bytes(text, element.selection_start), to_bytes(text, element.selection_end))
+  if element.selection_direction == :backward {
+    editor.select(end, start)
+  } else {
+    editor.select(start, end)
+  }
+}
+
+// Giving a textarea new text puts its cursor at the end, so it has to be put back.
+task write_selection {
+  restart on editor.revision
+
+  await next_draw()
+  element = field() else return
+  layout = editor.laid_out
+  anchor = to_units(layout.text, layout.position(editor.draft.anchor))
+  caret = to_units(layout.text, layout.position(editor.draft.caret))
+  element.set_selection_range(
+    min(anchor, caret),
+    max(anchor, caret),
+    direction: if caret < anchor { :backward } else { :forward },
+  )
+  if editor.revision > 0 and document.active_element?.id == field_id {
+    Window.scroll_into_view("cursor")
+  }
+}
+
+// The browser counts in UTF-16 units, and Stet counts in bytes.
+fn to_bytes(text: Str, units: Int) -> Size { String.slice(text, 0, units).size }
+
+fn to_units(text: Str, bytes: Int) -> Int { text.first_bytes(bytes).utf16_size() }

@@ -1,0 +1,64 @@
+import test_tabs { css }
+import ./page_helpers { open_with, press_times, write }
+
+with test_tabs
+
+test "typing in the middle of a quotation splits it for an answer" {
+  tab = open_with("> Is it up? Why not?")
+  press_times(tab, "left", 9)
+  write(tab, "No.")
+  expect tab.value("Message") == "> Is it up?\n\nNo.\n\n> Why not?"
+  expect tab.texts(css(".line.level-1")) == ["> Is it up?", "> Why not?"]
+}
+
+test "the cursor stays with its word as that moves down a row and back" {
+  tab = open_with("Café 🙂 builders are all out of")
+  tab.type("Width in columns", "30")
+  tab.focus("Message")
+  press_times(tab, "left", 1)
+  write(tab, "xy")
+  expect tab.value("Message") == "Café 🙂 builders are all out\noxyf"
+  press_times(tab, "backspace", 3)
+  write(tab, "i")
+  expect tab.value("Message") == "Café 🙂 builders are all out\nif"
+  tab.press("backspace")
+  expect tab.value("Message") == "Café 🙂 builders are all out f"
+}
+
+test "the cursor stays beside its character when the width changes" {
+  tab = open_with("The linker ran out of memory on all of the builders")
+  press_times(tab, "left", 8)
+  tab.type("Width in columns", "30")
+  tab.focus("Message")
+  write(tab, "arm ")
+  expect tab.value("Message") == "The linker ran out of memory\non all of the arm builders"
+}
+
+test "a list is typed with hanging rows" {
+  tab = open_with("1. Drain the queue on each builder")
+  tab.type("Width in columns", "30")
+  tab.focus("Message")
+  write(tab, "\nWait\n\nOK")
+  expect tab.value("Message") == "1. Drain the queue on each\n   builder\n2. Wait\nOK"
+}
+
+test "Backspace can't run an answer into the quotation above it" {
+  tab = open_with("> Why?\nBecause.")
+  tab.press("home")
+  tab.press("backspace")
+  expect tab.value("Message") == "> Why?\nBecause."
+  tab.press("backspace")
+  expect tab.value("Message") == "> Why\nBecause."
+}
+
+test "the text that's typed lies exactly over the text that's drawn" {
+  tab = open_with("> one\n\n$ make " + "all ".repeat(60))
+  (field, line) = (tab.bounding_box("Message"), tab.bounding_boxes(css(".line"))[0])
+  expect field.x + 12.0 == line.x and field.y + 14.0 == line.y
+  expect not tab.overflows_horizontally("Message")
+}
+
+test "a long paste scrolls to the cursor" {
+  tab = open_with("[1/2] cc\n".repeat(100) + "[2/2] ld")
+  expect 0.0 < tab.bounding_box(css(".line", text: "[2/2] ld")).y < 780.0
+}

@@ -1,0 +1,91 @@
+// What the margin marks do. Each of these makes some blocks again from the lines that they came
+// from, and keeps the cursor beside its character.
+import ./block { Block, Kind }
+import ./draft { Draft }
+import ./gather { Guess, Role, gather }
+import ./layout { Spot, rows_of }
+import ./line { begins_item, indent, margin_size }
+import ./reader { guess_roles }
+import ./sections { Span }
+
+pub type Ruling = treat_as(Kind) | guess_again | unjoin | join_above
+
+pub fn overrule(edit draft: Draft, span: Span, ruling: Ruling, width: Int) {
+  whole = if ruling == :join_above { Span { first: span.first - 1, end: span.end } } else { span }
+  old_blocks = draft.blocks[whole.first..whole.end].list()
+  var blocks = remade(old_blocks, ruling, width)
+  for edit block in blocks {
+    block.is_typed = old_blocks[0].is_typed
+    block.is_chosen = ruling is :treat_as(_)
+  }
+
+  draft.anchor = carried(draft.anchor, whole, old_blocks, blocks)
+  draft.caret = carried(draft.caret, whole, old_blocks, blocks)
+  draft.splice(whole.first, whole.end, blocks)
+}
+
+// A paragraph can join a deeper one, which is how to mend a scrap that wasn't noticed.
+pub fn can_join_above(blocks: [Block], index: Size) -> Bool {
+  index > 0
+    and blocks[index - 1..index + 1].all(block => block.kind.wraps and not block.is_blank())
+    and blocks[index].depth() <= blocks[index - 1].depth()
+}
+
+// A block's lines as they were pasted, or as they're shown if it has been edited since.
+pub fn source_lines(block: Block, width: Int) -> List<Text> {
+  if block.pasted.is_empty() { rows_of(block, width).map(row => row.text) } else { block.pasted }
+}
+
+fn remade(blocks: [Block], ruling: Ruling, width: Int) -> List<Block> {
+  first = blocks[0]
+  lines = blocks.flat_map(block => source_lines(block, width))
+  var guesses = List<Guess>()
+  for index, line in lines {
+    role: Role = match ruling {
+      :guess_again => return gather(guess_roles(lines))
+      :treat_as(kind) if kind.wraps and first.kind.wraps => return [Block { ..first, kind }]
+      :treat_as(kind) => role_as(kind, lines[..index], line)
+      :unjoin => :begins(if index == 0 { first.kind } else { :prose })
+      :join_above => if index == 0 { :begins(first.kind) } else { :mends }
+    }
+
+    guesses.push(Guess { line, role })
+  }
+
+  gather(guesses)
+}
+
+fn role_as(kind: Kind, above: [Text], line: Str) -> Role {
+  if not kind.wraps or above.is_empty() { return :begins(kind) }
+  is_next_item = kind == :item and indent(line) <= indent(above[0])
+  if is_next_item or begins_item(line) { :begins(:item) } else { :continues }
+}
+
+// Where a spot is once `old_blocks` have become `blocks`. They have the same words, so it's found
+// by counting the bytes of those, which here are called ink.
+fn carried(spot: Spot, span: Span, old_blocks: [Block], blocks: [Block]) -> Spot {
+  if spot.block < span.first { return spot }
+  if spot.block >= span.end {
+    return Spot { ..spot, block: spot.block + blocks.size - old_blocks.size }
+  }
+
+  local = Spot { ..spot, block: spot.block - span.first }
+  old_ink = ink(old_blocks)
+  passed = old_ink.count(place => place < local)
+
+  // A cursor in a gap stays with the word before it.
+  is_before_ink = passed == 0 or old_ink.get(passed) == local
+  found = ink(blocks)[if is_before_ink { passed } else { passed - 1 }]
+  Spot { block: span.first + found.block, offset: found.offset + Int(not is_before_ink) }
+}
+
+fn ink(blocks: [Block]) -> List<Spot> {
+  var spots = List<Spot>()
+  for index, block in blocks {
+    for offset in margin_size(block.text)..block.text.size {
+      if not block.text[offset].is_space() { spots.push(Spot { block: index, offset }) }
+    }
+  }
+
+  spots
+}

@@ -57,3 +57,6 @@ body { background: var(--desk) }
   background: var(--paper);
   box-shadow: 0 1px 2px #0000000f, 0 10px 30px -12px #00000026;
 }
+
+.toolbar, .status-bar { display: flex; align-items: center; gap: .25rem; padding: .3rem .6rem }
+.toolbar { border-bottom: 1px solid var(--rule) }

@@ -1,13 +1,26 @@
+import widgets/shortcuts
+import widgets/tooltips
+import ./commands
 import ./sheet { Sheet }
+import ./toolbar { Toolbar }
 
 view Page() {
-  <div class="app">
+  var listener = shortcuts.Listener()
+
+  <div
+    class="app"
+    on.keydown={if @listener.press(event, commands.list) is some(id) { commands.run(id) }}
+  >
     <header class="masthead">
       <span class="logo" aria-hidden="true">">¶"</span>
       <hgroup><h1>"Rewrap"</h1><p>"Plain text mail that stays tidy as you type"</p></hgroup>
     </header>
     <main class="desk">
-      <section class="paper" aria-label="Editor"><Sheet/></section>
+      <section class="paper" aria-label="Editor">
+        <Toolbar/>
+        <Sheet/>
+      </section>
     </main>
+    <tooltips.Tooltips/>
   </div>
 }

@@ -1,7 +1,8 @@
 // The message that's being written, and all that can be done to it.
+import extra/undo
 import ./change { apply, change_between }
 import ./draft { Draft }
-import ./layout { lay_out }
+import ./layout { Spot, lay_out }
 import ./reader { read_text }
 import ./samples
 import ./sections { spans }
@@ -13,6 +14,12 @@ pub type Width = Int where narrowest <= it <= widest
 
 pub var draft = Draft(read_text(samples.thread))
 pub var width: Width = 72
+pub var history = undo.History<Draft>.new(max_steps: 300)
+
+// Keys that do the same thing, each where the last left off, are undone together.
+data Burst { input_type: Text, caret: Spot }
+
+var burst: Burst? = none
 
 // This goes up whenever the field's selection has to be set from the draft's.
 pub var revision = 0
@@ -37,8 +44,40 @@ pub fn select(anchor: Int, caret: Int) {
 // The person has edited the field, which now holds `text`. `input_type` is the browser's name for
 // what they did.
 pub fn take_input(text: Str, selection_start: Size, cursor: Size, input_type: Str) {
-  layout = copy @laid_out
-  change = change_between(layout.text, text, selection_start, cursor)
-  apply(edit @draft, layout, change, input_type.ends_with("Backward"), true)
+  change = change_between(@laid_out.text, text, selection_start, cursor)
+  is_key = input_type is "insertText" | "deleteContentBackward" | "deleteContentForward"
+  goes_on = is_key
+    and @draft.anchor == @draft.caret
+    and @burst == Burst { input_type, caret: @draft.caret }
+
+  var next = @draft
+  apply(edit next, @laid_out, change, input_type.ends_with("Backward"), true)
+  is_changed = next.blocks != @draft.blocks
+  commit(next, is_new_step: not goes_on)
+
+  // Each word is a step of its own.
+  if is_changed and not change.text.ends_with(" ") {
+    @burst = Burst { input_type, caret: @draft.caret }
+  }
+}
+
+fn commit(take next: Draft, is_new_step: Bool = true) {
+  if is_new_step and next.blocks != @draft.blocks { @history.record(@draft) }
+  @draft = next
+  settle()
+}
+
+fn settle() {
+  @burst = none
   @revision += 1
+}
+
+pub fn go_back() {
+  @history.undo(edit @draft)
+  settle()
+}
+
+pub fn go_forward() {
+  @history.redo(edit @draft)
+  settle()
 }

@@ -1,9 +1,10 @@
 // The textarea that takes the typing. It lies over the sheet, and its own text is transparent, so
 // the browser does the cursor, the selection and the input methods, and the sheet does the colors.
 import browser
+import widgets/shortcuts
 import ./editor
 
-pub const field_id = "message"
+const field_id = "message"
 
 // While an input method is composing a word, the field has to be left as the browser has it.
 pub var composition: Text? = none
@@ -21,6 +22,7 @@ pub view Field() {
     autocapitalize="off"
     value={@composition else editor.laid_out.text}
     on.mount={document.on_selectionchange(_ => read_selection())}
+    on.keydown={undo_keys(event)}
     on.beforeinput={before_input(event)}
     on.input={take_input(event, value)}
     on.compositionend={finish_composing()}
@@ -39,7 +41,24 @@ fn field() -> HTMLTextAreaElement? {
   document.get_element_by_id(field_id)?.as<HTMLTextAreaElement>()
 }
 
+// The browser's own Undo knows nothing of rewrapping, so the editor's takes its place.
+fn undo_keys(event: KeyEvent) {
+  match shortcuts.keys_of(event) else "" {
+    "mod+z" => editor.go_back()
+    "mod+shift+z" | "mod+y" => editor.go_forward()
+    else => return
+  }
+
+  event.prevent_default()
+  event.stop_propagation()
+}
+
 fn before_input(event: TextEvent) {
+  if event.input_type.starts_with("history") {
+    event.prevent_default()
+    if event.input_type == "historyUndo" { editor.go_back() } else { editor.go_forward() }
+  }
+
   if @composition is none and event.selection is some((start, _)) { @selection_start = start }
 }
 
@@ -89,6 +108,8 @@ task write_selection {
     Window.scroll_into_view("cursor")
   }
 }
+
+pub fn focus() { Window.focus(field_id) }
 
 // The browser counts in UTF-16 units, and Stet counts in bytes.
 fn to_bytes(text: Str, units: Int) -> Size { String.slice(text, 0, units).size }

@@ -1,0 +1,32 @@
+import test_tabs { open_tab }
+import ./page_helpers { open_with, press_times, write }
+
+with test_tabs
+
+test "typing is undone a word at a time, and can be redone" {
+  tab = open_with("Hi.")
+  write(tab, " one two")
+  tab.press("ctrl+z")
+  expect tab.value("Message") == "Hi. one "
+  tab.click("Undo")
+  expect tab.value("Message") == "Hi. "
+  press_times(tab, "ctrl+shift+z", 3)
+  expect tab.value("Message") == "Hi. one two" and tab.is_disabled("Redo")
+}
+
+test "Undo closes an answer's gap, and puts the cursor back in the quotation" {
+  tab = open_with("> Is it up? Why not?")
+  press_times(tab, "left", 9)
+  write(tab, "No")
+  tab.press("ctrl+z")
+  expect tab.value("Message") == "> Is it up? Why not?"
+  tab.press("backspace")
+  expect tab.value("Message") == "> Is it up Why not?"
+}
+
+test "there's nothing to undo at first, and trying does no harm" {
+  tab = open_tab("/")
+  text = tab.value("Message")
+  tab.press_in("Message", "ctrl+z")
+  expect tab.is_disabled("Undo") and tab.value("Message") == text
+}

@@ -60,3 +60,9 @@ body { background: var(--desk) }
 
 .toolbar, .status-bar { display: flex; align-items: center; gap: .25rem; padding: .3rem .6rem }
 .toolbar { border-bottom: 1px solid var(--rule) }
+.status-bar { gap: 1rem; border-top: 1px solid var(--rule); color: var(--muted-foreground); font-size: .87rem }
+.status-bar .place { margin: 0 .5rem 0 auto; font-variant-numeric: tabular-nums }
+
+.mark-menu { width: 18rem }
+.mark-menu p { margin: 0; padding: .4rem .6rem .5rem; color: var(--muted-foreground); font-size: .87rem }
+[role=menu] small { margin-left: auto; padding-left: 1rem; color: var(--muted-foreground) }

@@ -1,7 +1,9 @@
 import widgets/shortcuts
 import widgets/tooltips
 import ./commands
+import ./marks { MarkMenu }
 import ./sheet { Sheet }
+import ./status { StatusBar }
 import ./toolbar { Toolbar }
 
 view Page() {
@@ -19,8 +21,10 @@ view Page() {
       <section class="paper" aria-label="Editor">
         <Toolbar/>
         <Sheet/>
+        <StatusBar/>
       </section>
     </main>
+    <MarkMenu/>
     <tooltips.Tooltips/>
   </div>
 }

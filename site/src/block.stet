@@ -4,12 +4,12 @@ import json { Json }
 import ./line { begins_item, depth, is_bare }
 import ./wording { wording }
 
-pub table Kind | label: Str    | wraps: Bool {
-  prose        | "Prose"       | true
-  item         | "List item"   | true
-  tabular      | "Table"       | false
-  log          | "Log or code" | false
-  signature    | "Signature"   | false
+pub table Kind | label: Str    | wraps: Bool | treatment: Str {
+  prose        | "Prose"       | true        | "rewrapped"
+  item         | "List item"   | true        | "hanging"
+  tabular      | "Table"       | false       | "kept as is"
+  log          | "Log or code" | false       | "kept as is"
+  signature    | "Signature"   | false       | "kept as is"
 }
 
 Kind is Json

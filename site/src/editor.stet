@@ -3,9 +3,10 @@ import extra/undo
 import ./change { apply, change_between }
 import ./draft { Draft }
 import ./layout { Spot, lay_out }
+import ./overrule { Ruling, overrule }
 import ./reader { read_text }
 import ./samples
-import ./sections { spans }
+import ./sections { Span, spans }
 
 pub const narrowest = 30
 pub const widest = 96
@@ -28,6 +29,10 @@ pub var revision = 0
 pub live blocks = @draft.blocks
 pub live laid_out = lay_out(@blocks, @width)
 pub live section_spans = spans(@blocks)
+
+pub live cursor_span = @section_spans.first_where(span => span.has(@draft.caret.block))
+  else panic("every block is in a section")
+
 pub live cursor_place = @laid_out.place(@draft.caret)
 
 pub fn set_width(columns: Width) {
@@ -59,6 +64,12 @@ pub fn take_input(text: Str, selection_start: Size, cursor: Size, input_type: St
   if is_changed and not change.text.ends_with(" ") {
     @burst = Burst { input_type, caret: @draft.caret }
   }
+}
+
+pub fn rule(span: Span, ruling: Ruling) {
+  var next = @draft
+  overrule(edit next, span, ruling, @width)
+  commit(next)
 }
 
 fn commit(take next: Draft, is_new_step: Bool = true) {

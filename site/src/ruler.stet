@@ -3,7 +3,7 @@ import ./editor { narrowest, widest }
 
 pub view Ruler() {
   <div class="ruler" style.--narrowest="{narrowest}" style.--widest="{widest}">
-    for column in 10..widest by 10 {
+    for column in 10..widest by 10 if (column - editor.width).abs() > 3 {
       <span class="numeral" style.--at="{column}" aria-hidden="true">"{column}"</span>
     }
     <input

@@ -1,6 +1,7 @@
 // What the sheet draws. A section is what one margin mark stands for: a paragraph, a list item, or
 // a run of lines that aren't wrapped.
 import ./block { Block, Kind }
+import ./clues { clue_in }
 import ./layout { Layout }
 import ./line { body, depth, lead_size, margin_size }
 import ./wrap { Row }
@@ -50,6 +51,25 @@ pub fn section(blocks: [Block], layout: Layout, span: Span) -> Section {
     is_mended: first.is_mended(),
     is_chosen: blocks[span.first..span.end].any(block => block.is_chosen),
     rows,
+  }
+}
+
+// Why a section's blocks are treated as they are.
+pub fn reason(blocks: [Block]) -> Text {
+  first = blocks[0]
+  if blocks.any(block => block.is_chosen) { return "You chose this." }
+  if first.is_mended() {
+    return "The highlighted words had lost quote marks, and were put back."
+  }
+
+  clue =
+    blocks.filter_map(block => clue_in(block.text)).first_where(found => found.kind == first.kind)
+  if clue is some(found) { return found.reason }
+  match first.kind {
+    :prose => "It reads as ordinary writing."
+    :item => "It begins with a bullet or a number."
+    :tabular => "Its words line up in columns."
+    :log | :signature => "It’s set out like one, or goes on from one."
   }
 }
 

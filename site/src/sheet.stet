@@ -11,15 +11,26 @@ pub view Sheet() {
     <div class="sheet" class.is-composing={field.composition is not none}>
       <Field/>
       for index, span in editor.section_spans key index {
-        <Passage passage={section(editor.blocks, editor.laid_out, span)}/>
+        <Passage
+          passage={section(editor.blocks, editor.laid_out, span)}
+          is_current={span == editor.cursor_span}
+          on.mark={marks.open_at_pointer(span, value)}
+        />
       }
     </div>
   </div>
 }
 
-view Passage(passage: Section) {
-  <div class="passage" data-kind={passage.kind?.name} class.is-mended={passage.is_mended}>
-    if passage.kind is some(kind) { <Mark kind={kind} is_mended={passage.is_mended}/> }
+view Passage(passage: Section, is_current: Bool, on.mark: PointerEvent) {
+  <div
+    class="passage"
+    data-kind={passage.kind?.name}
+    class.is-mended={passage.is_mended}
+    class.is-current={is_current}
+  >
+    if passage.kind is some(kind) {
+      <Mark kind={kind} passage={passage} on.click={on.mark(value)}/>
+    }
     for index, row in passage.rows key index {
       <div class="line level-{hue(row.depth)}" aria-hidden="true">
         for at, piece in row.pieces key at {

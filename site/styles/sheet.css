@@ -95,10 +95,24 @@ textarea:focus + #cursor { opacity: 0 }
   align-items: start;
   justify-content: center;
   width: calc(var(--gutter) - 28px);
-  padding-top: 3px;
+  height: auto;
+  min-height: 0;
+  padding: 3px 0 0;
   border-right: 2px solid var(--rule);
   border-radius: 5px 0 0 5px;
   color: var(--muted-foreground);
+}
+
+.mark:hover { background: var(--fixed); color: var(--ink) }
+.is-current .mark { border-color: var(--ink); color: var(--ink) }
+
+/* A dot shows that the writer has overruled the guess. */
+.mark.is-chosen::after {
+  content: "";
+  position: absolute;
+  inset: 2px 2px auto auto;
+  border: 2.5px solid var(--stop);
+  border-radius: 50%;
 }
 
 .mark svg { width: 14px; height: 14px }

@@ -60,6 +60,8 @@ body { background: var(--desk) }
 
 .toolbar, .status-bar { display: flex; align-items: center; gap: .25rem; padding: .3rem .6rem }
 .toolbar { border-bottom: 1px solid var(--rule) }
+.toolbar label { margin: 0 .5rem 0 auto; font-size: .87rem; white-space: nowrap }
+.divider { height: 1.1rem; margin: 0 .3rem; border-left: 1px solid var(--rule) }
 .status-bar { gap: 1rem; border-top: 1px solid var(--rule); color: var(--muted-foreground); font-size: .87rem }
 .status-bar .place { margin: 0 .5rem 0 auto; font-variant-numeric: tabular-nums }
 

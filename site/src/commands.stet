@@ -3,11 +3,15 @@ import widgets/shortcuts { Command, Keys }
 import ./editor
 import ./field
 import ./marks
+import ./quoting { selected_span }
 
 pub table Deed | label: Str                | keys: Keys {
   undo         | "Undo"                    | "mod+z"
   redo         | "Redo"                    | "mod+shift+z"
   overrule     | "Overrule the guess here" | "mod+."
+  quote        | "Quote"                   | "mod+]"
+  unquote      | "Unquote"                 | "mod+["
+  reply        | "Quote all to reply"      | ""
 }
 
 pub live list = Deed.all
@@ -19,7 +23,14 @@ pub fn is_possible(deed: Deed) -> Bool {
     :undo => editor.history.can_undo()
     :redo => editor.history.can_redo()
     :overrule => not editor.draft.block().is_blank()
+    :quote | :reply => not editor.is_empty
+    :unquote => has_quoted_selection()
   }
+}
+
+fn has_quoted_selection() -> Bool {
+  span = selected_span(editor.draft)
+  editor.blocks[span.first..span.end].any(block => block.depth() > 0)
 }
 
 pub fn run(deed: Deed) {
@@ -27,6 +38,9 @@ pub fn run(deed: Deed) {
     :undo => editor.go_back()
     :redo => editor.go_forward()
     :overrule => return marks.open_at_cursor()
+    :quote => editor.requote(:deeper)
+    :unquote => editor.requote(:shallower)
+    :reply => editor.reply()
   }
 
   field.focus()

@@ -4,6 +4,7 @@ import ./change { apply, change_between }
 import ./draft { Draft }
 import ./layout { Spot, lay_out }
 import ./overrule { Ruling, overrule }
+import ./quoting { Direction, reply_to, requote_selection }
 import ./reader { read_text }
 import ./samples
 import ./sections { Span, spans }
@@ -15,6 +16,10 @@ pub type Width = Int where narrowest <= it <= widest
 
 pub var draft = Draft(read_text(samples.thread))
 pub var width: Width = 72
+
+// Whether typing in a quotation splits it. If not, it edits the quotation.
+pub var answers = true
+
 pub var history = undo.History<Draft>.new(max_steps: 300)
 
 // Keys that do the same thing, each where the last left off, are undone together.
@@ -33,6 +38,7 @@ pub live section_spans = spans(@blocks)
 pub live cursor_span = @section_spans.first_where(span => span.has(@draft.caret.block))
   else panic("every block is in a section")
 
+pub live is_empty = @laid_out.text.is_blank()
 pub live cursor_place = @laid_out.place(@draft.caret)
 
 pub fn set_width(columns: Width) {
@@ -56,7 +62,7 @@ pub fn take_input(text: Str, selection_start: Size, cursor: Size, input_type: St
     and @burst == Burst { input_type, caret: @draft.caret }
 
   var next = @draft
-  apply(edit next, @laid_out, change, input_type.ends_with("Backward"), true)
+  apply(edit next, @laid_out, change, input_type.ends_with("Backward"), @answers)
   is_changed = next.blocks != @draft.blocks
   commit(next, is_new_step: not goes_on)
 
@@ -71,6 +77,16 @@ pub fn rule(span: Span, ruling: Ruling) {
   overrule(edit next, span, ruling, @width)
   commit(next)
 }
+
+pub fn requote(direction: Direction) {
+  var next = @draft
+  requote_selection(edit next, direction)
+  commit(next)
+}
+
+pub fn reply() { commit(reply_to(@draft.blocks)) }
+
+pub fn set_answers(is_on: Bool) { @answers = is_on }
 
 fn commit(take next: Draft, is_new_step: Bool = true) {
   if is_new_step and next.blocks != @draft.blocks { @history.record(@draft) }

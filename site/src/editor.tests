@@ -30,3 +30,27 @@ test "there's nothing to undo at first, and trying does no harm" {
   tab.press_in("Message", "ctrl+z")
   expect tab.is_disabled("Undo") and tab.value("Message") == text
 }
+
+test "a message is quoted whole, and the reply goes below it" {
+  tab = open_with("Is it up?\n\n> $ make\n")
+  tab.click("Quote all to reply")
+  write(tab, "Yes.")
+  expect tab.value("Message") == "> Is it up?\n>\n> > $ make\n\nYes."
+}
+
+test "a paragraph is quoted and unquoted by keys, but not past no depth" {
+  tab = open_with("Hi.")
+  press_times(tab, "ctrl+]", 2)
+  expect tab.value("Message") == "> > Hi."
+  press_times(tab, "ctrl+[", 3)
+  expect tab.value("Message") == "Hi." and tab.is_disabled("Unquote")
+}
+
+test "with splitting turned off, typing edits a quotation" {
+  tab = open_with("> Is it up?")
+  press_times(tab, "left", 4)
+  tab.click("Typing splits quotes")
+  tab.focus("Message")
+  write(tab, " [arm]")
+  expect tab.value("Message") == "> Is it [arm] up?"
+}

@@ -1,0 +1,58 @@
+// Adds and removes a level of quotation, when the writer asks for that.
+import ./block { Block }
+import ./draft { Draft }
+import ./layout { Spot }
+import ./line { depth }
+import ./sections { Span }
+
+pub type Direction = deeper | shallower
+
+// The blocks that the selection touches. It doesn't touch one that it only reaches the start of.
+pub fn selected_span(draft: Draft) -> Span {
+  (from, to) = draft.selection()
+  Span {
+    first: from.block,
+    end: if to.offset == 0 and from.block < to.block { to.block } else { to.block + 1 },
+  }
+}
+
+pub fn requote_selection(edit draft: Draft, direction: Direction) {
+  span = selected_span(draft)
+  for index in span.first..span.end {
+    block = requoted(draft.blocks[index], direction)
+    growth = block.text.size - draft.blocks[index].text.size
+    draft.anchor = shifted(draft.anchor, index, growth)
+    draft.caret = shifted(draft.caret, index, growth)
+    draft.blocks[index] = block
+  }
+}
+
+// The whole message as a quotation, with the cursor below it.
+pub fn reply_to(blocks: [Block]) -> Draft {
+  end = (blocks.find_last_where(block => not block.text.is_blank()) else -1) + 1
+  quoted = blocks[..end].map(block => requoted(block, :deeper))
+  Draft(quoted + [Block { text: "" }, Block { text: "" }])
+}
+
+fn requoted(block: Block, direction: Direction) -> Block {
+  Block {
+    ..block,
+    text: requoted_line(block.text, direction),
+    pasted: block.pasted.map(line => requoted_line(line, direction)),
+    is_typed: block.is_typed and block.depth() > 0,
+  }
+}
+
+fn requoted_line(line: Str, direction: Direction) -> Text {
+  if direction == :deeper {
+    return if line.is_empty() { ">" } else { "> {line}" }
+  }
+
+  if depth(line) == 0 { return line }
+  rest = line.cut('>').1 else panic("a line with some depth has a quote mark")
+  rest.trim_prefix(" ")
+}
+
+fn shifted(spot: Spot, index: Size, growth: Int) -> Spot {
+  if spot.block == index { Spot { ..spot, offset: max(spot.offset + growth, 0) } } else { spot }
+}

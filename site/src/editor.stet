@@ -1,4 +1,5 @@
 // The message that's being written, and all that can be done to it.
+import storage
 import extra/undo
 import ./change { apply, change_between }
 import ./draft { Draft }
@@ -7,15 +8,13 @@ import ./overrule { Ruling, overrule }
 import ./quoting { Direction, reply_to, requote_selection }
 import ./reader { read_text }
 import ./samples
+import ./saved { Saved, Width }
 import ./sections { Span, spans }
 
-pub const narrowest = 30
-pub const widest = 96
+live saved = storage.slot<Saved?>("message", none, on.outside_change: adopt_saved())
 
-pub type Width = Int where narrowest <= it <= widest
-
-pub var draft = Draft(read_text(samples.thread))
-pub var width: Width = 72
+pub var draft = Draft(@saved.value?.blocks else read_text(samples.thread))
+pub var width: Width = @saved.value?.width else first_width()
 
 // Whether typing in a quotation splits it. If not, it edits the quotation.
 pub var answers = true
@@ -41,9 +40,14 @@ pub live cursor_span = @section_spans.first_where(span => span.has(@draft.caret.
 pub live is_empty = @laid_out.text.is_blank()
 pub live cursor_place = @laid_out.place(@draft.caret)
 
+// Mail is usually 72 columns wide, but a phone can't show that many.
+fn first_width() -> Width {
+  if Window.size().0 < 700 { 38 } else { 72 }
+}
+
 pub fn set_width(columns: Width) {
   @width = columns
-  @revision += 1
+  settle()
 }
 
 // The person has moved the selection to these positions in the text.
@@ -95,6 +99,17 @@ fn commit(take next: Draft, is_new_step: Bool = true) {
 }
 
 fn settle() {
+  @burst = none
+  @revision += 1
+  @saved.set(Saved { blocks: @draft.blocks, width: @width })
+}
+
+// Another tab has changed the message. Undo would now erase its work, so that starts afresh.
+fn adopt_saved() {
+  newer = @saved.value else return
+  @draft = Draft(newer.blocks)
+  @width = newer.width
+  @history.clear()
   @burst = none
   @revision += 1
 }

@@ -1,4 +1,4 @@
-import test_tabs { open_tab }
+import test_tabs { css, open_blank_tab, open_tab }
 import ./page_helpers { open_with, press_times, write }
 
 with test_tabs
@@ -53,4 +53,42 @@ test "with splitting turned off, typing edits a quotation" {
   tab.focus("Message")
   write(tab, " [arm]")
   expect tab.value("Message") == "> Is it [arm] up?"
+}
+
+test "the message, its width and its overruled marks outlast a reload" {
+  tab = open_with("The linker ran out of memory again\n\nand so the build was killed at once")
+  tab.press("ctrl+.")
+  tab.click("Log or code")
+  tab.type("Width in columns", "30")
+  tab.reload()
+  expect tab.value("Message")
+    == "The linker ran out of memory\nagain\n\nand so the build was killed at once"
+  expect tab.count(css(".is-chosen")) == 1
+}
+
+test "two tabs share one message, and neither can undo the other's work" {
+  first = open_with("One")
+  second = open_tab("/")
+  second.focus("Message")
+  write(second, " two")
+  expect first.value("Message") == "One two" and first.is_disabled("Undo")
+  first.focus("Message")
+  write(first, "!")
+  expect second.value("Message") == "One two!"
+}
+
+test "saved text that can't be used doesn't stop the page" {
+  tab = open_blank_tab()
+  tab.store(:local, "message", each("junk", `{"blocks":[],"width":72}`, `{"blocks":[],"width":0}`))
+  tab.visit("/")
+  tab.focus("Message")
+  write(tab, "Hi")
+  expect tab.value("Message").ends_with("Hi")
+}
+
+test "writing goes on when the browser's storage is full" {
+  tab = open_with("One")
+  tab.set_storage_full(true)
+  write(tab, " two")
+  expect tab.value("Message") == "One two" and tab.count(css("[role=alert]", showing: "save")) == 1
 }

@@ -1,5 +1,6 @@
 // A typewriter's ruler, whose stop sets the width.
-import ./editor { narrowest, widest }
+import ./editor
+import ./saved { narrowest, widest }
 
 pub view Ruler() {
   <div class="ruler" style.--narrowest="{narrowest}" style.--widest="{widest}">

@@ -31,8 +31,8 @@ body { background: var(--desk) }
   padding: 0 1.25rem 1.25rem;
 }
 
-.masthead { display: flex; align-items: center; gap: .75rem; padding: .8rem 0 }
-.masthead hgroup { display: flex; align-items: baseline; gap: .75rem; margin-right: auto }
+.masthead { display: flex; align-items: center; gap: .25rem; padding: .8rem 0 }
+.masthead hgroup { display: flex; align-items: baseline; gap: .75rem; margin: 0 auto 0 .5rem }
 .masthead h1 { margin: 0; font: 700 1.45rem/1 Charter, "Iowan Old Style", Georgia, serif }
 .masthead p { margin: 0; color: var(--muted-foreground) }
 

@@ -1,7 +1,9 @@
 import widgets/shortcuts
+import widgets/toasts
 import widgets/tooltips
 import ./commands
 import ./marks { MarkMenu }
+import ./masthead { Masthead }
 import ./sheet { Sheet }
 import ./status { StatusBar }
 import ./toolbar { Toolbar }
@@ -13,10 +15,7 @@ view Page() {
     class="app"
     on.keydown={if @listener.press(event, commands.list) is some(id) { commands.run(id) }}
   >
-    <header class="masthead">
-      <span class="logo" aria-hidden="true">">¶"</span>
-      <hgroup><h1>"Rewrap"</h1><p>"Plain text mail that stays tidy as you type"</p></hgroup>
-    </header>
+    <Masthead/>
     <main class="desk">
       <section class="paper" aria-label="Editor">
         <Toolbar/>
@@ -25,6 +24,7 @@ view Page() {
       </section>
     </main>
     <MarkMenu/>
+    <toasts.ToastList/>
     <tooltips.Tooltips/>
   </div>
 }

@@ -4,6 +4,7 @@ import ./editor
 import ./field
 import ./marks
 import ./quoting { selected_span }
+import ./transfer
 
 pub table Deed | label: Str                | keys: Keys {
   undo         | "Undo"                    | "mod+z"
@@ -12,6 +13,9 @@ pub table Deed | label: Str                | keys: Keys {
   quote        | "Quote"                   | "mod+]"
   unquote      | "Unquote"                 | "mod+["
   reply        | "Quote all to reply"      | ""
+  clear        | "New message"             | ""
+  download     | "Download as a text file" | "mod+s"
+  copy_all     | "Copy the message"        | "mod+enter"
 }
 
 pub live list = Deed.all
@@ -23,7 +27,7 @@ pub fn is_possible(deed: Deed) -> Bool {
     :undo => editor.history.can_undo()
     :redo => editor.history.can_redo()
     :overrule => not editor.draft.block().is_blank()
-    :quote | :reply => not editor.is_empty
+    :quote | :reply | :clear | :download | :copy_all => not editor.is_empty
     :unquote => has_quoted_selection()
   }
 }
@@ -41,6 +45,9 @@ pub fn run(deed: Deed) {
     :quote => editor.requote(:deeper)
     :unquote => editor.requote(:shallower)
     :reply => editor.reply()
+    :clear => transfer.start_with("")
+    :download => transfer.download()
+    :copy_all => transfer.copy_all()
   }
 
   field.focus()

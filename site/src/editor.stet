@@ -88,6 +88,13 @@ pub fn requote(direction: Direction) {
   commit(next)
 }
 
+// The cursor starts at the top, where the reading does.
+pub fn start_with(text: Str) {
+  var next = Draft(read_text(text))
+  next.move_to(0, 0)
+  commit(next)
+}
+
 pub fn reply() { commit(reply_to(@draft.blocks)) }
 
 pub fn set_answers(is_on: Bool) { @answers = is_on }

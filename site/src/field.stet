@@ -3,6 +3,7 @@
 import browser
 import widgets/shortcuts
 import ./editor
+import ./transfer
 
 const field_id = "message"
 
@@ -26,6 +27,7 @@ pub view Field() {
     on.beforeinput={before_input(event)}
     on.input={take_input(event, value)}
     on.compositionend={finish_composing()}
+    on.drop={open_dropped(event)}
     on.dragstart.prevent={}
   ></textarea>
 
@@ -60,6 +62,13 @@ fn before_input(event: TextEvent) {
   }
 
   if @composition is none and event.selection is some((start, _)) { @selection_start = start }
+}
+
+// Dropped text is left to the browser, and comes as input.
+fn open_dropped(event: TextEvent) {
+  if event.files.is_empty() { return }
+  event.prevent_default()
+  transfer.open(event.files)
 }
 
 fn take_input(event: TextEvent, text: Str) {

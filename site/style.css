@@ -67,4 +67,44 @@ body { background: var(--desk) }
 
 .mark-menu { width: 18rem }
 .mark-menu p { margin: 0; padding: .4rem .6rem .5rem; color: var(--muted-foreground); font-size: .87rem }
-[role=menu] small { margin-left: auto; padding-left: 1rem; color: var(--muted-foreground) }
+[role=menu] small { flex: 1; padding-left: 1rem; color: var(--muted-foreground); text-align: right }
+
+.guide { flex: 0 0 15.5rem; overflow: auto; font-size: .93rem }
+
+.guide h2 {
+  margin: .6rem 0;
+  color: var(--muted-foreground);
+  font-size: .75rem;
+  font-weight: 700;
+  letter-spacing: .08em;
+  text-transform: uppercase;
+}
+
+.guide ol { margin: 0 0 1.75rem; padding-left: 1.5rem }
+.guide ol li { margin-bottom: .7rem }
+.guide ol li::marker { color: var(--stop); font: 700 .85rem var(--mono) }
+.guide > button { width: 100%; justify-content: space-between; padding-inline: 0 }
+
+.legend { margin: 0 0 1rem; padding: 0; list-style: none }
+.legend li { display: flex; align-items: center; gap: .6rem; margin: 0; padding: .35rem 0; border-bottom: 1px solid var(--rule) }
+.legend small, .legend .is-absent { color: var(--muted-foreground) }
+.legend b { margin-left: auto; font-family: var(--mono); font-weight: 400 }
+.legend li:last-child:not(.is-absent) { color: var(--mend-ink) }
+
+dialog.comparison { width: min(84rem, 96vw); max-width: none }
+.comparison header { display: flex; align-items: start; justify-content: space-between; gap: 1rem }
+
+.sides { display: grid; grid-template-columns: repeat(auto-fit, minmax(min(30rem, 100%), 1fr)); gap: 1rem; align-items: start }
+.sides > * { margin: 0 }
+
+@media (max-width: 1100px) {
+  .guide, .masthead p { display: none }
+}
+
+@media (max-width: 700px) {
+  .app { padding: 0 }
+  .masthead { padding: .5rem .6rem }
+  .paper { border-width: 1px 0 0; border-radius: 0 }
+  .toolbar { gap: 0; padding-inline: .25rem }
+  .divider, .status-bar .depth { display: none }
+}

@@ -2,6 +2,8 @@ import widgets/shortcuts
 import widgets/toasts
 import widgets/tooltips
 import ./commands
+import ./comparison { Comparison }
+import ./guide { Guide }
 import ./marks { MarkMenu }
 import ./masthead { Masthead }
 import ./sheet { Sheet }
@@ -22,7 +24,16 @@ view Page() {
         <Sheet/>
         <StatusBar/>
       </section>
+      <Guide/>
     </main>
+    if commands.overlay == :comparison { <Comparison on.close={commands.show(none)}/> }
+    if commands.overlay == :palette {
+      <shortcuts.Palette
+        commands={commands.list}
+        on.run={commands.run(value)}
+        on.close={commands.show(none)}
+      />
+    }
     <MarkMenu/>
     <toasts.ToastList/>
     <tooltips.Tooltips/>

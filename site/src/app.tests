@@ -1,4 +1,5 @@
-import test_tabs { css, open_tab }
+import test_tabs { BrowserTab, css, open_blank_tab, open_tab }
+import ./page_helpers { open_with, write }
 
 with test_tabs
 
@@ -18,4 +19,47 @@ test "the ruler rewraps the prose, and leaves the log" {
   expect tab.texts(css(".is-mended .line"))[..2]
     == ["> > The nightly has been red since", "> > Tuesday. It only fails on the arm64"]
   expect tab.texts(css("[data-kind=log] .line")) == log
+}
+
+fn tallies(tab: BrowserTab) -> Text { tab.texts(css(".legend b")).join(" ") }
+
+test "the guide counts what's in the message" {
+  tab = open_tab("/")
+  expect tallies(tab) == "4 2 1 1 0 1"
+  tab.click("Examples")
+  tab.click("A report with logs and a patch")
+  expect tallies(tab) == "2 4 1 2 1 0"
+  tab.click("New message")
+  expect tallies(tab) == "0 0 0 0 0 0"
+}
+
+test "before and after shows the ragged lines beside the tidy ones" {
+  tab = open_tab("/")
+  tab.click("Before and after")
+  sides = tab.texts(css(".sides > *"))
+  expect sides[0].contains("on the arm64 > builders, > > and always while linking")
+  expect sides[1].contains("on the arm64 > > builders, and always while linking")
+  tab.click("Close")
+  expect tab.count(css("dialog")) == 0
+}
+
+test "a command is run from the palette, and typing then goes on" {
+  tab = open_with("Hi")
+  tab.press("ctrl+k")
+  write(tab, "reply\n")
+  write(tab, "Yes")
+  expect tab.value("Message") == "> Hi\n\nYes"
+}
+
+test "on a phone the page fits, and starts at a width that does" {
+  tab = open_blank_tab()
+  tab.resize(390, 800)
+  tab.visit("/")
+  expect tab.value("Width in columns") == "38"
+  expect not tab.overflows_horizontally(css("html, .masthead, .toolbar, .status-bar"))
+}
+
+test "nothing that's done at random breaks the page" {
+  set_time_limit(120s)
+  open_tab("/").run_random_steps(80)
 }

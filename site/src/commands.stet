@@ -16,7 +16,15 @@ pub table Deed | label: Str                | keys: Keys {
   clear        | "New message"             | ""
   download     | "Download as a text file" | "mod+s"
   copy_all     | "Copy the message"        | "mod+enter"
+  compare      | "Before and after"        | ""
+  palette      | "All commands"            | "mod+k"
 }
+
+pub type Overlay = comparison | palette
+
+pub var overlay: Overlay? = none
+
+pub fn show(next: Overlay?) { @overlay = next }
 
 pub live list = Deed.all
   .filter(deed => is_possible(deed))
@@ -27,7 +35,8 @@ pub fn is_possible(deed: Deed) -> Bool {
     :undo => editor.history.can_undo()
     :redo => editor.history.can_redo()
     :overrule => not editor.draft.block().is_blank()
-    :quote | :reply | :clear | :download | :copy_all => not editor.is_empty
+    :quote | :reply | :clear | :download | :copy_all | :compare => not editor.is_empty
+    :palette => true
     :unquote => has_quoted_selection()
   }
 }
@@ -48,6 +57,8 @@ pub fn run(deed: Deed) {
     :clear => transfer.start_with("")
     :download => transfer.download()
     :copy_all => transfer.copy_all()
+    :compare => return show(:comparison)
+    :palette => return show(:palette)
   }
 
   field.focus()

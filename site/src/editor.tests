@@ -49,7 +49,7 @@ test "a paragraph is quoted and unquoted by keys, but not past no depth" {
 test "with splitting turned off, typing edits a quotation" {
   tab = open_with("> Is it up?")
   press_times(tab, "left", 4)
-  tab.click("Typing splits quotes")
+  tab.click("Split quotes")
   tab.focus("Message")
   write(tab, " [arm]")
   expect tab.value("Message") == "> Is it [arm] up?"

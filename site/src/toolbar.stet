@@ -16,14 +16,21 @@ pub view Toolbar() {
     <DeedButton deed={:reply} class="ghost small">
       <Icon name={icons.reply}/><span class="wide-only">{Deed.reply.label}</span>
     </DeedButton>
-    <label class="end" data-tip="Turn this off to edit a quotation itself.">
+    <DeedButton deed={:compare} class="ghost small">
+      <Icon name={icons.columns_2}/>
+      <span class="wide-only">{Deed.compare.label}</span>
+    </DeedButton>
+    <label
+      class="end"
+      data-tip="Typing in a quotation splits it for an answer. Turn this off to edit the quotation itself."
+    >
       <input
         type="checkbox"
         role="switch"
         checked={editor.answers}
         on.change={editor.set_answers(checked)}
       />
-      "Typing splits quotes"
+      "Split quotes"
     </label>
   </div>
 }

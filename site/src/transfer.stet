@@ -8,7 +8,7 @@ import ./field
 const largest_file = 1_000_000
 
 pub fn start_with(text: Str) {
-  if not editor.is_empty { toasts.show("Undo brings back the message that was here.") }
+  if not editor.is_empty { toasts.show("Undo brings the last message back.") }
   editor.start_with(text)
   field.focus()
 }

@@ -175,3 +175,26 @@ textarea:focus + #cursor { opacity: 0 }
 .ruler input::-webkit-slider-thumb { appearance: none; width: 36px; height: 32px }
 .ruler input::-moz-range-thumb { width: 36px; height: 32px; border: 0 }
 .ruler input:focus-visible + .stop { background: var(--ink) }
+
+/* Where the whole ruler doesn't fit, it's a plain slider across the screen. */
+@media (max-width: 960px) {
+  .ruler { left: 0; width: calc(100vw - 3rem); border-color: transparent }
+  .ruler::before { inset: 50% 24px auto; width: auto; height: 2px; background: var(--rule) }
+  .ruler input { left: 6px; width: calc(100% - 12px) }
+  .numeral { display: none }
+
+  .stop {
+    --share: calc((var(--columns) - var(--narrowest)) / (var(--widest) - var(--narrowest)));
+    top: 4px;
+    left: calc(24px + var(--share) * (100% - 48px));
+    height: var(--row);
+    border-radius: 11px;
+    clip-path: none;
+  }
+}
+
+@media (max-width: 700px) {
+  .scroller { --gutter: 46px; font-size: 13px }
+  .ruler { width: 100vw }
+  .mark { left: calc(4px - var(--gutter)); width: calc(var(--gutter) - 16px) }
+}

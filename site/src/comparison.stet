@@ -1,0 +1,28 @@
+// Shows what rewrapping and mending have done to the text that was pasted.
+import icons { Icon }
+import extra/code_view { Code }
+import widgets/dialog { Dialog }
+import ./editor
+import ./overrule { source_lines }
+
+pub view Comparison(on.close) {
+  live pasted = editor.blocks.flat_map(block => source_lines(block, editor.width)).join("\n")
+
+  <Dialog class="comparison" aria-label="Before and after" on.close={on.close()}>
+    <header>
+      <hgroup>
+        <h2>"Before and after"</h2>
+        <p>
+          "A passage that you’ve edited is the same in both."
+        </p>
+      </hgroup>
+      <button class="ghost icon" aria-label="Close" on.click={on.close()}>
+        <Icon name={icons.x}/>
+      </button>
+    </header>
+    <div class="sides">
+      <Code title="As pasted" text={@pasted} line_numbers={false}/>
+      <Code title="As it is now" text={editor.laid_out.text} line_numbers={false}/>
+    </div>
+  </Dialog>
+}

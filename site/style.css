@@ -95,7 +95,7 @@ dialog.comparison { width: min(84rem, 96vw); max-width: none }
 .comparison header { display: flex; align-items: start; justify-content: space-between; gap: 1rem }
 
 .sides { display: grid; grid-template-columns: repeat(auto-fit, minmax(min(30rem, 100%), 1fr)); gap: 1rem; align-items: start }
-.sides > * { margin: 0 }
+.sides > * { margin: 0; zoom: .92 }
 
 @media (max-width: 1100px) {
   .guide, .masthead p { display: none }

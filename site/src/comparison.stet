@@ -12,9 +12,7 @@ pub view Comparison(on.close) {
     <header>
       <hgroup>
         <h2>"Before and after"</h2>
-        <p>
-          "A passage that you’ve edited is the same in both."
-        </p>
+        <p>"A passage that you’ve edited is the same in both."</p>
       </hgroup>
       <button class="ghost icon" aria-label="Close" on.click={on.close()}>
         <Icon name={icons.x}/>

@@ -29,6 +29,9 @@ var burst: Burst? = none
 // This goes up whenever the field's selection has to be set from the draft's.
 pub var revision = 0
 
+// Whether the latest change was at the cursor, so that the sheet should scroll to show that.
+pub var is_at_cursor = false
+
 // These are apart from the draft, so that moving the cursor doesn't lay the message out again.
 pub live blocks = @draft.blocks
 pub live laid_out = lay_out(@blocks, @width)
@@ -48,6 +51,7 @@ fn first_width() -> Width {
 pub fn set_width(columns: Width) {
   @width = columns
   settle()
+  @is_at_cursor = false
 }
 
 // The person has moved the selection to these positions in the text.
@@ -80,6 +84,7 @@ pub fn rule(span: Span, ruling: Ruling) {
   var next = @draft
   overrule(edit next, span, ruling, @width)
   commit(next)
+  @is_at_cursor = false
 }
 
 pub fn requote(direction: Direction) {
@@ -108,6 +113,7 @@ fn commit(take next: Draft, is_new_step: Bool = true) {
 fn settle() {
   @burst = none
   @revision += 1
+  @is_at_cursor = true
   @saved.set(Saved { blocks: @draft.blocks, width: @width })
 }
 
@@ -117,6 +123,7 @@ fn adopt_saved() {
   @draft = Draft(newer.blocks)
   @width = newer.width
   @history.clear()
+  @is_at_cursor = false
   @burst = none
   @revision += 1
 }

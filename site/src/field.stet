@@ -18,6 +18,7 @@ pub view Field() {
     id={field_id}
     aria-label="Message"
     placeholder="Write here, or paste a ragged thread or a log."
+    autofocus
     wrap="off"
     spellcheck="false"
     autocapitalize="off"
@@ -113,12 +114,16 @@ task write_selection {
     max(anchor, caret),
     direction: if caret < anchor { :backward } else { :forward },
   )
-  if editor.revision > 0 and document.active_element?.id == field_id {
-    Window.scroll_into_view("cursor")
-  }
+  if editor.is_at_cursor { Window.scroll_into_view("cursor") }
 }
 
-pub fn focus() { Window.focus(field_id) }
+// This waits for any menu or dialog to close. `Window.focus` would also scroll to the cursor.
+pub action focus() {
+  restart if running
+
+  await next_draw()
+  if field() is some(element) { element.focus(prevent_scroll: true) }
+}
 
 // The browser counts in UTF-16 units, and Stet counts in bytes.
 fn to_bytes(text: Str, units: Int) -> Size { String.slice(text, 0, units).size }

@@ -62,3 +62,12 @@ test "the status bar says what the cursor is in, and where" {
   expect tab.texts(css(".status-bar > *")) == ["Blank line", "Line 2, column 1"]
   expect tab.is_disabled("Overrule the guess here")
 }
+
+test "overruling a guess far from the cursor doesn't scroll the sheet away" {
+  tab = open_with("| a | b |\n\n" + "[1/2] cc\n".repeat(100))
+  tab.scroll_by(css(".scroller"), 0.0, -9000.0)
+  top = tab.bounding_box(css(".line", text: "| a | b |")).y
+  tab.click("Table mark")
+  tab.click("Prose")
+  expect tab.bounding_box(css(".line", text: "| a | b |")).y == top and tab.is_focused("Message")
+}

@@ -12,6 +12,8 @@ pub table Clue | kind: Kind | reason: Str {
   location     | :log       | "It begins with a file or a tool, and a colon."
   progress     | :log       | "It counts the steps of a build."
   stack        | :log       | "It looks like a stack trace."
+  familiar     | :log       | "It has words that a build tool prints."
+  record       | :log       | "It’s a record with named fields."
   patch        | :log       | "It looks like a patch."
   code         | :log       | "It looks like code or a command."
 }
@@ -33,6 +35,8 @@ fn shows(text: Str, clue: Clue) -> Bool {
     :location => has_location(text)
     :progress => begins_with_any(shape(text), ["[9/9]", "[9%]", "[ 9%]", "[  9%]", "Step 9/9"])
     :stack => is_stack_frame(text)
+    :familiar => is_familiar(text)
+    :record => is_record(text)
     :patch => begins_with_any(text, ["diff -", "@@ -", "--- a/", "+++ "])
     :code => is_code(text)
   }
@@ -51,12 +55,20 @@ const complainers: List<Text> = [
   "tar", "sh", "bash", "curl", "ssh", "kernel",
 ]
 
+const familiar_starts: List<Text> = [
+  "-- ", "--> ", "= note: ", "= help: ", "E: ", "W: ", "CMake Error", "CMake Warning",
+  "[Pipeline] ", "Finished: ", "Started by ", "Segmentation fault",
+]
+
+const outcomes: List<Text> = ["ok", "yes", "no", "done", "FAILED", "failed", "skipped", "ignored"]
+
+const permission_bytes = ascii_set("-dlrwxst")
 const rule_bytes = ascii_set("-=+|: ")
 const brackets = ascii_set("[]<>:")
 const quoting = ascii_set("()\"'.,;:!?*")
 
 // The start of a line with each number written as one 9, so that "12:05" is "9:9".
-fn shape(text: Str) -> Text {
+pub fn shape(text: Str) -> Text {
   var result = "", is_in_number = false
   for char in text.first_chars(40).chars {
     is_digit = char is '0'..='9'
@@ -71,20 +83,20 @@ fn begins_with_any(text: Str, starts: [Str]) -> Bool {
   starts.any(start => text.starts_with(start))
 }
 
-pub fn is_rule(text: Str) -> Bool {
+fn is_rule(text: Str) -> Bool {
   text.size >= 3 and text.bytes.all(byte => rule_bytes.has(byte))
 }
 
 fn is_ruled(text: Str) -> Bool {
   is_boxed = text.chars.any(char => char is '─'..='╿')
-  has_bars = text.starts_with("|") and text.count("|") >= 2
+  has_bars = text.starts_with("| ") or text.starts_with("|") and text.count("|") >= 2
   has_cells = text.count(" | ") >= 2 and not has_prompt(text) and not has_timestamp(text)
   is_rule(text) or is_boxed or has_bars or has_cells
 }
 
 fn has_prompt(text: Str) -> Bool {
   word = first_word(text)
-  word == "$" or word.has('@') and (word.ends_with("$") or word.ends_with("#"))
+  word == "$" or word == "#" or word.has('@') and (word.ends_with("$") or word.ends_with("#"))
 }
 
 // A time with no seconds, or a date with no time, is more likely the start of a sentence.
@@ -93,7 +105,10 @@ fn has_timestamp(text: Str) -> Bool {
   is_syslog = start.size > 3
     and begins_with_any(start.slice(3, start.size) else "", [" 9 9:9:9", "  9 9:9:9"])
   is_syslog and text[0] is 'A'..='Z'
-    or begins_with_any(start, ["9:9:9", "9-9-9T9:9", "9-9-9 9:9", "9/9/9 9:9", "9.9]"])
+    or begins_with_any(start, [
+      "9:9:9", "9-9-9T9:9", "9-9-9 9:9", "9/9/9 9:9", "9.9]", "I9 9:9:9", "W9 9:9:9", "E9 9:9:9",
+    ])
+    or not is_wordy(text) and not text.ends_with("wrote:") and start.contains("9-9-9T9:9:9")
 }
 
 fn has_level(text: Str) -> Bool {
@@ -107,6 +122,21 @@ fn has_location(text: Str) -> Bool {
   complainers.has(name)
     or looks_technical and name[0] is 'a'..='z' | '/' | '.' and not name.contains("://")
     or shape(name).ends_with(":9") and name.has('.')
+}
+
+fn is_record(text: Str) -> Bool {
+  fields = text.words().list().count(word => word.has('=') and word.size > 2)
+  text.starts_with("\{\"") or fields >= 3 and not is_wordy(text)
+}
+
+fn is_familiar(text: Str) -> Bool {
+  word = first_word(text)
+  is_listing = word.size == 10
+    and word.contains("r")
+    and word.has('-')
+    and word.bytes.all(byte => permission_bytes.has(byte))
+  has_outcome = text.cut_last_text("... ").1 is some(last) and outcomes.has(last)
+  is_listing or has_outcome or begins_with_any(text, familiar_starts)
 }
 
 fn is_stack_frame(text: Str) -> Bool {

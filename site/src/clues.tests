@@ -23,6 +23,12 @@ const examples: List<(Text, Clue)> = [
   ("    at farm.Queue.take(Queue.java:88)", :stack),
   ("KeyError: 'arch'", :stack),
   ("#3  0x00007f in main ()", :stack),
+  ("I0108 03:12:44.123456 88213 worker.go:41] lease expired", :timestamp),
+  ("-- Detecting C compiler ABI info - done", :familiar),
+  ("checking whether the C compiler works... yes", :familiar),
+  ("-rw-r--r-- 1 root root 57438 Jan 18 17:25 index.html", :familiar),
+  (`{"level":"error","msg":"lease expired for the job"}`, :record),
+  ("level=error job=88213 builder=arm-03", :record),
   ("@@ -1,4 +1,4 @@", :patch),
   ("if (jobs > 8) \{", :code),
   ("cc -O2 -flto -o farm main.c", :code),
@@ -46,6 +52,8 @@ test "prose that mentions such things gives no clue" {
     "It costs $ 5 | 6 at most",
     "and then it stopped (again);",
     "- a list item",
+    "On 2027-01-08T03:12:44Z, priya@farm.example wrote:",
+    "Well... no, I doubt it.",
     ":",
   )
   expect clue_in(line) is none

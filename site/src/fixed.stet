@@ -1,7 +1,7 @@
 // Finds the lines that mustn't be wrapped. Where it's in doubt it says that one mustn't, since a
 // paragraph that stays ragged does less harm than a log that's scrambled.
 import ./block { Kind }
-import ./clues { clue_in, is_wordy }
+import ./clues { clue_in, is_wordy, shape }
 import ./line {
   begins_item, body, columns, depth, indent, is_bare, lead_size, margin_size, unquoted,
 }
@@ -14,6 +14,7 @@ pub fn fixed_kinds(lines: [Text]) -> List<Kind?> {
   mark_fences(lines, edit kinds)
   mark_hunks(lines, edit kinds)
   mark_columns(lines, edit kinds)
+  mark_repeats(lines, edit kinds)
   mark_indented(lines, edit kinds)
   spread(lines, edit kinds)
   kinds
@@ -26,10 +27,14 @@ fn is_attached(lines: [Text], index: Int) -> Bool {
   not is_bare(above) and not is_bare(line) and depth(above) == depth(line)
 }
 
-// Earlier wrapping can put a word such as "03:12:44" at the start of a line in mid-sentence.
+// Earlier wrapping can put a word such as "03:12:44" or "--" at the start of a line in
+// mid-sentence.
 fn excuse_prose(lines: [Text], edit kinds: List<Kind?>) {
   for index, line in lines {
-    if clue_in(line) is not some(:timestamp | :level) or not is_attached(lines, index) { continue }
+    if clue_in(line) is not some(:timestamp | :level | :familiar) or not is_attached(lines, index) {
+      continue
+    }
+
     above = lines[index - 1]
     is_unfinished = reads_as_prose(above) and is_full(above, line) and not ends_sentence(above)
     is_alone = kinds[index - 1] is none
@@ -110,6 +115,16 @@ fn lines_up(row: [Cell], other: [Cell]) -> Bool {
   row.any(cell => other.any(near => near.column == cell.column or near.is_wide and cell.is_wide))
 }
 
+// A program begins line after line in the same way, apart from the numbers. A person seldom does.
+fn mark_repeats(lines: [Text], edit kinds: List<Kind?>) {
+  openings = lines.map(line => Text(shape(body(line)).first_chars(12)))
+  for index, opening in openings {
+    is_repeat = is_attached(lines, index) and opening == openings[index - 1] and opening.has('9')
+    if not is_repeat or opening.size < 12 or begins_item(lines[index]) { continue }
+    for near in index - 1..=index { kinds[near] = kinds[near] else :log }
+  }
+}
+
 // Deeply indented lines are code, unless they belong to a list or go on from a line of prose.
 fn mark_indented(lines: [Text], edit kinds: List<Kind?>) {
   var is_in_list = false
@@ -131,7 +146,9 @@ fn spread(lines: [Text], edit kinds: List<Kind?>) {
     above = kinds[index - 1] else continue
     is_enclosed = is_attached(lines, index + 1) and kinds[index + 1] == above
     is_talk = reads_as_prose(line) and not starts_lower(line) and indent(line) == 0
-    if above == :signature {
+
+    // Compilers indent their excerpts of code, which have bars as a table does.
+    if above == :signature or above == :log and indent(line) > 0 and body(line).starts_with("|") {
       kinds[index] = above
     } else if kinds[index] is none
         and (is_enclosed or not is_talk and (above == :log or not is_wordy(body(line)))) {

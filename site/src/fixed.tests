@@ -27,6 +27,26 @@ test "a line between two lines of a log belongs to it, however it reads" {
     """)
 }
 
+test "lines that begin alike are a log, even in no format that's known" {
+  check("""
+    l arm-03 2027-01-08 03:12:44 worker lost its lease and is going to give up
+    l arm-04 2027-01-08 03:12:45 worker lost its lease and is going to give up
+    .
+    . We should rebuild it.
+    . We should rebuild them all.
+    """)
+}
+
+test "a compiler's excerpt is all one log" {
+  check("""
+    l error[E0382]: borrow of moved value
+    l    |
+    l 39 |     let job = next();
+    l    |         --- move occurs because of this
+    l    = note: this error originates in the macro
+    """)
+}
+
 test "a log ends where the speaker changes" {
   check("""
     l > $ make
@@ -88,6 +108,9 @@ test "a time that wrapping put at the start of a line is still prose" {
   check("""
     . The last good build that I can find in the archive finished at
     . 03:12:44 and nothing has passed since.
+    .
+    . The last good build that I can find in the archive is a week old
+    . -- or so it seems.
     .
     . The last good build that I can find in the archive printed this:
     l 03:12:44 all done

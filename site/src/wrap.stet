@@ -11,7 +11,7 @@ pub fn Row.hang_size(self) -> Int { @text.size - (@to - @from) }
 
 // At the start of a row, these would pass for a prompt, a table or a signature. And some mail
 // servers turn "From" into ">From", which would pass for a quotation.
-const misleading_starts: List<Text> = ["$", "|", "--", "From"]
+const misleading_starts: List<Text> = ["$", "#", "|", "--", "From"]
 
 // Whether a row can begin at `at` without seeming to be deeper, or to be a list item.
 pub fn can_break(line: Str, at: Int) -> Bool {

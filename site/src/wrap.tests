@@ -20,7 +20,7 @@ test "an item hangs from the word after its marker" {
 }
 
 test "a word that would mislead takes the one before it down too" {
-  word = each("-", "*", "137.", "2)", ">", ">=2", "$", "|", "--", "From")
+  word = each("-", "*", "137.", "2)", ">", ">=2", "$", "#", "|", "--", "From")
   expect wrapped("it exits with {word} now", 13) == ["it exits", "with {word} now"]
 }
 

@@ -1,24 +1,34 @@
 // The browser edits the wrapped text. This works out what it did, and does that to the message.
+import ./clip { Clip }
 import ./draft { Draft }
 import ./layout { Layout }
-import ./typing { enter_text }
+import ./typing { enter_blocks, enter_text }
 
 // The bytes `from..to` were replaced by `text`.
 pub data Change { from: Int, to: Int, text: Text }
 
 // Comparing the texts isn't enough, since an "l" typed into "hello" might be any of three. So the
-// change is taken to start no later than the old selection did, and to end at the new cursor.
-pub fn change_between(before: Str, after: Str, selection_start: Size, cursor: Size) -> Change {
+// change is taken to end at the new cursor. If the old selection ended there too, it was replaced.
+pub fn change_between(before: Str, after: Str, selection: (Int, Int), cursor: Size) -> Change {
   claim before.bytes[..result.from] + result.text.bytes + before.bytes[result.to..] == after.bytes
 
   kept_end = before.common_suffix(after[after.first_bytes(cursor).size..]).size
   (old_part, new_part) = (before[..before.size - kept_end], after[..after.size - kept_end])
-  from = old_part.first_bytes(selection_start).common_prefix(new_part).size
+  latest = if selection.1 == old_part.size { selection.0 } else { old_part.size }
+  from = old_part.first_bytes(latest).common_prefix(new_part).size
   Change { from, to: old_part.size, text: new_part[from..] }
 }
 
-// `layout` is the draft's, from before the change.
-pub fn apply(edit draft: Draft, layout: Layout, change: Change, is_backspace: Bool, answers: Bool) {
+// `layout` is the draft's, from before the change. For a paste, `clip` is what was last copied
+// here.
+pub fn apply(
+  edit draft: Draft,
+  layout: Layout,
+  change: Change,
+  is_backspace: Bool,
+  answers: Bool,
+  clip: Clip? = none,
+) {
   draft.anchor = layout.spot_at(change.from)
   draft.caret = layout.spot_at(change.to)
 
@@ -28,5 +38,9 @@ pub fn apply(edit draft: Draft, layout: Layout, change: Change, is_backspace: Bo
     draft.anchor.offset -= 1
   }
 
-  enter_text(edit draft, change.text, answers)
+  if clip is some(copied) and copied.text == change.text {
+    enter_blocks(edit draft, copied.blocks, answers)
+  } else {
+    enter_text(edit draft, change.text, answers)
+  }
 }

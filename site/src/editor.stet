@@ -2,6 +2,7 @@
 import storage
 import extra/undo
 import ./change { apply, change_between }
+import ./clip { Clip, clip_selection }
 import ./draft { Draft }
 import ./layout { Spot, lay_out }
 import ./overrule { Ruling, overrule }
@@ -25,6 +26,7 @@ pub var history = undo.History<Draft>.new(max_steps: 300)
 data Burst { input_type: Text, caret: Spot }
 
 var burst: Burst? = none
+var last_copied: Clip? = none
 
 // This goes up whenever the field's selection has to be set from the draft's.
 pub var revision = 0
@@ -60,17 +62,30 @@ pub fn select(anchor: Int, caret: Int) {
   @draft.caret = @laid_out.spot_at(caret)
 }
 
+pub fn note_copy(from: Int, to: Int) {
+  if from < to {
+    @last_copied = clip_selection(@draft, @laid_out.text[from..to])
+  }
+}
+
 // The person has edited the field, which now holds `text`. `input_type` is the browser's name for
 // what they did.
-pub fn take_input(text: Str, selection_start: Size, cursor: Size, input_type: Str) {
-  change = change_between(@laid_out.text, text, selection_start, cursor)
+pub fn take_input(text: Str, selection: (Int, Int), cursor: Size, input_type: Str) {
+  change = change_between(@laid_out.text, text, selection, cursor)
   is_key = input_type is "insertText" | "deleteContentBackward" | "deleteContentForward"
   goes_on = is_key
     and @draft.anchor == @draft.caret
     and @burst == Burst { input_type, caret: @draft.caret }
 
   var next = @draft
-  apply(edit next, @laid_out, change, input_type.ends_with("Backward"), @answers)
+  apply(
+    edit next,
+    @laid_out,
+    change,
+    input_type.ends_with("Backward"),
+    @answers,
+    clip: if input_type == "insertFromPaste" { @last_copied } else { none },
+  )
   is_changed = next.blocks != @draft.blocks
   commit(next, is_new_step: not goes_on)
 

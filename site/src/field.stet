@@ -10,8 +10,8 @@ const field_id = "message"
 // While an input method is composing a word, the field has to be left as the browser has it.
 pub var composition: Text? = none
 
-// Where the selection began before the edit that's under way.
-var selection_start: Size = 0
+// The selection from before the edit that's under way.
+var selection = (0, 0)
 
 pub view Field() {
   <textarea
@@ -28,6 +28,8 @@ pub view Field() {
     on.beforeinput={before_input(event)}
     on.input={take_input(event, value)}
     on.compositionend={finish_composing()}
+    on.copy={note_copy(event)}
+    on.cut={note_copy(event)}
     on.drop={open_dropped(event)}
     on.dragstart.prevent={}
   ></textarea>
@@ -62,7 +64,12 @@ fn before_input(event: TextEvent) {
     if event.input_type == "historyUndo" { editor.go_back() } else { editor.go_forward() }
   }
 
-  if @composition is none and event.selection is some((start, _)) { @selection_start = start }
+  if @composition is none and event.selection is some(latest) { @selection = latest }
+}
+
+fn note_copy(event: TextEvent) {
+  read_selection()
+  if @composition is none and event.selection is some((from, to)) { editor.note_copy(from, to) }
 }
 
 // Dropped text is left to the browser, and comes as input.
@@ -79,20 +86,21 @@ fn take_input(event: TextEvent, text: Str) {
   }
 
   @composition = none
-  editor.take_input(text, @selection_start, event.selection?.1 else text.size, event.input_type)
+  editor.take_input(text, @selection, event.selection?.1 else text.size, event.input_type)
 }
 
 fn finish_composing() {
   text = @composition.take() else return
   element = field() else return
-  editor.take_input(text, @selection_start, to_bytes(text, element.selection_end), "insertText")
+  editor.take_input(text, @selection, to_bytes(text, element.selection_end), "insertText")
 }
 
 fn read_selection() {
   element = field() else return
   text = editor.laid_out.text
-  if element.value != text { return }
+  if @composition is not none or element.value != text { return }
   (start, end) = (to_bytes(text, element.selection_start), to_bytes(text, element.selection_end))
+  @selection = (start, end)
   if element.selection_direction == :backward {
     editor.select(end, start)
   } else {

@@ -62,3 +62,16 @@ test "a long paste scrolls to the cursor" {
   tab = open_with("[1/2] cc\n".repeat(100) + "[2/2] ld")
   expect 0.0 < tab.bounding_box(css(".line", text: "[2/2] ld")).y < 780.0
 }
+
+test "a phrase that's cut across a line break is pasted back as just its words" {
+  tab = open_with("- The linker ran out of memory again")
+  tab.type("Width in columns", "30")
+  tab.focus("Message")
+  press_times(tab, "shift+left", 15)
+  tab.fire_event("Message", "cut")
+  tab.press("backspace")
+  expect tab.value("Message") == "- The linker ran out of"
+  write(tab, " disk and")
+  tab.paste("Message", " memory\n  again")
+  expect tab.value("Message") == "- The linker ran out of disk\n  and memory again"
+}

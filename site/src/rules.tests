@@ -1,6 +1,7 @@
 // Generated messages and sessions, checked against the brief's rules by code that shares nothing
 // with the editor's.
 import ./change { Change, apply }
+import ./clip { clip_selection }
 import ./draft { Draft }
 import ./layout { lay_out }
 import ./overrule { Ruling, can_join_above, overrule }
@@ -93,6 +94,7 @@ type Step =
   | enter
   | backspace
   | paste(Lines)
+  | duplicate
   | select(from: u16, size: u8)
   | resize(u8)
   | rule(Ruling)
@@ -122,6 +124,12 @@ fn take_step(edit draft: Draft, edit width: Int, step: Step) {
     :enter => apply(edit draft, layout, Change { from, to, text: "\n" }, false, true)
     :paste(lines) =>
       apply(edit draft, layout, Change { from, to, text: text_of(lines) }, false, true)
+    :duplicate => {
+      clip = clip_selection(draft, layout.text[from..to])
+      if from < to {
+        apply(edit draft, layout, Change { from: to, to, text: clip.text }, false, true, clip: clip)
+      }
+    }
     :backspace => {
       back = if from < to { from } else { layout.text.first_bytes(max(from - 1, 0)).size }
       apply(edit draft, layout, Change { from: back, to, text: "" }, true, true)

@@ -21,9 +21,22 @@ pub fn enter_text(edit draft: Draft, text: Str, answers: Bool) {
   if text == "\n" {
     break_line(edit draft)
   } else if text.has('\n') or text.char_count() > 1 and draft.block().is_blank() {
-    paste(edit draft, text)
+    paste_text(edit draft, text)
   } else {
     draft.insert(text)
+  }
+}
+
+// The same for blocks that were copied from the editor itself, and so needn't be guessed at again.
+pub fn enter_blocks(edit draft: Draft, blocks: [Block], answers: Bool) {
+  draft.delete_selection()
+  if answers and draft.block().is_quotation() { open_answer(edit draft) }
+  if blocks is [only] and (only.is_blank() or not draft.block().is_blank()) {
+    draft.insert(only.text)
+  } else if draft.block().is_blank() and draft.block().depth() > 0 {
+    paste_text(edit draft, blocks.map(block => block.text).join("\n"))
+  } else {
+    paste(edit draft, blocks)
   }
 }
 
@@ -77,12 +90,15 @@ fn split_block(edit draft: Draft, lead: Str) {
   draft.move_to(index + 1, lead.size)
 }
 
-fn paste(edit draft: Draft, text: Str) {
-  (index, block) = (draft.caret.block, copy draft.block())
-
+fn paste_text(edit draft: Draft, text: Str) {
   // What's pasted after a typed ">" is pasted as a quotation.
-  lead = if block.is_blank() and block.depth() > 0 { block.text[..] } else { "" }
-  var blocks = gather(guess_roles(lines_of(text).map(line => lead + line)))
+  block = draft.block()
+  lead = if block.is_blank() and block.depth() > 0 { copy block.text } else { "" }
+  paste(edit draft, gather(guess_roles(lines_of(text).map(line => lead + line))))
+}
+
+fn paste(edit draft: Draft, blocks: [Block]) {
+  (index, block) = (draft.caret.block, copy draft.block())
   if block.is_blank() {
     draft.splice(index, index + 1, blocks)
     draft.move_to(index + blocks.size - 1, blocks[blocks.size - 1].text.size)

@@ -63,3 +63,15 @@ test "nothing that's done at random breaks the page" {
   set_time_limit(120s)
   open_tab("/").run_random_steps(80)
 }
+
+test "the ruler's stop is dragged to a column, and typing then goes on" {
+  tab = open_with("Hi")
+  (ruler, stop) = (tab.bounding_box(css(".ruler")), tab.bounding_box(css(".stop")))
+  forty = tab.bounding_box(css(".numeral", text: "40"))
+  tab.point_at(css(".ruler"), stop.x + stop.width / 2.0 - ruler.x, 16.0)
+  tab.pointer_down()
+  tab.point_at(css(".ruler"), forty.x + forty.width / 2.0 - ruler.x, 16.0)
+  tab.pointer_up()
+  write(tab, "!")
+  expect tab.texts(css(".stop")) == ["40"] and tab.value("Message") == "Hi!"
+}

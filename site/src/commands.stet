@@ -35,8 +35,8 @@ pub fn is_possible(deed: Deed) -> Bool {
     :undo => editor.history.can_undo()
     :redo => editor.history.can_redo()
     :overrule => not editor.draft.block().is_blank()
-    :quote | :reply | :clear | :download | :copy_all | :compare => not editor.is_empty
-    :palette => true
+    :reply | :clear | :download | :copy_all | :compare => not editor.is_empty
+    :quote | :palette => true
     :unquote => has_quoted_selection()
   }
 }

@@ -92,3 +92,11 @@ test "writing goes on when the browser's storage is full" {
   write(tab, " two")
   expect tab.value("Message") == "One two" and tab.count(css("[role=alert]", showing: "save")) == 1
 }
+
+test "Quote on an empty line begins a quotation to paste into" {
+  tab = open_tab("/")
+  tab.click("New message")
+  tab.click("Quote")
+  tab.paste("Message", "One.\nTwo.")
+  expect tab.value("Message") == "> One.\n> Two."
+}

@@ -112,6 +112,8 @@ fn read_selection() {
 task write_selection {
   restart on editor.revision
 
+  // A word that's half composed belongs to the old text, and would bring that back.
+  @composition = none
   await next_draw()
   element = field() else return
   layout = editor.laid_out

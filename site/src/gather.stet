@@ -59,7 +59,7 @@ pub spec fn is_faithful(block: Block) -> Bool {
     and every line in block.pasted { quote_depth(line) <= quote_depth(block.text) }
 }
 
-fn is_fixed(guess: Guess) -> Bool { guess.role is :begins(kind) and not kind.wraps }
+spec fn is_fixed(guess: Guess) -> Bool { guess.role is :begins(kind) and not kind.wraps }
 
 fn kind_alone(guess: Guess) -> Kind {
   if guess.role is :begins(kind) { kind } else { :prose }

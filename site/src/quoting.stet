@@ -17,6 +17,11 @@ pub fn selected_span(draft: Draft) -> Span {
 }
 
 pub fn requote_selection(edit draft: Draft, direction: Direction) {
+  // On an empty line it's the same as typing the mark, which begins a quotation to write or paste.
+  if direction == :deeper and draft.anchor == draft.caret and draft.block().text.is_empty() {
+    return draft.insert("> ")
+  }
+
   span = selected_span(draft)
   for index in span.first..span.end {
     block = requoted(draft.blocks[index], direction)

@@ -1,5 +1,6 @@
 // A typewriter's ruler, whose stop sets the width.
 import ./editor
+import ./field
 import ./saved { narrowest, widest }
 
 pub view Ruler() {
@@ -14,6 +15,7 @@ pub view Ruler() {
       max={widest}
       value={editor.width}
       on.input={editor.set_width(value)}
+      on.pointerup={if not event.touch { field.focus() }}
     />
     <span class="stop" aria-hidden="true">"{editor.width}"</span>
   </div>

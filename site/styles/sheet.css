@@ -54,7 +54,7 @@
   resize: none;
 }
 
-.sheet textarea::selection { background: light-dark(#1f6f6b33, #72cfc440) }
+.sheet textarea::selection { background: light-dark(#1f6f6b33, #72cfc440); color: transparent }
 
 #cursor {
   position: absolute;
@@ -70,7 +70,7 @@
 textarea:focus + #cursor { opacity: 0 }
 
 /* The sheet doesn't know of a word that's being composed, so the field shows its own text. */
-.is-composing textarea { color: var(--ink) }
+.is-composing textarea, .is-composing textarea::selection { color: var(--ink) }
 .is-composing .line { visibility: hidden }
 
 .passage { position: relative }

@@ -110,7 +110,6 @@ fn position_in(block: Wrapped, offset: Size) -> Int {
   index = row_holding(rows, offset)
   row = rows[index]
   prove rows == rows[..index] + [row] + rows[index + 1..]
-  prove shown == row_bytes(rows[..index]) + (row.text.bytes + ['\n']) + row_bytes(rows[index + 1..])
   size_of(rows[..index]) + row.hang_size() + offset - row.from
 }
 

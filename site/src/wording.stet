@@ -37,6 +37,7 @@ pub spec fn at_depth(level: Int, some_words: [List<u8>]) -> List<(Int, List<u8>)
   some_words.map(word => (level, word))
 }
 
+// This is why a line can be broken or joined at any space.
 proof fn words_part_at_space(before: [u8], space: u8, after: [u8]) {
   require space.is_space()
   claim (before + [space] + after).word_list() == before.word_list() + after.word_list()
@@ -59,10 +60,10 @@ pub proof fn cut_at_space(line: [u8], at: Int) {
   claim looks_like_item(line[..at]) == looks_like_item(line)
 
   start = margin_end(line)
-  prove margin_end(line[..at]) == start
   prove line[start..] == line[start..at] + [' '] + line[at + 1..]
+
+  // No word lies across the cut.
   words_part_at_space(line[start..at], ' ', line[at + 1..])
-  prove word_end(line[start..at]) == word_end(line[start..])
 }
 
 // The heart of it: `line` says just what its two halves do, if the second is given a margin of the
@@ -86,8 +87,6 @@ proof fn spaces_add_no_words(text: [u8], end: Int) {
 
   if end == text.size { return }
   prove text == text[..end] + [text[end]] + text[end + 1..]
-  words_part_at_space(text[..end], text[end], text[end + 1..])
-  prove text[end + 1..].word_list().size == 0
 }
 
 // Text that's added to a line, after one space, adds its words at the line's depth.
@@ -99,8 +98,9 @@ pub proof fn join_keeps_words(line: [u8], text: [u8]) {
   claim quote_depth(whole) == quote_depth(line)
 
   (start, end) = (margin_end(line), line.trim_end().size)
-  prove margin_end(whole) == start and whole[..start] == line[..start]
   prove whole[start..] == line[start..end] + [' '] + text
   spaces_add_no_words(line[start..], end - start)
+
+  // The space keeps the last word apart from the first new one.
   words_part_at_space(line[start..end], ' ', text)
 }

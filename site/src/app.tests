@@ -75,3 +75,10 @@ test "the ruler's stop is dragged to a column, and typing then goes on" {
   write(tab, "!")
   expect tab.texts(css(".stop")) == ["40"] and tab.value("Message") == "Hi!"
 }
+
+test "each quote mark has its level's color, and the cursor's passage is picked out" {
+  tab = open_with("Hi\n\n>>>> - deep")
+  marks = tab.texts(css("span.level-1")).size
+  expect marks == 2 and tab.count(css("span.level-2")) == 1 and tab.count(css("span.level-3")) == 1
+  expect tab.texts(css(".marker")) == ["-"] and tab.texts(css(".is-current")) == [">>>> - deep"]
+}

@@ -75,3 +75,12 @@ test "a phrase that's cut across a line break is pasted back as just its words" 
   tab.paste("Message", " memory\n  again")
   expect tab.value("Message") == "- The linker ran out of disk\n  and memory again"
 }
+
+test "while the ruler has the focus, the cursor is still drawn beside its character" {
+  tab = open_with("- The linker ran out of memory again")
+  press_times(tab, "left", 5)
+  tab.type("Width in columns", "30")
+  cursor = tab.bounding_box(css("#cursor"))
+  word = tab.bounding_box(css(".line span", text: "again"))
+  expect (cursor.x - word.x).abs() <= 2.0 and (cursor.y - word.y).abs() <= 4.0
+}

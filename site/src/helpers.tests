@@ -1,6 +1,7 @@
 import ./draft { Draft }
 import ./layout { lay_out }
 import ./reader { read_text }
+import ./sections { spans }
 
 // Makes a draft whose cursor is at "‸", or whose selection lies between two of them. Each line of
 // `marked` has to be a block of its own.
@@ -19,4 +20,14 @@ pub fn shown(draft: Draft, width: Int = 1000) -> Text {
   layout = lay_out(draft.blocks, width)
   at = layout.position(draft.caret)
   "{layout.text[..at]}‸{layout.text[at..]}"
+}
+
+// What shows once `text` has been pasted into an empty message.
+pub fn rewrapped(text: Str, width: Int = 72) -> Text { lay_out(read_text(text), width).text }
+
+// The margin marks that it gets, from the top.
+pub fn marks_of(text: Str) -> Text {
+  blocks = read_text(text)
+  firsts = spans(blocks).map(span => blocks[span.first]).filter(block => not block.is_blank())
+  firsts.map(block => if block.is_mended() { "mended" } else { block.kind.name }).join(" ")
 }

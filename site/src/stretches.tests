@@ -1,4 +1,5 @@
 import ./helpers { marks_of, rewrapped }
+import ./reader { read_text }
 
 const unpacking = """
   Preparing to unpack .../libfoo1_1.2.3-4_amd64.deb ...
@@ -32,4 +33,68 @@ test "3 words of 15 make a log, and 3 of 16 don't" {
   kept = "{start}\nabout 40 more minutes."
   expect rewrapped(kept) == kept and marks_of(kept) == "log"
   expect rewrapped("{start}\nabout 40 minutes of work.") == "{start} about 40 minutes\nof work."
+}
+
+// These were sorted by hand, so that the test below shares nothing with the code.
+const plain_words = """
+  linker I don't don’t well-known naïve nai\u{308}ve сборка निर्माण 構築
+  (again), “so” «да» 'tis *very* "why?" done. this: what? no!
+  """
+
+const other_words = """
+  4127 arm-03 a/b worker.py lease_time <ci@farm> [ok] ... — pre-
+  f(x)y `make` 50% ٤٢ ✓ C++ 40. x86: 2? #1!
+  """
+
+// About one in five isn't plain, so that many stretches fall close to the limit.
+data Word { pick: u8 }
+
+fn Word.is_plain(self) -> Bool { @pick % 5 != 1 }
+
+fn Word.text(self) -> Text {
+  choices = (if @is_plain() { plain_words } else { other_words }).words().list()
+  choices[@pick / 5 % choices.size]
+}
+
+type Words = List<Word> where it.size <= 16
+type Stretch = List<Words> where 1 <= it.size <= 4
+
+// Each line opens with a plain word of its own, so that no other guess claims it.
+const openings: List<Text> = ["First", "Second", "Third", "Fourth"]
+
+const ragged = "> > Runs 4121 4122 4123 4124 4125 4126 4127 4128 4129 4130\n> and\n> > 4131."
+
+// What's next to a stretch at depth 1. None of it is part of the stretch, or changes kind.
+table Border | text: Str {
+  blank      | ">"
+  item       | "> - 1 2 3."
+  deeper     | "> > Runs 1 2 3."
+  shallower  | "Runs 1 2 3 were all quite as slow as that."
+  tabular    | "> > | 1 | 2 |"
+  log        | "> > $ make"
+  mended     | ragged
+}
+
+test "a stretch is kept as it came just when one word in five isn't plain" (
+  above: Border,
+  stretch: Stretch,
+  below: Border,
+) {
+  var lines = List<Text>()
+  for index, words in stretch {
+    lines.push("> " + ([openings[index]] + words.map(word => word.text())).join(" "))
+  }
+
+  word_count = stretch.sum(words => 1 + words.size)
+  other_count = stretch.sum(words => words.count(word => not word.is_plain()))
+  is_ended = [".", "?", "!", ":"].any(stop => lines[0].ends_with(stop))
+  counts = lines.size > 1 or (above == :log or below == :log) and not is_ended
+  is_log = counts and 5 * other_count >= word_count
+
+  (top, bottom) = (read_text(above.text), read_text(below.text))
+  blocks = read_text(([Text(above.text)] + lines + [Text(below.text)]).join("\n"))
+  middle = blocks[1..blocks.size - 1]
+  expect blocks[..1] == top and blocks[blocks.size - 1..] == bottom
+  expect middle.all(block => block.kind == if is_log { :log } else { :prose })
+  if is_log { expect middle.map(block => block.text) == lines }
 }

@@ -21,6 +21,8 @@ pub data Block {
   is_chosen: Bool = false,
   // It was begun at the keyboard, so even with quote marks it's the writer's own.
   is_typed: Bool = false,
+  // It's a log only because it was pasted in a stretch that had too few plain words.
+  is_dense: Bool = false,
   // The lines that it was made from, which it forgets once it's edited.
   pasted: List<Text> = [],
 }

@@ -88,7 +88,9 @@ pub fn Draft.rewritten(self, index: Size, text: Str) -> Block {
   if text == block.text { return block }
   is_typed = block.is_typed or block.depth() == 0
   if is_bare(text) { return Block { text, is_typed } }
-  Block { text, kind: @kind_after_edit(index, text), is_chosen: block.is_chosen, is_typed }
+  kind = @kind_after_edit(index, text)
+  is_dense = block.is_dense and kind == :log
+  Block { text, kind, is_chosen: block.is_chosen, is_typed, is_dense }
 }
 
 // A kind is only guessed again if the edit has changed what the line itself looks like. The first

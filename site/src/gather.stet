@@ -7,7 +7,7 @@ import ./wording { join_keeps_words, quote_depth, wording, words }
 // A line that `mends` continues a quotation, though earlier wrapping has cost it some quote marks.
 pub type Role = begins(Kind) | continues | mends
 
-pub data Guess { line: Text, role: Role }
+pub data Guess { line: Text, role: Role, is_dense: Bool = false }
 
 pub fn gather(guesses: [Guess]) -> List<Block> {
   // Every line goes into one block, in order, and no word is lost, added or moved.
@@ -46,7 +46,12 @@ fn add(edit blocks: List<Block>, guess: Guess) {
     blocks.truncate(blocks.size - 1)
     blocks.push(longer)
   } else {
-    blocks.push(Block { text: guess.line, kind: kind_alone(guess), pasted: [guess.line] })
+    blocks.push(Block {
+      text: guess.line,
+      kind: kind_alone(guess),
+      is_dense: guess.is_dense,
+      pasted: [guess.line],
+    })
   }
 }
 

@@ -5,7 +5,7 @@ import ./draft { Draft }
 import ./gather { Guess, Role, gather }
 import ./layout { Spot, rows_of }
 import ./line { begins_item, indent, margin_size }
-import ./reader { guess_roles }
+import ./reader { first_guesses, guess_roles }
 import ./sections { Span }
 
 pub type Ruling = treat_as(Kind) | guess_again | unjoin | join_above
@@ -13,7 +13,7 @@ pub type Ruling = treat_as(Kind) | guess_again | unjoin | join_above
 pub fn overrule(edit draft: Draft, span: Span, ruling: Ruling, width: Int) {
   whole = if ruling == :join_above { Span { first: span.first - 1, end: span.end } } else { span }
   old_blocks = draft.blocks[whole.first..whole.end].list()
-  var blocks = remade(old_blocks, ruling, width)
+  var blocks = remade(draft.blocks, whole, ruling, width)
   for edit block in blocks {
     block.is_typed = old_blocks[0].is_typed
     block.is_chosen = ruling is :treat_as(_)
@@ -36,13 +36,13 @@ pub fn source_lines(block: Block, width: Int) -> List<Text> {
   if block.pasted.is_empty() { rows_of(block, width).map(row => row.text) } else { block.pasted }
 }
 
-fn remade(blocks: [Block], ruling: Ruling, width: Int) -> List<Block> {
-  first = blocks[0]
-  lines = blocks.flat_map(block => source_lines(block, width))
+fn remade(message: [Block], span: Span, ruling: Ruling, width: Int) -> List<Block> {
+  first = message[span.first]
+  lines = message[span.first..span.end].flat_map(block => source_lines(block, width))
   var guesses = List<Guess>()
   for index, line in lines {
     role: Role = match ruling {
-      :guess_again => return gather(guess_roles(lines))
+      :guess_again => return gather(guessed_again(message, span, lines))
       :treat_as(kind) if kind.wraps and first.kind.wraps => return [Block { ..first, kind }]
       :treat_as(kind) => role_as(kind, lines[..index], line)
       :unjoin => :begins(if index == 0 { first.kind } else { :prose })
@@ -53,6 +53,28 @@ fn remade(blocks: [Block], ruling: Ruling, width: Int) -> List<Block> {
   }
 
   gather(guesses)
+}
+
+// A span may be just part of a stretch, so that is judged among the lines that were pasted around
+// it. What was typed or edited is no part of one.
+fn guessed_again(message: [Block], span: Span, lines: [Text]) -> List<Guess> {
+  var guesses = first_guesses(lines)
+  if not message[span.first..span.end].all(is_as_pasted) { return guesses }
+
+  start = pasted_lines(message[..span.first]).size
+  in_place = guess_roles(pasted_lines(message))
+  for index, guess in in_place[start..start + lines.size] {
+    if guess.is_dense { guesses[index] = guess }
+  }
+
+  guesses
+}
+
+fn is_as_pasted(block: Block) -> Bool { not block.is_typed and not block.pasted.is_empty() }
+
+// An empty line stands in for each block that's no longer as it was pasted.
+fn pasted_lines(blocks: [Block]) -> List<Text> {
+  blocks.flat_map(block => if is_as_pasted(block) { block.pasted } else { [""] })
 }
 
 fn role_as(kind: Kind, above: [Text], line: Str) -> Role {

@@ -5,6 +5,7 @@ import ./gather { Guess, Role, gather }
 import ./line { begins_item, body, columns, depth, first_word, indent, is_bare }
 import ./scraps { is_scrap }
 import ./sentences { ends_sentence, is_full, starts_lower }
+import ./stretches { keep_dense_stretches }
 
 // A line that's wider than this was never wrapped, so the break after it was typed.
 const widest_wrap = 110
@@ -19,7 +20,10 @@ pub fn lines_of(text: Str) -> List<Text> {
 
 pub fn read_text(text: Str) -> List<Block> { gather(guess_roles(lines_of(text))) }
 
-pub fn guess_roles(lines: [Text]) -> List<Guess> {
+pub fn guess_roles(lines: [Text]) -> List<Guess> { keep_dense_stretches(first_guesses(lines)) }
+
+// Every guess but the one about stretches, which is only for lines that were pasted.
+pub fn first_guesses(lines: [Text]) -> List<Guess> {
   kinds = fixed_kinds(lines)
   var guesses = List<Guess>(), start = 0
   for index, line in lines {

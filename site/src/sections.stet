@@ -4,6 +4,7 @@ import ./block { Block, Kind }
 import ./clues { clue_in }
 import ./layout { Layout }
 import ./line { body, depth, lead_size, margin_size }
+import ./stretches { dense_reason }
 import ./wrap { Row }
 
 // The blocks `first..end` of a message.
@@ -64,6 +65,10 @@ pub fn reason(blocks: [Block]) -> Text {
 
   clue =
     blocks.filter_map(block => clue_in(block.text)).first_where(found => found.kind == first.kind)
+  if blocks.any(block => block.is_dense) {
+    return if clue is some(found) { "{found.reason} {dense_reason}" } else { dense_reason }
+  }
+
   if clue is some(found) { return found.reason }
   match first.kind {
     :prose => "It reads as ordinary writing."

@@ -1,5 +1,11 @@
+import test_tabs { css }
+import ./draft { Draft }
 import ./helpers { marks_of, rewrapped }
+import ./overrule { Ruling, overrule }
+import ./page_helpers { open_with }
 import ./reader { read_text }
+import ./sections { Span, reason }
+import ./typing { enter_text }
 
 const unpacking = """
   Preparing to unpack .../libfoo1_1.2.3-4_amd64.deb ...
@@ -35,6 +41,73 @@ test "3 words of 15 make a log, and 3 of 16 don't" {
   expect rewrapped("{start}\nabout 40 minutes of work.") == "{start} about 40 minutes\nof work."
 }
 
+test "the mark gives the reason, and can overrule it" with test_tabs {
+  tab = open_with(unpacking)
+  tab.type("Width in columns", "30")
+  tab.reload()
+  expect tab.value("Message") == unpacking and tab.count(css(".mark")) == 1
+  tab.click("Log or code mark")
+  expect tab.is_visible(dense_reason)
+  tab.click("Prose")
+  expect tab.value("Message").starts_with("Preparing to unpack\n")
+  expect tab.count(css(".mark")) == 1
+  tab.click("Prose mark")
+  tab.click("Guess again")
+  expect tab.value("Message") == unpacking and tab.count(css("[data-kind=log] .line")) == 3
+}
+
+test "a log that had a reason already still gives it" {
+  expect reason(read_text(summary)) == "It has a log level, such as ERROR. {dense_reason}"
+  expect reason(read_text("    retry = 3\n    wait = 4"))
+    == "It’s set out like one, or goes on from one."
+}
+
+test "list items and mended paragraphs are no part of a stretch" {
+  full = "Runs 4121 4122 4123 4124 4125 4126 4127 4128 4129 4130 4131"
+  expect marks_of("- {full}\n  4132 4133\n  and 4134") == "item"
+  expect marks_of("> {full}\n> {full[5..]} too\nand\n> 4132.\n> See 1 2 3") == "mended prose"
+}
+
+test "a line alone counts beside a log that was found before, and not beside another stretch" {
+  expect marks_of("Try it on arm-03\n$ make") == "log"
+  expect marks_of("Try it on arm-03{each(".", "?", "!", ": ")}\n$ make") == "prose log"
+  expect marks_of("Try it on arm-03\n\n$ make") == "prose log"
+  expect marks_of("{diffstat}\nTry it on arm-03") == "log prose"
+}
+
+test "one line that's overruled alone is guessed again as part of the whole" {
+  text = each(unpacking, summary)
+  var draft = Draft(read_text("Hi,\n\n{text}"))
+  line = Span { first: 2, end: 3 }
+  overrule(edit draft, line, :treat_as(:prose), 72)
+  overrule(edit draft, line, :guess_again, 72)
+  expect draft.blocks == read_text("Hi,\n\n{text}")
+}
+
+test "editing a stretch leaves its kind and its reason" {
+  var draft = Draft(read_text("Fetched 12 kB\nUnpacking libfoo1"))
+  for index in 0..2 {
+    draft.move_to(index, 0)
+    draft.insert("x")
+  }
+
+  expect draft.blocks.all(block => block.kind == :log) and reason(draft.blocks) == dense_reason
+}
+
+test "what's typed isn't a stretch, even when it's guessed again" {
+  var draft = Draft([])
+  for key in unpacking.replace("\n", each("\n", " ")).chars {
+    enter_text(edit draft, "{key}", true)
+  }
+
+  expect draft.blocks.all(block => block.kind == :prose)
+  for ruling in [Ruling.treat_as(:log), :guess_again] {
+    overrule(edit draft, Span { first: 0, end: draft.blocks.size }, ruling, 72)
+  }
+
+  expect draft.blocks.all(block => block.kind == :prose)
+}
+
 // These were sorted by hand, so that the test below shares nothing with the code.
 const plain_words = """
   linker I don't don’t well-known naïve nai\u{308}ve сборка निर्माण 構築
@@ -45,6 +118,10 @@ const other_words = """
   4127 arm-03 a/b worker.py lease_time <ci@farm> [ok] ... — pre-
   f(x)y `make` 50% ٤٢ ✓ C++ 40. x86: 2? #1!
   """
+
+test "each of those words is told as it was sorted" {
+  expect plain_words.words().list().all(is_plain) and not other_words.words().list().any(is_plain)
+}
 
 // About one in five isn't plain, so that many stretches fall close to the limit.
 data Word { pick: u8 }

@@ -2,9 +2,8 @@
 // paragraph that stays ragged does less harm than a log that's scrambled.
 import ./block { Kind }
 import ./clues { clue_in, is_wordy, shape }
-import ./line {
-  begins_item, body, columns, depth, indent, is_bare, lead_size, margin_size, unquoted,
-}
+import ./hunks { hunk_lines }
+import ./line { begins_item, body, columns, depth, indent, is_bare, lead_size, margin_size }
 import ./sentences { ends_sentence, is_full, reads_as_prose, starts_lower }
 
 // The kind of each line, or none for one that may be wrapped.
@@ -59,16 +58,8 @@ fn mark_fences(lines: [Text], edit kinds: List<Kind?>) {
 
 // A patch's lines would otherwise pass for list items.
 fn mark_hunks(lines: [Text], edit kinds: List<Kind?>) {
-  var hunk_depth: Int? = none
-  for index, line in lines {
-    text = unquoted(line)
-    if text.starts_with("@@ -") {
-      hunk_depth = depth(line)
-    } else if hunk_depth == depth(line) and text.get(0) is some('+' | '-' | ' ') {
-      kinds[index] = :log
-    } else {
-      hunk_depth = none
-    }
+  for index, is_in_hunk in hunk_lines(lines) {
+    if is_in_hunk { kinds[index] = :log }
   }
 }
 

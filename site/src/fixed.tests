@@ -76,7 +76,7 @@ test "a patch's lines aren't list items" {
     l @@ -1,2 +1,2 @@
     l - We link with sixteen jobs on every builder.
     l + We link with four jobs on every builder.
-    .
+    l
     . - a real item
     """)
 }

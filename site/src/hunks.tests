@@ -1,6 +1,10 @@
 import ./block { Kind }
-import ./helpers { marks_of, rewrapped }
+import ./draft { Draft }
+import ./helpers { marks_of, rewrapped, shown }
+import ./overrule { overrule }
 import ./reader { read_text }
+import ./sections { Span }
+import ./typing { enter_text }
 
 const removed =
   "-        # Renew the lease at the very last moment, since that is cheaper for the server."
@@ -37,6 +41,56 @@ test "a hunk goes on past an empty line, until all of its lines have come" {
 test "a quoted hunk goes on below a remark" {
   expect rewrapped(reviewed, width: each(72, 30)) == reviewed
   expect marks_of(reviewed) == "log prose log"
+}
+
+test "empty lines and remarks end a hunk only when neither old nor new lines are to come" {
+  gap = each(">", "")
+  expect marks_of("> @@ -1 +1,2 @@\n>  a\n{gap}\n> + b") == "log log"
+  expect marks_of("> @@ -1,2 +1 @@\n>  a\n{gap}\n> - b") == "log log"
+  expect marks_of("> @@ -1 +1 @@\n>  a\n{gap}\n> - b") == "log item"
+  expect marks_of("> @@ -0,0 +1 @@\n> +a\n{gap}\n> - b") == "log item"
+}
+
+test "an empty line that completes a hunk also ends it" {
+  expect marks_of("@@ -1,2 +1,2 @@\n a\n\n- b") == "log item"
+  expect marks_of("@@ -1,2 +1,2 @@\n a\n\n-- \nPriya") == "log signature"
+}
+
+test "empty lines that a mail program put around a remark don't cut a new file short" {
+  text = "> @@ -0,0 +1,3 @@\n> +a\n>\nWhy?\n>\n> {added}\n> {added}"
+  expect rewrapped(text) == text
+}
+
+test "a deeper line, or one without a sign, ends a hunk whatever is to come" {
+  line = each("> > Why is that?", "> That is all that I have so far.")
+  expect marks_of("> @@ -1,9 +1,9 @@\n>  a\n{line}\n>\n> - b") == "log prose item"
+}
+
+test "if the counts are too low or can't be read, a hunk runs to its first empty line" {
+  header = each("@@ -1 +1 @@", "@@ -1,9", "@@ -1,x +1,9 @@", "@@ -1,99999999999999999999 +1,9 @@")
+  expect marks_of("{header}\n a\n{removed}\n{added}\n\n- b") == "log item"
+}
+
+test "what's typed below a hunk that was cut short is prose" {
+  var draft = Draft([])
+  for text in ["@@ -1,9 +1,9 @@\n-a\n", "S", "o"] { enter_text(edit draft, text, true) }
+
+  expect draft.blocks.map(block => block.kind) == [:log, :log, :prose]
+}
+
+test "an answer beside a hunk's empty line doesn't take its place" {
+  var draft = Draft(read_text("> @@ -1,2 +1,2 @@\n>  a\n>\n> +b"))
+  draft.move_to(1, 4)
+  enter_text(edit draft, "?", true)
+  expect shown(draft) == "> @@ -1,2 +1,2 @@\n>  a\n\n?‸\n\n>\n> +b"
+}
+
+test "the part of a hunk below a remark is a hunk when it's guessed again" {
+  var draft = Draft(read_text(reviewed))
+  overrule(edit draft, Span { first: 5, end: 7 }, :treat_as(:prose), 72)
+  expect draft.blocks.size == 6
+  overrule(edit draft, Span { first: 5, end: 6 }, :guess_again, 72)
+  expect draft.blocks == read_text(reviewed)
 }
 
 // Outside a hunk, most of these would be wrapped or joined.

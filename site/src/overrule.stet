@@ -3,6 +3,7 @@
 import ./block { Block, Kind }
 import ./draft { Draft }
 import ./gather { Guess, Role, gather }
+import ./hunks { hunk_lines }
 import ./layout { Spot, rows_of }
 import ./line { begins_item, indent, margin_size }
 import ./reader { first_guesses, guess_roles }
@@ -55,16 +56,17 @@ fn remade(message: [Block], span: Span, ruling: Ruling, width: Int) -> List<Bloc
   gather(guesses)
 }
 
-// A span may be just part of a stretch, so that is judged among the lines that were pasted around
-// it. What was typed or edited is no part of one.
+// A span may be just part of a stretch or a hunk, so those are looked for among the lines that were
+// pasted around it. What was typed or edited is no part of either.
 fn guessed_again(message: [Block], span: Span, lines: [Text]) -> List<Guess> {
   var guesses = first_guesses(lines)
   if not message[span.first..span.end].all(is_as_pasted) { return guesses }
 
   start = pasted_lines(message[..span.first]).size
-  in_place = guess_roles(pasted_lines(message))
-  for index, guess in in_place[start..start + lines.size] {
-    if guess.is_dense { guesses[index] = guess }
+  around = pasted_lines(message)
+  is_in_hunk = hunk_lines(around)
+  for index, guess in guess_roles(around)[start..start + lines.size] {
+    if guess.is_dense or is_in_hunk[start + index] { guesses[index] = guess }
   }
 
   guesses

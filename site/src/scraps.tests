@@ -1,7 +1,9 @@
 import test_tabs { css }
 import ./helpers { rewrapped }
+import ./layout { lay_out }
 import ./page_helpers { open_with }
 import ./reader { lines_of, read_text }
+import ./sections { section, spans }
 
 const full = "The linker ran out of memory on all of the arm64 builders last"
 
@@ -48,4 +50,40 @@ test "a quotation that was mangled twice is mended whole, and taken back whole" 
 test "an answer below a scrap keeps its line and its depth" {
   expect rewrapped("{guess}\nin\n> Agreed.\n> > since the upgrade.")
     == "{guess} in\n> Agreed.\n> > since the upgrade."
+}
+
+// A line of a quotation at depth 4, and a scrap at each lesser depth that's drawn. Careless replies
+// leave the shallowest first.
+data Torn { at_0: u8?, at_1: u8?, at_2: u8?, at_3: u8? }
+
+type Tears = List<Torn> where 1 <= it.size <= 5
+
+const first_scraps: List<Text> = ["in", "night,", "of it", "and so."]
+const later_scraps: List<Text> = ["it", "Monday", "4127.", "I do,", "too.", "été"]
+
+test "however often a quotation was mangled, it's mended whole, with just its scraps highlighted" (
+  tears: Tears,
+  is_tight: Bool,
+) {
+  mark = if is_tight { ">" } else { "> " }
+  marks = mark.repeat(4)
+  var lines = List<Text>(), words = List<Text>(), scraps = List<Text>()
+  for torn in tears {
+    lines.push(marks + full)
+    words.push(full)
+    var choices = first_scraps
+    for level, drawn in [torn.at_0, torn.at_1, torn.at_2, torn.at_3] {
+      pick = drawn else continue
+      scrap = copy choices[pick % choices.size]
+      lines.push(mark.repeat(level) + scrap)
+      words.push(scrap)
+      scraps.push(scrap)
+      choices = later_scraps
+    }
+  }
+
+  blocks = read_text("{lines.join("\n")}\n{marks}at last.")
+  expect blocks.map(block => block.text) == ["{marks}{words.join(" ")} at last."]
+  pieces = section(blocks, lay_out(blocks, 1000), spans(blocks)[0]).rows[0].pieces
+  expect pieces.filter(piece => piece.ink == :mended).map(piece => piece.text) == scraps
 }

@@ -3,7 +3,7 @@ import ./block { Block, flowing_kind }
 import ./fixed { fixed_kinds }
 import ./gather { Guess, Role, gather }
 import ./line { begins_item, body, columns, depth, first_word, indent, is_bare }
-import ./scraps { is_scrap }
+import ./scraps { scrap_count }
 import ./sentences { ends_sentence, is_full, starts_lower }
 import ./stretches { keep_dense_stretches }
 
@@ -25,18 +25,19 @@ pub fn guess_roles(lines: [Text]) -> List<Guess> { keep_dense_stretches(first_gu
 // Every guess but the one about stretches, which is only for lines that were pasted.
 pub fn first_guesses(lines: [Text]) -> List<Guess> {
   kinds = fixed_kinds(lines)
-  var guesses = List<Guess>(), start = 0
+  var guesses = List<Guess>(), start = 0, scraps_end = 0
   for index, line in lines {
     // The paragraph that this line might go on with. It's empty if there's none.
     paragraph = lines[start..index]
     role: Role = if kinds[index] is some(kind) {
       :begins(kind)
+    } else if index < scraps_end {
+      :mends
     } else if not paragraph.is_empty() and not is_bare(line) and goes_on(paragraph, line) {
       :continues
-    } else if is_scrap(paragraph, line, lines.get(index + 1) else "") {
-      :mends
     } else {
-      :begins(flowing_kind(line))
+      scraps_end = index + scrap_count(paragraph, lines[index..], kinds[index..])
+      if index < scraps_end { :mends } else { :begins(flowing_kind(line)) }
     }
 
     if role is :begins(kind) {

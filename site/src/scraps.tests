@@ -52,6 +52,35 @@ test "an answer below a scrap keeps its line and its depth" {
     == "{guess} in\n> Agreed.\n> > since the upgrade."
 }
 
+test "scraps in a row are judged as one" {
+  expect texts("> > {full}\nMonday\n> and\n> > died.") == ["> > {full} Monday and died."]
+  expect texts("> > {full} night.\nThe\n> queue\n> > died.")
+    == ["> > {full} night. The queue died."]
+
+  text =
+    each("> > {full} night?\nyes\n> no\n> > And then?", "> > {full}\nNo,\n> it didn't.\n> > night")
+  expect texts(text) == lines_of(text)
+}
+
+test "where they can't be taken together, the first is judged alone" {
+  rest = each(
+    "> Agreed.\n> > > Again.",
+    "> it\n> > Élise agrees!\n> > > Again.",
+    "> > it\n> too\n> > > Again.",
+    "> it\n> too\n> > > Again.",
+    "> it",
+    "> it\n> > >\n> > > Again.",
+    "> it\n> > > > Again.",
+    ">\n> > > Again.",
+    "> - it\n> > > Again.",
+    "> $ free\n> > > Again.",
+    "> ben wrote:\n> > > Again.",
+    "> it was not so, as I can explain\n> > > Again.",
+    "> it was not so, as I can say\n> > > Again.",
+  )
+  expect texts("> > > {full}\nnight\n{rest}") == [Text("> > > {full} night")] + lines_of(rest)
+}
+
 // A line of a quotation at depth 4, and a scrap at each lesser depth that's drawn. Careless replies
 // leave the shallowest first.
 data Torn { at_0: u8?, at_1: u8?, at_2: u8?, at_3: u8? }

@@ -14,6 +14,8 @@ pub fn ends_sentence(line: Str) -> Bool {
 
 pub fn starts_lower(line: Str) -> Bool { body(line).first_chars(1).chars.any(unicode.is_lower) }
 
+pub fn starts_upper(line: Str) -> Bool { body(line).first_chars(1).chars.any(unicode.is_upper) }
+
 // Whether a program may have ended `line` because the first word of `next` wouldn't fit on it.
 pub fn is_full(line: Str, next: Str) -> Bool {
   columns(line.trim_end()) + 1 + columns(first_word(body(next))) > narrowest_wrap

@@ -20,10 +20,17 @@ pub fn lines_of(text: Str) -> List<Text> {
 
 pub fn read_text(text: Str) -> List<Block> { gather(guess_roles(lines_of(text))) }
 
-pub fn guess_roles(lines: [Text]) -> List<Guess> { keep_dense_stretches(first_guesses(lines)) }
+pub fn guess_roles(lines: [Text]) -> List<Guess> {
+  // Whatever is guessed, the lines are passed on as they came.
+  claim result.map(guess => guess.line) == lines
+
+  keep_dense_stretches(first_guesses(lines))
+}
 
 // Every guess but the one about stretches, which is only for lines that were pasted.
 pub fn first_guesses(lines: [Text]) -> List<Guess> {
+  claim result.map(guess => guess.line) == lines
+
   kinds = fixed_kinds(lines)
   var guesses = List<Guess>(), start = 0, scraps_end = 0
   for index, line in lines {

@@ -89,6 +89,47 @@ test "pasted text comes out with the same words, and only scraps change depth" (
   }
 }
 
+// With a full line above each few short ones, many of these have scraps, and some have several.
+data Tail { level: u8, word: u8 }
+
+type Tails = List<Tail> where it.size <= 3
+type Thread = List<Tails> where it.size <= 6
+
+test "a word has changed its depth just if it's highlighted" (thread: Thread, width: u8) {
+  var text = ""
+  for tails in thread {
+    text.add("> > > {vocabulary[vocabulary.size - 1]}\n")
+    for tail in tails {
+      text.add("{"> ".repeat(tail.level % 5)}{vocabulary[tail.word % vocabulary.size]}\n")
+    }
+  }
+
+  blocks = read_text(text)
+  layout = lay_out(blocks, Int(width) % 67 + 30)
+  expect just_words(layout.text) == just_words(text)
+
+  // This is the screen with a "~" after each highlighted word.
+  var marked = ""
+  for row in spans(blocks).flat_map(span => section(blocks, layout, span).rows) {
+    for piece in row.pieces {
+      marked.add(
+        if piece.ink == :mended {
+          piece.text.words().map(word => "{word}~").join(" ")
+        } else {
+          piece.text
+        }
+      )
+    }
+
+    marked.add("\n")
+  }
+
+  pasted = said(text)
+  for index, (level, word) in said(marked) {
+    expect word.ends_with("~") == (level != pasted[index].0)
+  }
+}
+
 type Step =
   | key(word: u8)
   | enter

@@ -15,6 +15,13 @@ const punctuation = ".,;:!?*()\"'“”„‘’‚«»‹›「」『』"
 const joiners = "'’-‐‑\u{ad}\u{200c}\u{200d}"
 
 pub fn keep_dense_stretches(guesses: [Guess]) -> List<Guess> {
+  // It only ever keeps a line as it came, so it can't join one, wrap one or change its depth.
+  claim result.size == guesses.size
+  claim every index, guess in guesses {
+    result[index].line == guess.line
+      and (result[index].role == guess.role or result[index].role == :begins(:log))
+  }
+
   is_prose = prose_lines(guesses)
   var kept = guesses.list(), first: Size = 0
   for end in 1..=guesses.size {

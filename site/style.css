@@ -66,7 +66,7 @@ body { background: var(--desk) }
 .status-bar .place { margin: 0 .5rem 0 auto; font-variant-numeric: tabular-nums }
 
 .mark-menu { width: 18rem }
-.mark-menu p { margin: 0; padding: .4rem .6rem .5rem; color: var(--muted-foreground); font-size: .87rem }
+.mark-menu p { max-width: 27rem; margin: 0; padding: .4rem .6rem .5rem; color: var(--muted-foreground); font-size: .87rem }
 [role=menu] small { flex: 1; padding-left: 1rem; color: var(--muted-foreground); text-align: right }
 
 .guide { flex: 0 0 15.5rem; overflow: auto; font-size: .93rem }

@@ -1,76 +1,12 @@
-// Generated messages and sessions, checked against the brief's rules by code that shares nothing
-// with the editor's.
+// Generated messages, checked against the brief's rules by code that shares nothing with the
+// editor's.
 import ./change { Change, apply }
-import ./clip { clip_selection }
 import ./draft { Draft }
+import ./drawn { Lines, item_count, just_words, said, text_of, vocabulary }
 import ./layout { lay_out }
-import ./overrule { Ruling, can_join_above, overrule }
-import ./quoting { Direction, requote_selection }
 import ./reader { read_text }
 import ./samples
 import ./sections { section, spans }
-
-const margins: List<Text> = ["", "", "> ", "> > ", ">>", "  ", ">   ", "\t"]
-
-const vocabulary: List<Text> = [
-  "the",
-  "linker",
-  "ran",
-  "out",
-  "of",
-  "memory",
-  "Again.",
-  "why?",
-  "naïve",
-  "構築",
-  "-",
-  "137.",
-  "2)",
-  ">",
-  ">=8",
-  "$",
-  "|",
-  "--",
-  "03:12:44",
-  "ERROR",
-  "",
-  "\t",
-  "https://ci.example/nightly/4127/log",
-  "on all of the arm64 builders that we have had since last year",
-]
-
-const margin_bytes = ascii_set("> \t")
-
-// The sizes are bounded only to keep these tests quick.
-data Line { margin: u8, words: List<u8> } where words.size <= 30
-
-type Lines = List<Line> where it.size <= 12
-
-fn text_of(lines: [Line]) -> Text {
-  lines
-    .map(
-      line => margins[line.margin % margins.size]
-        + line.words.map(word => vocabulary[word % vocabulary.size]).join(" ")
-    )
-    .join("\n")
-}
-
-// Each word of a text, with the number of quote marks that its line begins with.
-fn said(text: Str) -> List<(Int, Text)> {
-  var found = List<(Int, Text)>()
-  for line in text.split('\n') {
-    rest = line.trim_start_chars(margin_bytes)
-    for word in rest.words() { found.push((line.count(">") - rest.count(">"), word)) }
-  }
-
-  found
-}
-
-fn just_words(text: Str) -> List<Text> { said(text).map(((_, word)) => word) }
-
-fn item_count(text: Str) -> Int {
-  text.lines().count(line => just_words(line).first() is some("-" | "137." | "2)"))
-}
 
 test "pasted text comes out with the same words, and only scraps change depth" (
   lines: Lines,
@@ -128,85 +64,6 @@ test "a word has changed its depth just if it's highlighted" (thread: Thread, wi
   for index, (level, word) in said(marked) {
     expect word.ends_with("~") == (level != pasted[index].0)
   }
-}
-
-type Step =
-  | key(word: u8)
-  | enter
-  | backspace
-  | paste(Lines)
-  | duplicate
-  | select(from: u16, size: u8)
-  | resize(u8)
-  | rule(Ruling)
-  | requote(Direction)
-
-type Session = List<Step> where it.size <= 25
-
-// How many bytes of words come before the cursor, on the screen.
-fn ink_before_cursor(draft: Draft, width: Int) -> Int {
-  layout = lay_out(draft.blocks, width)
-  just_words(layout.text[..layout.position(draft.caret)]).sum(word => word.size)
-}
-
-fn take_step(edit draft: Draft, edit width: Int, step: Step) {
-  layout = lay_out(draft.blocks, width)
-  (start, end) = draft.selection()
-  (from, to) = (layout.position(start), layout.position(end))
-  ink = ink_before_cursor(draft, width)
-  match step {
-    :key(word) => apply(
-      edit draft,
-      layout,
-      Change { from, to, text: vocabulary[word % vocabulary.size] + " " },
-      false,
-      true,
-    )
-    :enter => apply(edit draft, layout, Change { from, to, text: "\n" }, false, true)
-    :paste(lines) =>
-      apply(edit draft, layout, Change { from, to, text: text_of(lines) }, false, true)
-    :duplicate => {
-      clip = clip_selection(draft, layout.text[from..to])
-      if from < to {
-        apply(edit draft, layout, Change { from: to, to, text: clip.text }, false, true, clip: clip)
-      }
-    }
-    :backspace => {
-      back = if from < to { from } else { layout.text.first_bytes(max(from - 1, 0)).size }
-      apply(edit draft, layout, Change { from: back, to, text: "" }, true, true)
-    }
-    :select(at, size) => {
-      anchor = Int(at) * 37 % (layout.text.size + 1)
-      draft.anchor = layout.spot_at(layout.text.first_bytes(anchor).size)
-      draft.caret = layout.spot_at(layout.text.first_bytes(anchor + size).size)
-    }
-    :resize(columns) => width = Int(columns) % 67 + 30
-    :requote(direction) => requote_selection(edit draft, direction)
-    :rule(ruling) => {
-      span =
-        spans(draft.blocks).first_where(each => each.has(draft.caret.block)) else panic("no span")
-      is_offered = ruling != :join_above or can_join_above(draft.blocks, span.first)
-      if is_offered and not draft.block().is_blank() { overrule(edit draft, span, ruling, width) }
-    }
-  }
-
-  if step is :resize(_) | :requote(_) | :rule(_) {
-    expect just_words(lay_out(draft.blocks, width).text) == just_words(layout.text)
-    expect ink_before_cursor(draft, width) == ink
-  }
-}
-
-test "through any session, rewrapping and overruling keep the words and the cursor" (
-  steps: Session,
-) {
-  set_time_limit(120s)
-  var draft = Draft(read_text(samples.thread)), width = 72
-  for step in steps { take_step(edit draft, edit width, step) }
-
-  layout = lay_out(draft.blocks, width)
-  rows = spans(draft.blocks).flat_map(span => section(draft.blocks, layout, span).rows)
-  expect rows.map(row => row.pieces.map(piece => piece.text).join(""))
-    == layout.text.split('\n').map(line => Text(line))
 }
 
 test "an answer that's typed anywhere in a thread is the only thing that changes" {

@@ -1,4 +1,5 @@
 // Generated messages, and a plain reading of them that shares nothing with the editor's.
+import ./block { Block }
 
 const margins: List<Text> = ["", "", "> ", "> > ", ">>", "  ", ">   ", "\t"]
 
@@ -45,19 +46,49 @@ pub fn text_of(lines: [Line]) -> Text {
     .join("\n")
 }
 
-// Each word of a text, with the number of quote marks that its line begins with.
-pub fn said(text: Str) -> List<(Int, Text)> {
-  var found = List<(Int, Text)>()
+pub fn words_start(line: Str) -> Int { line.size - line.trim_start_chars(margin_bytes).size }
+
+pub fn level_of(line: Str) -> Int { line[..words_start(line)].count(">") }
+
+// Where a line's quote marks end, with the space after the last.
+pub fn marks_end(line: Str) -> Int {
+  marks = line[..words_start(line)].trim_end()
+  marks.size + Int(marks != "" and line.starts_with("{marks} "))
+}
+
+// A word, after the number of quote marks that its line begins with.
+pub type Said = (Int, Text)
+
+pub fn said(text: Str) -> List<Said> {
+  var found = List<Said>()
   for line in text.split('\n') {
-    rest = line.trim_start_chars(margin_bytes)
-    for word in rest.words() { found.push((line.count(">") - rest.count(">"), word)) }
+    level = level_of(line)
+    for word in line[words_start(line)..].words() { found.push((level, word)) }
   }
 
   found
 }
 
+pub fn said_in(blocks: [Block]) -> List<Said> { blocks.flat_map(block => said(block.text)) }
+
 pub fn just_words(text: Str) -> List<Text> { said(text).map(((_, word)) => word) }
 
+// How many bytes some words have.
+pub fn ink(words: [Said]) -> Int { words.sum(((_, word)) => word.size) }
+
+// Whether a word is one of the markers that README.md lists.
+pub fn is_bullet(word: Str) -> Bool {
+  form = word.chars
+    .map(char => match char {
+      '0'..='9' => "9"
+      'a'..='z' => "a"
+      else => "{char}"
+    })
+    .join("")
+  numbered = ["9", "99", "999"].any(n => form == "{n}." or form == "{n})" or form == "({n})" or form == "[{n}]")
+  numbered or form is "-" | "*" | "+" | "•" | "a)" | "(a)"
+}
+
 pub fn item_count(text: Str) -> Int {
-  text.lines().count(line => just_words(line).first() is some("-" | "137." | "2)"))
+  text.lines().count(line => is_bullet(just_words(line).first() else ""))
 }

@@ -1,90 +1,184 @@
-// Generated sessions.
-import ./change { Change, apply }
+// Generated sessions. Each step is checked for what it does, and then so is the whole screen.
+import ./block { Block }
 import ./clip { clip_selection }
 import ./draft { Draft }
-import ./drawn { Lines, just_words, text_of, vocabulary }
-import ./layout { lay_out }
+import ./drawn { Lines, ink, is_bullet, just_words, level_of, said, said_in, text_of, vocabulary }
+import ./edits { Field, checked_delete, checked_input, ink_up_to, replacement, selected }
+import ./layout { Layout, Spot, lay_out }
 import ./overrule { Ruling, can_join_above, overrule }
 import ./quoting { Direction, requote_selection }
 import ./reader { read_text }
 import ./samples
-import ./sections { section, spans }
+import ./sections { Span, section, spans }
+
+// A column below 0 counts from the end of its row.
+data Click { row: u8, column: i8 }
+
+data Drag { rows_down: u8, column: i8 }
 
 type Step =
-  | key(word: u8)
+  | key(u8)
+  | word(u8)
   | enter
   | backspace
+  | delete
   | paste(Lines)
-  | duplicate
-  | select(from: u16, size: u8)
+  | duplicate(Click)
+  | toggle_answers
   | resize(u8)
-  | rule(Ruling)
+  | rule(Ruling, is_one_line: Bool)
   | requote(Direction)
 
-type Session = List<Step> where it.size <= 25
+// Most steps come after a click or a drag, or they'd all be at the end of the message.
+data Move { click: Click?, drag: Drag?, step: Step }
 
-// How many bytes of words come before the cursor, on the screen.
-fn ink_before_cursor(draft: Draft, width: Int) -> Int {
-  layout = lay_out(draft.blocks, width)
-  just_words(layout.text[..layout.position(draft.caret)]).sum(word => word.size)
+type Session = List<Move> where it.size <= 25
+
+const keys: List<Text> = ["x", " ", ">", "-", ".", "é", "2", "$", "\t"]
+
+fn spot_of(layout: Layout, row: Int, column: Int) -> Spot {
+  rows = layout.text.split_text("\n")
+  text = rows[row % rows.size]
+  offset = text.first_bytes(column.floor_mod(text.size + 1)).size
+  layout.spot_at(rows[..row % rows.size].sum(above => above.size + 1) + offset)
 }
 
-fn take_step(edit draft: Draft, edit width: Int, step: Step) {
+fn expect_cursor_kept(before: Draft, after: Draft) {
+  expect ink_up_to(after.blocks, 0, after.caret) == ink_up_to(before.blocks, 0, before.caret)
+  expect ink_up_to(after.blocks, 0, after.anchor) == ink_up_to(before.blocks, 0, before.anchor)
+}
+
+fn checked_requote(before: Draft, direction: Direction) -> Draft {
+  var after = before
+  requote_selection(edit after, direction)
+  expect_cursor_kept(before, after)
+
+  (from, to) = before.selection()
+  expect after.blocks.size == before.blocks.size
+  for index, block in before.blocks {
+    now = after.blocks[index]
+    if index == from.block or from.block < index and Spot { block: index, offset: 0 } < to {
+      level = max(level_of(block.text) + if direction == :deeper { 1 } else { -1 }, 0)
+      expect level_of(now.text) == level and just_words(now.text) == just_words(block.text)
+      expect now.kind == block.kind or block.text == ""
+    } else {
+      expect now == block
+    }
+  }
+
+  after
+}
+
+// The lines that a block came as. One that has been edited has only its text.
+fn origin(block: Block) -> Text {
+  if block.pasted.is_empty() { block.text } else { block.pasted.join("\n") }
+}
+
+fn checked_ruling(before: Draft, span: Span, ruling: Ruling, width: Int) -> Draft {
+  var after = before
+  overrule(edit after, span, ruling, width)
+  expect_cursor_kept(before, after)
+
+  first = span.first - Int(ruling == :join_above)
+  were = before.blocks[first..span.end]
+  are = replacement(before.blocks, first, span.end, after.blocks)
+  came = were.map(origin).join("\n")
+  expect said(are.map(origin).join("\n")) == said(came)
+  match ruling {
+    :treat_as(kind) if kind.wraps and were[0].kind.wraps => expect said_in(are) == said_in(were)
+    :treat_as(_) | :unjoin => expect said_in(are) == said(came)
+    :join_above =>
+      expect said_in(are) == just_words(came).map(word => (level_of(were[0].text), word))
+    :guess_again => expect said_in(are) == said(came) or are.any(block => block.is_mended())
+  }
+
+  if ruling is :treat_as(kind) and not kind.wraps {
+    expect are.all(block => block.kind == kind)
+    if were.all(block => not block.pasted.is_empty() or not block.kind.wraps) {
+      expect are.map(block => block.text).join("\n") == came
+    }
+  }
+
+  after
+}
+
+// What the margin's menu would do for the line that the cursor is in, if it offers that.
+fn ruled(draft: Draft, ruling: Ruling, is_one_line: Bool, width: Int) -> Draft {
+  index = draft.caret.block
+  whole = spans(draft.blocks).first_where(span => span.has(index)) else panic("no span")
+  span = if is_one_line { Span { first: index, end: index + 1 } } else { whole }
+  is_offered = ruling != :join_above or can_join_above(draft.blocks, index)
+  if draft.block().is_blank() or not is_offered { return draft }
+  checked_ruling(draft, span, ruling, width)
+}
+
+// The screen has the message's words and depths, its logs as they are, no item that the message
+// doesn't, and the cursor where the message has it.
+fn expect_shown(draft: Draft, width: Int) {
   layout = lay_out(draft.blocks, width)
-  (start, end) = draft.selection()
-  (from, to) = (layout.position(start), layout.position(end))
-  ink = ink_before_cursor(draft, width)
-  match step {
-    :key(word) => apply(
-      edit draft,
-      layout,
-      Change { from, to, text: vocabulary[word % vocabulary.size] + " " },
-      false,
-      true,
-    )
-    :enter => apply(edit draft, layout, Change { from, to, text: "\n" }, false, true)
-    :paste(lines) =>
-      apply(edit draft, layout, Change { from, to, text: text_of(lines) }, false, true)
-    :duplicate => {
-      clip = clip_selection(draft, layout.text[from..to])
-      if from < to {
-        apply(edit draft, layout, Change { from: to, to, text: clip.text }, false, true, clip: clip)
+  expect said(layout.text) == said_in(draft.blocks)
+  expect ink(said(layout.text[..layout.position(draft.caret)]))
+    == ink_up_to(draft.blocks, 0, draft.caret)
+
+  lines = layout.text.split_text("\n")
+  var top = 0
+  for index, block in draft.blocks {
+    rows = lines[top..top + layout.blocks[index].rows.size]
+    top += rows.size
+    if not block.kind.wraps { expect rows == [block.text] }
+    expect rows[1..].all(row => not is_bullet(just_words(row)[0]))
+    expect just_words(origin(block)) == just_words(block.text)
+  }
+
+  painted = spans(draft.blocks).flat_map(span => section(draft.blocks, layout, span).rows)
+  expect painted.map(row => row.pieces.map(piece => piece.text).join(""))
+    == lines.map(line => Text(line))
+}
+
+fn play(blocks: [Block], moves: [Move]) {
+  var draft = Draft(blocks), field = Field { width: 72, answers: true }
+  for Move { click, drag, step } in moves {
+    layout = lay_out(draft.blocks, field.width)
+    if click is some(Click { row, column }) {
+      spot = spot_of(layout, row, column)
+      draft.move_to(spot.block, spot.offset)
+      if drag is some(to) {
+        draft.caret = spot_of(layout, Int(row) + to.rows_down % 4, to.column)
       }
     }
-    :backspace => {
-      back = if from < to { from } else { layout.text.first_bytes(max(from - 1, 0)).size }
-      apply(edit draft, layout, Change { from: back, to, text: "" }, true, true)
-    }
-    :select(at, size) => {
-      anchor = Int(at) * 37 % (layout.text.size + 1)
-      draft.anchor = layout.spot_at(layout.text.first_bytes(anchor).size)
-      draft.caret = layout.spot_at(layout.text.first_bytes(anchor + size).size)
-    }
-    :resize(columns) => width = Int(columns) % 67 + 30
-    :requote(direction) => requote_selection(edit draft, direction)
-    :rule(ruling) => {
-      span =
-        spans(draft.blocks).first_where(each => each.has(draft.caret.block)) else panic("no span")
-      is_offered = ruling != :join_above or can_join_above(draft.blocks, span.first)
-      if is_offered and not draft.block().is_blank() { overrule(edit draft, span, ruling, width) }
-    }
-  }
 
-  if step is :resize(_) | :requote(_) | :rule(_) {
-    expect just_words(lay_out(draft.blocks, width).text) == just_words(layout.text)
-    expect ink_before_cursor(draft, width) == ink
+    match step {
+      :key(key) => draft = checked_input(draft, field, keys[key % keys.size])
+      :word(word) => draft = checked_input(draft, field, vocabulary[word % vocabulary.size] + " ")
+      :enter => draft = checked_input(draft, field, "\n")
+      :backspace | :delete => draft = checked_delete(draft, field, step == :backspace)
+      :paste(lines) => draft = checked_input(draft, field, text_of(lines))
+      :duplicate(target) => {
+        (from, to) = selected(draft, field)
+        if from == to { continue }
+        clip = clip_selection(draft, layout.text[from..to])
+        spot = spot_of(layout, target.row, target.column)
+        draft.move_to(spot.block, spot.offset)
+        draft = checked_input(draft, field, clip.text, clip: clip)
+      }
+      :toggle_answers => field.answers = not field.answers
+      :resize(columns) => field.width = Int(columns) % 67 + 30
+      :requote(direction) => draft = checked_requote(draft, direction)
+      :rule(ruling, is_one_line) => draft = ruled(draft, ruling, is_one_line, field.width)
+    }
+
+    expect_shown(draft, field.width)
   }
 }
 
-test "through any session, rewrapping and overruling keep the words and the cursor" (
-  steps: Session,
+test "each step of a session in the example does its job, and leaves the rest alone" (
+  moves: Session,
 ) {
   set_time_limit(120s)
-  var draft = Draft(read_text(samples.thread)), width = 72
-  for step in steps { take_step(edit draft, edit width, step) }
+  play(read_text(samples.thread), moves)
+}
 
-  layout = lay_out(draft.blocks, width)
-  rows = spans(draft.blocks).flat_map(span => section(draft.blocks, layout, span).rows)
-  expect rows.map(row => row.pieces.map(piece => piece.text).join(""))
-    == layout.text.split('\n').map(line => Text(line))
+test "so does each step of one in a generated message" (lines: Lines, moves: Session) {
+  set_time_limit(120s)
+  play(read_text(text_of(lines)), moves)
 }

@@ -248,6 +248,14 @@ fn expect_pasted_back(before: Draft, blocks: [Block], after: Draft) {
   }
 }
 
+// The first place in a line that has `count` bytes of words before it.
+fn place_after(line: Str, count: Int) -> Int {
+  var at = 0
+  while ink(said(line.first_bytes(at))) < count and at < line.size { at += 1 }
+
+  at
+}
+
 fn expect_pasted(before: Draft, pasted: [Block], after: Draft) {
   (Spot { block: index, offset }, block) = (before.caret, before.block())
   (line, words) = (block.text, said(block.text))
@@ -257,9 +265,24 @@ fn expect_pasted(before: Draft, pasted: [Block], after: Draft) {
   }
 
   left = replacement(before.blocks, index, index + 1, after.blocks)
-  (head, tail) = (said(line[..offset]), said(rest_of(line, offset)))
+  above = ink_up_to(after.blocks, index, after.caret) - ink(said_in(pasted))
+  cut = place_after(line, above)
+  head = said(line[..cut])
+  tail = if head.is_empty() {
+    words
+  } else {
+    line[cut..].words().map(word => (words[0].0, Text(word)))
+  }
+
   expect said_in(left) == head + said_in(pasted) + tail
   expect_cursor_after(after, index, head + said_in(pasted))
+
+  // The line is cut at the cursor, unless what's left would then be a quotation or a list item.
+  if not head.is_empty() and would_mislead(line[offset..].words().list().first() else "") {
+    expect_gap_near(line, said(line[..offset]).size, head.size)
+  } else {
+    expect head == said(line[..offset])
+  }
 
   // Each pasted line has a line to itself, and a line that the cursor was at one end of is whole.
   lines = pasted.filter(each => each.text != "")

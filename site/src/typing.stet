@@ -5,7 +5,7 @@ import ./draft { Draft }
 import ./gather { gather }
 import ./line { begins_item, body, first_word, is_bare, lead_size, margin, margin_size, quote }
 import ./reader { guess_roles, lines_of }
-import ./wrap { hang }
+import ./wrap { can_break, hang }
 
 // Puts `text` in place of the selection. If `answers` is true, it never goes inside a quotation.
 pub fn enter_text(edit draft: Draft, text: Str, answers: Bool) {
@@ -111,7 +111,8 @@ fn paste(edit draft: Draft, blocks: [Block]) {
 
 // Pasted lines get lines of their own, so that a log's first and last don't run into a paragraph.
 fn paste_between(edit draft: Draft, take blocks: List<Block>) {
-  (index, offset, block) = (draft.caret.block, draft.caret.offset, copy draft.block())
+  (index, block) = (draft.caret.block, copy draft.block())
+  offset = safe_cut(block.text, draft.caret.offset)
   (head, tail) = (block.text[..offset], block.text[offset..])
   var above = List<Block>(), below = List<Block>()
   if is_bare(head) {
@@ -135,4 +136,19 @@ fn paste_between(edit draft: Draft, take blocks: List<Block>) {
   } else {
     draft.move_to(end - 1, draft.blocks[end - 1].text.size)
   }
+}
+
+// Where to cut a line for a paste at `offset`. If what's left would pass for a quotation or a list
+// item, the cut moves on past those words, as an answer's does.
+fn safe_cut(line: Str, offset: Size) -> Size {
+  rest = line[offset..].trim_start()
+  if offset <= margin_size(line) or not rest.starts_with(">") and not begins_item(rest) {
+    return offset
+  }
+
+  for at in offset + 1..line.size {
+    if can_break(line, at) { return at - 1 }
+  }
+
+  line.size
 }

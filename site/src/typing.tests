@@ -46,6 +46,12 @@ test "a log that's pasted into a paragraph gets lines of its own" {
   expect pasted("> A.‸ B.", "$ make") == "> A.\n\n$ make‸\n\n> B."
 }
 
+test "the words below a paste don't become a quotation or a list item" {
+  expect pasted("If jobs‸ > 8 it dies", "$ make\nKilled") == "If jobs >\n$ make\nKilled‸\n8 it dies"
+  expect pasted("It gave ‸137. Why?", "$ make\nKilled") == "It gave 137.\n$ make\nKilled‸\nWhy?"
+  expect pasted("It gave‸ 137.", "$ make\nKilled") == "It gave 137.\n$ make\nKilled‸"
+}
+
 test "prose that's pasted into a paragraph becomes part of it" {
   text = "the linker ran out of memory on the\nbuilders"
   expect pasted("So ‸.", text) == "So the linker ran out of memory on the builders‸."

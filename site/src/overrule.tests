@@ -47,4 +47,17 @@ test "mending can be undone, and done by hand" {
   expect shown(draft) == "> {full} night‸" and draft.block().is_mended()
 }
 
+test "the cursor doesn't move if no line does" {
+  marked = each("$ a\n‸  $ b", "$ a  ‸  b\n$ c", "$ a ‸\n$ b")
+  var draft = draft_of(marked)
+  overrule(edit draft, Span { first: 0, end: 2 }, :treat_as(:tabular), 72)
+  expect shown(draft) == marked
+}
+
+test "a cursor in a margin stays with the word after it" {
+  var draft = draft_of("> ERROR is all\n‸> that it says")
+  overrule(edit draft, Span { first: 0, end: 2 }, :treat_as(:prose), 72)
+  expect shown(draft) == "> ERROR is all ‸that it says"
+}
+
 expect not can_join_above(read_text(each("a\n> b", "$ a\nb", "\nb")), 1)

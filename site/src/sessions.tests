@@ -2,7 +2,9 @@
 import ./block { Block }
 import ./clip { clip_selection }
 import ./draft { Draft }
-import ./drawn { Lines, ink, is_bullet, just_words, level_of, said, said_in, text_of, vocabulary }
+import ./drawn {
+  Lines, ink, is_bullet, just_words, level_of, said, said_in, text_of, vocabulary, words_start,
+}
 import ./edits { Field, checked_delete, checked_input, ink_up_to, replacement, selected }
 import ./layout { Layout, Spot, lay_out }
 import ./overrule { Ruling, can_join_above, overrule }
@@ -74,6 +76,11 @@ fn origin(block: Block) -> Text {
   if block.pasted.is_empty() { block.text } else { block.pasted.join("\n") }
 }
 
+fn is_at_ink(draft: Draft) -> Bool {
+  (line, offset) = (draft.block().text, draft.caret.offset)
+  words_start(line) <= offset < line.size and not line[offset].is_space()
+}
+
 fn checked_ruling(before: Draft, span: Span, ruling: Ruling, width: Int) -> Draft {
   var after = before
   overrule(edit after, span, ruling, width)
@@ -82,6 +89,13 @@ fn checked_ruling(before: Draft, span: Span, ruling: Ruling, width: Int) -> Draf
   first = span.first - Int(ruling == :join_above)
   were = before.blocks[first..span.end]
   are = replacement(before.blocks, first, span.end, after.blocks)
+  if are.map(block => block.text) == were.map(block => block.text) {
+    expect after.caret == before.caret and after.anchor == before.anchor
+  }
+
+  // A cursor that's just before a word's character is still just before it.
+  if is_at_ink(before) { expect is_at_ink(after) }
+
   came = were.map(origin).join("\n")
   expect said(are.map(origin).join("\n")) == said(came)
   match ruling {

@@ -15,9 +15,14 @@ pub fn overrule(edit draft: Draft, span: Span, ruling: Ruling, width: Int) {
   whole = if ruling == :join_above { Span { first: span.first - 1, end: span.end } } else { span }
   old_blocks = draft.blocks[whole.first..whole.end].list()
   var blocks = remade(draft.blocks, whole, ruling, width)
+
+  // A run of log lines may be partly the writer's own, and partly a quotation.
+  was_typed = old_blocks.flat_map(block => source_lines(block, width).map(_ => block.is_typed))
+  var line = 0
   for edit block in blocks {
-    block.is_typed = old_blocks[0].is_typed
+    block.is_typed = was_typed[line]
     block.is_chosen = ruling is :treat_as(_)
+    line += block.pasted.size
   }
 
   draft.anchor = carried(draft.anchor, whole, old_blocks, blocks)

@@ -60,4 +60,14 @@ test "a cursor in a margin stays with the word after it" {
   expect shown(draft) == "> ERROR is all ‸that it says"
 }
 
+test "a quoted log is still a quotation after a ruling that it shared with a typed line" {
+  var draft = draft_of("$ make‸\n> $ ls")
+  draft.insert(" all")
+  overrule(edit draft, Span { first: 0, end: 2 }, :treat_as(:tabular), 72)
+  expect draft.blocks.map(block => block.is_typed) == [true, false]
+  draft.caret = Spot { block: 1, offset: 0 }
+  draft.delete_selection()
+  expect shown(draft) == "$ make all‸\n> $ ls"
+}
+
 expect not can_join_above(read_text(each("a\n> b", "$ a\nb", "\nb")), 1)

@@ -96,6 +96,14 @@ fn checked_ruling(before: Draft, span: Span, ruling: Ruling, width: Int) -> Draf
   // A cursor that's just before a word's character is still just before it.
   if is_at_ink(before) { expect is_at_ink(after) }
 
+  // Whether a block is the writer's own goes by where its first word came from.
+  was_typed = were.flat_map(block => said(block.text).map(_ => block.is_typed))
+  for index, block in are {
+    if not block.is_blank() {
+      expect block.is_typed == was_typed[said_in(are[..index]).size]
+    }
+  }
+
   came = were.map(origin).join("\n")
   expect said(are.map(origin).join("\n")) == said(came)
   match ruling {

@@ -85,7 +85,9 @@ pub fn is_bullet(word: Str) -> Bool {
       else => "{char}"
     })
     .join("")
-  numbered = ["9", "99", "999"].any(n => form == "{n}." or form == "{n})" or form == "({n})" or form == "[{n}]")
+  numbered = ["9", "99", "999"].any(
+    n => form == "{n}." or form == "{n})" or form == "({n})" or form == "[{n}]"
+  )
   numbered or form is "-" | "*" | "+" | "•" | "a)" | "(a)"
 }
 

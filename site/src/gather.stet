@@ -2,7 +2,7 @@
 // here holds whatever they are.
 import ./block { Block, Kind, fixed_lines, message_wording }
 import ./line { body, depth, is_bare }
-import ./wording { join_keeps_words, quote_depth, wording, words }
+import ./wording { at_depth, join_keeps_words, quote_depth, wording, words }
 
 // A line that `mends` continues a quotation, though earlier wrapping has cost it some quote marks.
 pub type Role = begins(Kind) | continues | mends
@@ -19,11 +19,20 @@ pub fn gather(guesses: [Guess]) -> List<Block> {
     message_wording(result) == guesses.flat_map(guess => wording(guess.line))
   }
 
+  // That goes for each line by itself, whatever is mended around it.
+  claim keeps_depths(shown_lines(result), guesses)
+  claim message_wording(result) == shown_lines(result).flat_map(shown_wording)
+
   // Each line of a log or a table is a block of its own, byte for byte.
   claim fixed_lines(result) == guesses.filter(is_fixed).map(guess => guess.line)
 
   var blocks = List<Block>()
-  for guess in guesses { add(edit blocks, guess) }
+  for at, guess in guesses {
+    invariant keeps_depths(shown_lines(blocks), guesses[..at])
+    invariant message_wording(blocks) == shown_lines(blocks).flat_map(shown_wording)
+
+    add(edit blocks, guess)
+  }
 
   blocks
 }
@@ -36,6 +45,15 @@ fn add(edit blocks: List<Block>, guess: Guess) {
   claim if guess.role != :mends {
     message_wording(blocks) == message_wording(old blocks) + wording(guess.line)
   }
+
+  claim shown_lines(blocks) == shown_lines(old blocks) + [(last_depth(blocks), guess.line)]
+  claim message_wording(blocks)
+    == message_wording(old blocks) + at_depth(last_depth(blocks), words(guess.line))
+  claim last_depth(blocks) == quote_depth(guess.line)
+    or guess.role == :mends
+      and last_depth(blocks) > quote_depth(guess.line)
+      and shown_lines(old blocks).last() is some((level, _))
+      and level == last_depth(blocks)
 
   claim fixed_lines(blocks)
     == fixed_lines(old blocks) + if is_fixed(guess) { [guess.line] } else { [] }
@@ -62,6 +80,33 @@ pub spec fn is_faithful(block: Block) -> Bool {
     and words(block.text) == block.pasted.flat_map(line => words(line))
     and quote_depth(block.text) == quote_depth(block.pasted[0])
     and every line in block.pasted { quote_depth(line) <= quote_depth(block.text) }
+}
+
+// Each pasted line, after the depth at which its words are now shown.
+pub spec fn shown_lines(blocks: [Block]) -> List<(Int, Text)> {
+  blocks.flat_map(block => block.pasted.map(line => (quote_depth(block.text), line)))
+}
+
+pub spec fn shown_wording(shown: (Int, Text)) -> List<(Int, List<u8>)> {
+  at_depth(shown.0, words(shown.1))
+}
+
+// A line is shown at its own depth, unless it mends. Then it may be deeper, but only by being at
+// the depth of the line above it.
+pub spec fn keeps_depths(shown: [(Int, Text)], guesses: [Guess]) -> Bool {
+  shown.size == guesses.size and every index, guess in guesses {
+    (level, line) = shown[index]
+    line == guess.line
+      and (level == quote_depth(line)
+        or guess.role == :mends
+          and level > quote_depth(line)
+          and index > 0
+          and level == shown[index - 1].0)
+  }
+}
+
+spec fn last_depth(blocks: [Block]) -> Int {
+  if blocks.last() is some(last) { quote_depth(last.text) } else { 0 }
 }
 
 spec fn is_fixed(guess: Guess) -> Bool { guess.role is :begins(kind) and not kind.wraps }

@@ -1,5 +1,6 @@
 // Works out where the paragraphs and list items of pasted text begin and end.
 import ./block { Block, flowing_kind }
+import ./breaks { lines_of }
 import ./fixed { fixed_kinds }
 import ./gather { Guess, Role, gather }
 import ./line { begins_item, body, columns, depth, first_word, indent, is_bare }
@@ -12,11 +13,6 @@ const widest_wrap = 110
 
 // A line that's narrower than this may be a name or a heading, even with no full stop.
 const narrowest_clause = 32
-
-// The lines of a text. Unlike `Str.lines`, this keeps an empty one at the end.
-pub fn lines_of(text: Str) -> List<Text> {
-  text.replace("\r\n", "\n").replace("\r", "\n").split('\n').map(line => Text(line))
-}
 
 pub fn read_text(text: Str) -> List<Block> { gather(guess_roles(lines_of(text))) }
 

@@ -2,8 +2,6 @@ const full = "The linker ran out of memory on all of the arm64 builders last"
 
 fn texts(text: Str) -> List<Text> { read_text(text).map(block => block.text) }
 
-expect lines_of("a\r\nb\rc\n") == ["a", "b", "c", ""]
-
 test "a wrapped paragraph becomes one block" {
   expect texts("> {full}\n> night.\n>\n> Again.") == ["> {full} night.", ">", "> Again."]
   expect texts("{full} night.\nThen it died.") == ["{full} night. Then it died."]

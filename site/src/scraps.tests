@@ -1,8 +1,9 @@
 import test_tabs { css }
+import ./breaks { lines_of }
 import ./helpers { rewrapped }
 import ./layout { lay_out }
 import ./page_helpers { open_with }
-import ./reader { lines_of, read_text }
+import ./reader { read_text }
 import ./sections { section, spans }
 
 const full = "The linker ran out of memory on all of the arm64 builders last"

@@ -1,10 +1,11 @@
 // What typing, Enter and pasting do at the cursor.
 import ./answer { open_answer }
 import ./block { Block }
+import ./breaks { lines_of }
 import ./draft { Draft }
 import ./gather { gather }
 import ./line { begins_item, body, first_word, is_bare, lead_size, margin, margin_size, quote }
-import ./reader { guess_roles, lines_of }
+import ./reader { guess_roles }
 import ./wrap { can_break, hang }
 
 // Puts `text` in place of the selection. If `answers` is true, it never goes inside a quotation.

@@ -8,6 +8,8 @@ import ./sentences { ends_sentence, is_full, reads_as_prose, starts_lower }
 
 // The kind of each line, or none for one that may be wrapped.
 pub fn fixed_kinds(lines: [Text]) -> List<Kind?> {
+  claim result.size == lines.size and every kind in result { kind?.wraps != true }
+
   var kinds = lines.map(line => clue_in(line)?.kind)
   excuse_prose(lines, edit kinds)
   mark_fences(lines, edit kinds)

@@ -77,6 +77,7 @@ fn add(edit blocks: List<Block>, guess: Guess) {
 // nobody's words are ever passed off as those of someone who replied to them.
 pub spec fn is_faithful(block: Block) -> Bool {
   block.pasted.size > 0
+    and (block.kind.wraps or block.pasted == [block.text])
     and words(block.text) == block.pasted.flat_map(line => words(line))
     and quote_depth(block.text) == quote_depth(block.pasted[0])
     and every line in block.pasted { quote_depth(line) <= quote_depth(block.text) }
@@ -109,7 +110,7 @@ spec fn last_depth(blocks: [Block]) -> Int {
   if blocks.last() is some(last) { quote_depth(last.text) } else { 0 }
 }
 
-spec fn is_fixed(guess: Guess) -> Bool { guess.role is :begins(kind) and not kind.wraps }
+pub spec fn is_fixed(guess: Guess) -> Bool { guess.role is :begins(kind) and not kind.wraps }
 
 fn kind_alone(guess: Guess) -> Kind {
   if guess.role is :begins(kind) { kind } else { :prose }

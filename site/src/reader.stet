@@ -1,12 +1,13 @@
 // Works out where the paragraphs and list items of pasted text begin and end.
-import ./block { Block, flowing_kind }
-import ./breaks { lines_of }
+import ./block { Block, fixed_lines, flowing_kind, message_wording }
+import ./breaks { lines_of, text_lines }
 import ./fixed { fixed_kinds }
-import ./gather { Guess, Role, gather }
+import ./gather { Guess, Role, gather, is_fixed, shown_lines, shown_wording }
 import ./line { begins_item, body, columns, depth, first_word, indent, is_bare }
-import ./scraps { scrap_count }
+import ./scraps { could_be_scrap, scrap_count }
 import ./sentences { ends_sentence, is_full, starts_lower }
 import ./stretches { keep_dense_stretches }
+import ./wording { quote_depth }
 
 // A line that's wider than this was never wrapped, so the break after it was typed.
 const widest_wrap = 110
@@ -14,11 +15,42 @@ const widest_wrap = 110
 // A line that's narrower than this may be a name or a heading, even with no full stop.
 const narrowest_clause = 32
 
-pub fn read_text(text: Str) -> List<Block> { gather(guess_roles(lines_of(text))) }
+pub fn read_text(text: Str) -> List<Block> {
+  claim is_read_from(result, text_lines(text))
+
+  read_lines(lines_of(text))
+}
+
+pub fn read_lines(lines: [Text]) -> List<Block> {
+  claim is_read_from(result, lines)
+
+  // Once a line is recognized as a log's or a table's, no later guess can join it or wrap it.
+  claim every index, kind in fixed_kinds(lines) {
+    kind is none or fixed_lines(result).has(lines[index])
+  }
+
+  gather(guess_roles(lines))
+}
+
+// The rules of pasting.
+pub spec fn is_read_from(blocks: [Block], lines: [List<u8>]) -> Bool {
+  shown = shown_lines(blocks)
+
+  // The message has the words of those lines, in order, and a log's or a table's is as it came.
+  shown.map(((_, line)) => line.bytes) == lines
+    and message_wording(blocks) == shown.flat_map(shown_wording)
+    and every block in blocks { block.kind.wraps or block.pasted == [block.text] }
+    // A line can only get deeper, and only if it's short and no list item.
+    and every (level, line) in shown {
+      level == quote_depth(line) or level > quote_depth(line) and could_be_scrap(line)
+    }
+}
 
 pub fn guess_roles(lines: [Text]) -> List<Guess> {
   // Whatever is guessed, the lines are passed on as they came.
   claim result.map(guess => guess.line) == lines
+  claim every guess in result { guess.role != :mends or could_be_scrap(guess.line) }
+  claim every index, kind in fixed_kinds(lines) { kind is none or is_fixed(result[index]) }
 
   keep_dense_stretches(first_guesses(lines))
 }
@@ -26,10 +58,14 @@ pub fn guess_roles(lines: [Text]) -> List<Guess> {
 // Every guess but the one about stretches, which is only for lines that were pasted.
 pub fn first_guesses(lines: [Text]) -> List<Guess> {
   claim result.map(guess => guess.line) == lines
+  claim every guess in result { guess.role != :mends or could_be_scrap(guess.line) }
+  claim every index, kind in fixed_kinds(lines) { kind is none or is_fixed(result[index]) }
 
   kinds = fixed_kinds(lines)
   var guesses = List<Guess>(), start = 0, scraps_end = 0
   for index, line in lines {
+    invariant every later in index..min(scraps_end, lines.size) { could_be_scrap(lines[later]) }
+
     // The paragraph that this line might go on with. It's empty if there's none.
     paragraph = lines[start..index]
     role: Role = if kinds[index] is some(kind) {

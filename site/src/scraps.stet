@@ -10,12 +10,15 @@
 import ./block { Kind }
 import ./line { begins_item, body, columns, depth, is_bare }
 import ./sentences { ends_sentence, is_full, starts_lower, starts_upper }
+import ./wording { looks_like_item }
 
 const widest_scrap = 30
 
 // How many of `lines`, from the first, fell off the end of `paragraph`. `kinds` has the kind of
 // each one that mustn't be wrapped.
 pub fn scrap_count(paragraph: [Text], lines: [Text], kinds: [Kind?]) -> Size {
+  claim result <= lines.size and every line in lines[..result] { could_be_scrap(line) }
+
   level = depth(paragraph.first() else return 0)
   var count: Size = 1
   while count < lines.size
@@ -34,6 +37,11 @@ pub fn scrap_count(paragraph: [Text], lines: [Text], kinds: [Kind?]) -> Size {
   }
 
   if is_scrap(paragraph, lines[0], lines.get(1) else "") { 1 } else { 0 }
+}
+
+// The most that a wrong guess can put in someone else's mouth, from one line.
+pub spec fn could_be_scrap(line: Str) -> Bool {
+  columns(body(line)) <= 30 and not looks_like_item(line)
 }
 
 // Whether `line` fell off the end of `paragraph`. `below` is the line after it.

@@ -3,9 +3,8 @@ import ./answer { open_answer }
 import ./block { Block }
 import ./breaks { lines_of }
 import ./draft { Draft }
-import ./gather { gather }
 import ./line { begins_item, body, first_word, is_bare, lead_size, margin, margin_size, quote }
-import ./reader { guess_roles }
+import ./reader { read_lines }
 import ./wrap { can_break, hang }
 
 // Puts `text` in place of the selection. If `answers` is true, it never goes inside a quotation.
@@ -95,7 +94,7 @@ fn paste_text(edit draft: Draft, text: Str) {
   // What's pasted after a typed ">" is pasted as a quotation.
   block = draft.block()
   lead = if block.is_blank() and block.depth() > 0 { copy block.text } else { "" }
-  paste(edit draft, gather(guess_roles(lines_of(text).map(line => lead + line))))
+  paste(edit draft, read_lines(lines_of(text).map(line => lead + line)))
 }
 
 fn paste(edit draft: Draft, blocks: [Block]) {

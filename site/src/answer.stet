@@ -21,10 +21,10 @@ pub fn open_answer(edit draft: Draft) {
 
   above = ending_in_blank(before + first_half)
   below = starting_with_blank(second_half + after)
-  proof wording_joins(above, [Block { text: "" }], below)
+  proof wording_joins(above, [Block("")], below)
 
   caret = Spot { block: above.size, offset: 0 }
-  draft = Draft { blocks: above + [Block { text: "" }] + below, anchor: caret, caret }
+  draft = Draft { blocks: above + [Block("")] + below, anchor: caret, caret }
 }
 
 // A quoted blank line beside the gap would only be clutter, so these put a plain one in its place.
@@ -33,11 +33,7 @@ fn ending_in_blank(blocks: [Block]) -> List<Block> {
 
   last = blocks.last() else return []
   prove blocks == blocks[..blocks.size - 1] + [last]
-  if is_spare(last) {
-    blocks[..blocks.size - 1] + [Block { text: "" }]
-  } else {
-    blocks + [Block { text: "" }]
-  }
+  if is_spare(last) { blocks[..blocks.size - 1] + [Block("")] } else { blocks + [Block("")] }
 }
 
 fn starting_with_blank(blocks: [Block]) -> List<Block> {
@@ -45,7 +41,7 @@ fn starting_with_blank(blocks: [Block]) -> List<Block> {
 
   first = blocks.first() else return []
   prove blocks == [first] + blocks[1..]
-  if is_spare(first) { [Block { text: "" }] + blocks[1..] } else { [Block { text: "" }] + blocks }
+  if is_spare(first) { [Block("")] + blocks[1..] } else { [Block("")] + blocks }
 }
 
 // They have the same words in the same order at the same depths, and the same logs and tables.
@@ -75,8 +71,8 @@ fn halves(block: Block, offset: Size) -> (List<Block>, List<Block>) {
   for at in offset..line.size {
     if not can_break(line, at) { continue }
     margin = hang(line, is_item)
-    first = Block { ..block, text: line[..at - 1], pasted: [] }
-    second = Block { text: margin + line[at..] }
+    first = block.with_text(line[..at - 1])
+    second = Block(margin + line[at..])
     proof break_keeps_wording(line, at - 1, margin, second.text)
     return ([first], [second])
   }

@@ -1,8 +1,8 @@
 // A message is a list of blocks. A block is a whole paragraph or list item, kept as one long line
 // and wrapped only to be shown, or else a single line that's never wrapped.
 import json { Json }
-import ./line { begins_item, depth, is_bare }
-import ./wording { wording }
+import ./line { begins_item, body, depth, is_bare }
+import ./wording { quote_depth, wording, words }
 
 pub table Kind | label: Str    | wraps: Bool | treatment: Str {
   prose        | "Prose"       | true        | "rewrapped"
@@ -14,20 +14,107 @@ pub table Kind | label: Str    | wraps: Bool | treatment: Str {
 
 Kind is Json
 
-pub data Block {
+pub type Block {
+  pub readonly text: Text,
+  pub kind: Kind = :prose,
+  // The writer chose the kind in the margin, so it's never guessed again.
+  pub is_chosen: Bool = false,
+  // It was begun at the keyboard, so even with quote marks it's the writer's own.
+  pub is_typed: Bool = false,
+  // It's a log only because it was pasted in a stretch that had too few plain words.
+  pub is_dense: Bool = false,
+  // The lines that it was made from, which it forgets once it's edited.
+  pub readonly pasted: List<Text> = [],
+}
+  claim is_sound(@text, @pasted)
+
+// A block is one line, and so is each that it was made from. It has just their words, so going back
+// to them can't undo an edit. It's at the depth of the first, and none of them was deeper, so
+// nobody's words are ever passed off as those of someone who replied to them.
+pub spec fn is_sound(text: [u8], pasted: [Text]) -> Bool {
+  not text.has('\n')
+    and (pasted.is_empty()
+      or words(text) == pasted.flat_map(line => words(line))
+        and quote_depth(text) == quote_depth(pasted[0])
+        and every line in pasted {
+          not line.has('\n') and quote_depth(line) <= quote_depth(text)
+        })
+}
+
+// A block as the browser keeps it, where anyone could have changed it.
+pub data Stored {
   text: Text,
   kind: Kind = :prose,
-  // The writer chose the kind in the margin, so it's never guessed again.
   is_chosen: Bool = false,
-  // It was begun at the keyboard, so even with quote marks it's the writer's own.
   is_typed: Bool = false,
-  // It's a log only because it was pasted in a stretch that had too few plain words.
   is_dense: Bool = false,
-  // The lines that it was made from, which it forgets once it's edited.
   pasted: List<Text> = [],
 }
 
-Block is Json
+pub Stored is Json
+
+pub Block is StandIn {
+  fn stand_in(self) -> Stored {
+    Stored {
+      text: @text,
+      kind: @kind,
+      is_chosen: @is_chosen,
+      is_typed: @is_typed,
+      is_dense: @is_dense,
+      pasted: @pasted,
+    }
+  }
+
+  // One that isn't sound is made so, since refusing it would lose the whole message.
+  fn from_stand_in(take stored: Stored) -> Block? {
+    Stored { text, kind, is_chosen, is_typed, is_dense, pasted } = take stored
+    if not text.has('\n') and is_made_from(text, pasted) {
+      return Block { text, kind, is_chosen, is_typed, is_dense, pasted }
+    }
+
+    Block { text: text.replace("\n", " "), kind, is_chosen, is_typed, is_dense }
+  }
+}
+
+fn is_made_from(text: Str, pasted: [Text]) -> Bool {
+  claim if result and not text.has('\n') { is_sound(text, pasted) }
+
+  if pasted is [only] and only == text { return true }
+  first = pasted.first() else return false
+  var found = List<Text>()
+  for at, line in pasted {
+    invariant found == pasted[..at].flat_map(earlier => words(earlier))
+
+    if line.has('\n') or depth(line) > depth(text) { return false }
+    found.append(words_of(line))
+  }
+
+  depth(first) == depth(text) and found == words_of(text)
+}
+
+fn words_of(line: Str) -> List<Text> {
+  claim result == words(line)
+
+  body(line).words().map(word => Text(word))
+}
+
+pub fn Block.new(text: Str, kind: Kind = :prose, is_typed: Bool = false) -> Block {
+  proved require not text.has('\n')
+
+  Block { text, kind, is_typed }
+}
+
+pub fn Block.pasted_as(line: Str, kind: Kind, is_dense: Bool) -> Block {
+  proved require not line.has('\n')
+
+  Block { text: line, kind, is_dense, pasted: [line] }
+}
+
+pub fn Block.with_text(self, take text: Text, take pasted: List<Text> = []) -> Block {
+  proved require is_sound(text, pasted)
+
+  Block { ..self, text, pasted }
+}
 
 pub fn Block.is_blank(self) -> Bool { is_bare(@text) }
 

@@ -13,7 +13,7 @@ pub data Draft { blocks: List<Block>, anchor: Spot, caret: Spot }
 
 // The cursor starts at the end.
 pub fn Draft.new(take blocks: List<Block>) -> Draft {
-  if blocks.is_empty() { blocks.push(Block { text: "" }) }
+  if blocks.is_empty() { blocks.push(Block("")) }
   end = Spot { block: blocks.size - 1, offset: blocks[blocks.size - 1].text.size }
   Draft { blocks, anchor: end, caret: end }
 }
@@ -35,6 +35,8 @@ pub fn Draft.splice(edit self, first: Size, end: Size, blocks: [Block]) {
 
 // Adds text that has no line breaks at the cursor.
 pub fn Draft.insert(edit self, text: Str) {
+  proved require not text.has('\n')
+
   Spot { block: index, offset } = @caret
   line = @blocks[index].text
   @blocks[index] = @rewritten(index, line[..offset] + text + line[offset..])
@@ -84,13 +86,16 @@ fn joined(head: Str, line: Str, from: Size) -> Text {
 
 // The block at `index` as it would be with other text.
 pub fn Draft.rewritten(self, index: Size, text: Str) -> Block {
+  proved require not text.has('\n')
+
   block = @blocks[index]
   if text == block.text { return block }
   is_typed = block.is_typed or block.depth() == 0
-  if is_bare(text) { return Block { text, is_typed } }
-  kind = @kind_after_edit(index, text)
-  is_dense = block.is_dense and kind == :log
-  Block { text, kind, is_chosen: block.is_chosen, is_typed, is_dense }
+  if is_bare(text) { return Block(text, is_typed: is_typed) }
+  var edited = Block(text, kind: @kind_after_edit(index, text), is_typed: is_typed)
+  edited.is_chosen = block.is_chosen
+  edited.is_dense = block.is_dense and edited.kind == :log
+  edited
 }
 
 // A kind is only guessed again if the edit has changed what the line itself looks like. The first

@@ -10,6 +10,8 @@ pub type Role = begins(Kind) | continues | mends
 pub data Guess { line: Text, role: Role, is_dense: Bool = false }
 
 pub fn gather(guesses: [Guess]) -> List<Block> {
+  proved require every guess in guesses { not guess.line.has('\n') }
+
   // Every line goes into one block, in order, and no word is lost, added or moved.
   claim result.flat_map(block => block.pasted) == guesses.map(guess => guess.line)
   claim every block in result { is_faithful(block) }
@@ -38,7 +40,7 @@ pub fn gather(guesses: [Guess]) -> List<Block> {
 }
 
 fn add(edit blocks: List<Block>, guess: Guess) {
-  proved require every block in blocks { is_faithful(block) }
+  proved require not guess.line.has('\n') and every block in blocks { is_faithful(block) }
   claim every block in blocks { is_faithful(block) }
   claim blocks.flat_map(block => block.pasted)
     == (old blocks).flat_map(block => block.pasted) + [guess.line]
@@ -64,23 +66,13 @@ fn add(edit blocks: List<Block>, guess: Guess) {
     blocks.truncate(blocks.size - 1)
     blocks.push(longer)
   } else {
-    blocks.push(Block {
-      text: guess.line,
-      kind: kind_alone(guess),
-      is_dense: guess.is_dense,
-      pasted: [guess.line],
-    })
+    blocks.push(Block.pasted_as(guess.line, kind_alone(guess), guess.is_dense))
   }
 }
 
-// A block has the words of its pasted lines, at the depth of the first. None of them was deeper, so
-// nobody's words are ever passed off as those of someone who replied to them.
-pub spec fn is_faithful(block: Block) -> Bool {
-  block.pasted.size > 0
-    and (block.kind.wraps or block.pasted == [block.text])
-    and words(block.text) == block.pasted.flat_map(line => words(line))
-    and quote_depth(block.text) == quote_depth(block.pasted[0])
-    and every line in block.pasted { quote_depth(line) <= quote_depth(block.text) }
+// It has pasted lines, and so by Block's own claim it has their words.
+spec fn is_faithful(block: Block) -> Bool {
+  block.pasted.size > 0 and (block.kind.wraps or block.pasted == [block.text])
 }
 
 // Each pasted line, after the depth at which its words are now shown.
@@ -127,10 +119,11 @@ fn can_join(block: Block, guess: Guess) -> Bool {
 
 fn joined(block: Block, line: Str) -> Block {
   proved require not block.is_blank() and not is_bare(line)
+  proved require not block.pasted.is_empty() and not line.has('\n') and depth(line) <= block.depth()
   claim words(result.text) == words(block.text) + words(line)
   claim quote_depth(result.text) == quote_depth(block.text)
   claim result.pasted == block.pasted + [line] and result.kind == block.kind
 
   proof join_keeps_words(block.text, body(line))
-  Block { ..block, text: "{block.text.trim_end()} {body(line)}", pasted: block.pasted + [line] }
+  block.with_text("{block.text.trim_end()} {body(line)}", pasted: block.pasted + [line])
 }

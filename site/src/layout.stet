@@ -32,6 +32,7 @@ pub fn rows_of(block: Block, width: Int) -> List<Row> {
 pub spec fn is_laid_out(rows: [Row], block: Block) -> Bool {
   covers(rows, block.text)
     and rows.flat_map(row => wording(row.text)) == wording(block.text)
+    and every row in rows { not row.text.has('\n') }
     and (block.kind.wraps or rows.size == 1 and rows[0].text == block.text)
     and every index, row in rows {
       looks_like_item(row.text) == (index == 0 and looks_like_item(block.text))

@@ -39,6 +39,8 @@ pub fn can_join_above(blocks: [Block], index: Size) -> Bool {
 
 // A block's lines as they were pasted, or as they're shown if it has been edited since.
 pub fn source_lines(block: Block, width: Int) -> List<Text> {
+  claim every line in result { not line.has('\n') }
+
   if block.pasted.is_empty() { rows_of(block, width).map(row => row.text) } else { block.pasted }
 }
 
@@ -49,7 +51,11 @@ fn remade(message: [Block], span: Span, ruling: Ruling, width: Int) -> List<Bloc
   for index, line in lines {
     role: Role = match ruling {
       :guess_again => return gather(guessed_again(message, span, lines))
-      :treat_as(kind) if kind.wraps and first.kind.wraps => return [Block { ..first, kind }]
+      :treat_as(kind) if kind.wraps and first.kind.wraps => {
+        var block = first
+        block.kind = kind
+        return [block]
+      }
       :treat_as(kind) => role_as(kind, lines[..index], line)
       :unjoin => :begins(if index == 0 { first.kind } else { :prose })
       :join_above => if index == 0 { :begins(first.kind) } else { :mends }
@@ -64,6 +70,8 @@ fn remade(message: [Block], span: Span, ruling: Ruling, width: Int) -> List<Bloc
 // A span may be just part of a stretch or a hunk, so those are looked for among the lines that were
 // pasted around it. What was typed or edited is no part of either.
 fn guessed_again(message: [Block], span: Span, lines: [Text]) -> List<Guess> {
+  claim result.map(guess => guess.line) == lines
+
   var guesses = first_guesses(lines)
   if not message[span.first..span.end].all(is_as_pasted) { return guesses }
 
@@ -71,7 +79,9 @@ fn guessed_again(message: [Block], span: Span, lines: [Text]) -> List<Guess> {
   around = pasted_lines(message)
   is_in_hunk = hunk_lines(around)
   for index, guess in guess_roles(around)[start..start + lines.size] {
-    if guess.is_dense or is_in_hunk[start + index] { guesses[index] = guess }
+    if guess.is_dense or is_in_hunk[start + index] {
+      guesses[index] = Guess { ..guess, line: lines[index] }
+    }
   }
 
   guesses

@@ -4,6 +4,7 @@ import ./draft { Draft }
 import ./layout { Spot }
 import ./line { depth }
 import ./sections { Span }
+import ./wording { margin_adds_marks, quote_depth, words }
 
 pub type Direction = deeper | shallower
 
@@ -36,26 +37,38 @@ pub fn requote_selection(edit draft: Draft, direction: Direction) {
 pub fn reply_to(blocks: [Block]) -> Draft {
   end = (blocks.find_last_where(block => not block.text.is_blank()) else -1) + 1
   quoted = blocks[..end].map(block => requoted(block, :deeper))
-  Draft(quoted + [Block { text: "" }, Block { text: "" }])
+  Draft(quoted + [Block(""), Block("")])
 }
 
 fn requoted(block: Block, direction: Direction) -> Block {
-  Block {
-    ..block,
-    text: requoted_line(block.text, direction),
+  var moved = block.with_text(
+    requoted_line(block.text, direction),
     pasted: block.pasted.map(line => requoted_line(line, direction)),
-    is_typed: block.is_typed and block.depth() > 0,
-  }
+  )
+  moved.is_typed = block.is_typed and block.depth() > 0
+  moved
 }
 
 fn requoted_line(line: Str, direction: Direction) -> Text {
+  claim words(result) == words(line) and (line.has('\n') or not result.has('\n'))
+  claim quote_depth(result) == requoted_depth(quote_depth(line), direction)
+
   if direction == :deeper {
+    proof margin_adds_marks("> ", line)
     return if line.is_empty() { ">" } else { "> {line}" }
   }
 
   if depth(line) == 0 { return line }
   rest = line.cut('>').1 else panic("a line with some depth has a quote mark")
+  proof margin_adds_marks(
+    line.bytes[..line.size - rest.trim_prefix(" ").size],
+    rest.trim_prefix(" "),
+  )
   rest.trim_prefix(" ")
+}
+
+spec fn requoted_depth(level: Int, direction: Direction) -> Int {
+  if direction == :deeper { level + 1 } else { max(level - 1, 0) }
 }
 
 fn shifted(spot: Spot, index: Size, growth: Int) -> Spot {

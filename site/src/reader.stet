@@ -22,6 +22,7 @@ pub fn read_text(text: Str) -> List<Block> {
 }
 
 pub fn read_lines(lines: [Text]) -> List<Block> {
+  proved require every line in lines { not line.has('\n') }
   claim is_read_from(result, lines)
 
   // Once a line is recognized as a log's or a table's, no later guess can join it or wrap it.

@@ -59,6 +59,8 @@ fn break_line(edit draft: Draft) {
 
 // What the line after a break begins with.
 fn new_lead(block: Block, offset: Size) -> Text {
+  claim not result.has('\n')
+
   line = block.text
   if block.is_blank() or not block.kind.wraps { return quote(line) }
   if block.kind != :item or not begins_item(line) or offset < lead_size(line) {
@@ -79,6 +81,8 @@ fn next_marker(marker: Str) -> Text {
 // Cuts a block in two at the cursor. Spaces stay with a paragraph's first half, so that deleting
 // the break puts it back as it was.
 fn split_block(edit draft: Draft, lead: Str) {
+  proved require not lead.has('\n')
+
   (index, line) = (draft.caret.block, copy draft.block().text)
   rest = line[draft.caret.offset..]
   tail = if draft.block().kind.wraps { rest.trim_start() } else { rest }

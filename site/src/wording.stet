@@ -52,6 +52,13 @@ pub proof fn margin_adds_depth(line: [u8], margin: [u8], text: [u8]) {
   claim looks_like_item(line) == looks_like_item(text)
 }
 
+// More margin in front of a line adds its quote marks to the line's.
+pub proof fn margin_adds_marks(margin: [u8], line: [u8]) {
+  require every byte in margin { is_margin(byte) }
+  claim words(margin + line) == words(line)
+  claim quote_depth(margin + line) == margin.count(byte => byte == '>') + quote_depth(line)
+}
+
 // A line that's cut short at a space keeps its margin, and the words up to there.
 pub proof fn cut_at_space(line: [u8], at: Int) {
   require margin_end(line) < at < line.size, line[at] == ' '

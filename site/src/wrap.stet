@@ -41,6 +41,8 @@ pub fn wrap(line: Str, is_item: Bool, width: Int) -> List<Row> {
     looks_like_item(row.text) == (index == 0 and looks_like_item(line))
   }
 
+  claim line.has('\n') or every row in result { not row.text.has('\n') }
+
   later_margin = hang(line, is_item)
   var rows = List<Row>(), from: Size = 0, row_margin = ""
 

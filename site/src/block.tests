@@ -1,0 +1,25 @@
+import json
+import ./drawn { Lines, text_of }
+import ./quoting { reply_to }
+import ./reader { read_text }
+
+test "a block is saved as it always was" {
+  saved = `{"text":"> a b","kind":"item","is_chosen":true,"is_typed":false,"is_dense":true,"pasted":["> a","b"]}`
+  block = json.decode<Block>(saved)
+  expect block.is_mended() and block.is_chosen and block.is_dense and not block.is_typed
+  expect json.encode(block) == saved
+}
+
+test "any message reads back as it was saved" (lines: Lines) {
+  blocks = read_text(text_of(lines))
+  for message in [blocks, reply_to(blocks).blocks] {
+    expect json.decode<List<Block>>(json.encode(message)) == message
+  }
+}
+
+test "saved lines that don't match a block's words or depth are forgotten" {
+  pasted = each(`["> a"]`, `["> b","a"]`, `["a","b"]`, `["> a",">> b"]`, `["> a\nb"]`)
+  expect json.decode<Block>("\{\"text\":\"> a b\",\"pasted\":{pasted}}") == Block("> a b")
+}
+
+expect json.decode<Block>(`{"text":"a\nb"}`) == Block("a b")

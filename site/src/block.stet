@@ -135,6 +135,23 @@ pub spec fn message_wording(blocks: [Block]) -> List<(Int, List<u8>)> {
   blocks.flat_map(block => wording(block.text))
 }
 
+pub spec fn message_words(blocks: [Block]) -> List<List<u8>> {
+  blocks.flat_map(block => words(block.text))
+}
+
+// The words at the depths that they came at, before any mending.
+pub spec fn first_wording(blocks: [Block]) -> List<(Int, List<u8>)> {
+  blocks.flat_map(block => first_wording_of(block))
+}
+
+pub spec fn first_wording_of(block: Block) -> List<(Int, List<u8>)> {
+  if block.pasted.is_empty() {
+    wording(block.text)
+  } else {
+    block.pasted.flat_map(line => wording(line))
+  }
+}
+
 pub spec fn fixed_lines(blocks: [Block]) -> List<Text> {
   blocks.filter(block => not block.kind.wraps).map(block => block.text)
 }

@@ -1,33 +1,67 @@
 // What the margin marks do. Each of these makes some blocks again from the lines that they came
 // from, and keeps the cursor beside its character.
-import ./block { Block, Kind }
+import ./block {
+  Block, Kind, first_wording, first_wording_of, fixed_lines, message_wording, message_words,
+}
 import ./draft { Draft }
-import ./gather { Guess, Role, gather }
+import ./gather { Guess, Role, gather, is_fixed, shown_lines, shown_wording }
 import ./hunks { hunk_lines }
 import ./layout { Spot, rows_of }
 import ./line { begins_item, indent, margin_size }
-import ./reader { first_guesses, guess_roles }
+import ./reader { first_guesses, guess_roles, mends_only_scraps }
+import ./scraps { could_be_scrap }
 import ./sections { Span }
+import ./wording { quote_depth, wording, wording_has_words, words }
 
 pub type Ruling = treat_as(Kind) | guess_again | unjoin | join_above
 
 pub fn overrule(edit draft: Draft, span: Span, ruling: Ruling, width: Int) {
+  // No block changes but the span's, and the one that it joins.
+  spec were = old draft.blocks
+  spec first = span.first - Int(ruling == :join_above)
+  spec below = were.size - span.end
+  claim first + below <= draft.blocks.size
+  claim draft.blocks[..first] == were[..first]
+  claim draft.blocks[draft.blocks.size - below..] == were[span.end..]
+  claim obeys(draft.blocks[first..draft.blocks.size - below], were[first..span.end], ruling)
+
   whole = if ruling == :join_above { Span { first: span.first - 1, end: span.end } } else { span }
   old_blocks = draft.blocks[whole.first..whole.end].list()
-  var blocks = remade(draft.blocks, whole, ruling, width)
-
-  // A run of log lines may be partly the writer's own, and partly a quotation.
-  was_typed = old_blocks.flat_map(block => source_lines(block, width).map(_ => block.is_typed))
-  var line = 0
-  for edit block in blocks {
-    block.is_typed = was_typed[line]
-    block.is_chosen = ruling is :treat_as(_)
-    line += block.pasted.size
-  }
-
+  blocks = remade(draft.blocks, whole, ruling, width)
   draft.anchor = carried(draft.anchor, whole, old_blocks, blocks)
   draft.caret = carried(draft.caret, whole, old_blocks, blocks)
   draft.splice(whole.first, whole.end, blocks)
+}
+
+// The rules of overruling, for the blocks that there `were` and those that there `are`.
+spec fn obeys(are: [Block], were: [Block], ruling: Ruling) -> Bool {
+  is_kept_as_is = ruling is :treat_as(kind) and not kind.wraps
+
+  // The words and their order are the same, and so is the depth that each came at.
+  message_words(are) == message_words(were)
+    and first_wording(are) == first_wording(were)
+    and match ruling {
+      // Prose that becomes an item, or the other way round, keeps any mend.
+      :treat_as(kind) if kind.wraps and were.all(block => block.kind.wraps) =>
+        message_wording(are) == message_wording(were)
+      // Any other choice of a kind, or taking a mend back, shows each word at the depth it came at.
+      :treat_as(_) | :unjoin => message_wording(are) == first_wording(were)
+      :guess_again => mends_only_scraps(are)
+      // A line keeps its depth, or else is mended into the line above.
+      :join_above => mends_upward(are)
+    }
+    // What's marked as a log or a table goes back to the very lines that were pasted.
+    and if is_kept_as_is and were.all(block => not block.pasted.is_empty()) {
+      fixed_lines(are) == were.flat_map(block => block.pasted)
+    }
+}
+
+spec fn mends_upward(blocks: [Block]) -> Bool {
+  shown = shown_lines(blocks)
+  message_wording(blocks) == shown.flat_map(shown_wording) and every index, (level, line) in shown {
+    level == quote_depth(line)
+      or level > quote_depth(line) and index > 0 and level == shown[index - 1].0
+  }
 }
 
 // A paragraph can join a deeper one, which is how to mend a scrap that wasn't noticed.
@@ -40,22 +74,86 @@ pub fn can_join_above(blocks: [Block], index: Size) -> Bool {
 // A block's lines as they were pasted, or as they're shown if it has been edited since.
 pub fn source_lines(block: Block, width: Int) -> List<Text> {
   claim every line in result { not line.has('\n') }
+  claim result.flat_map(line => wording(line)) == first_wording_of(block)
+  claim result.flat_map(line => words(line)) == words(block.text)
+  claim block.pasted.is_empty() or result == block.pasted
 
-  if block.pasted.is_empty() { rows_of(block, width).map(row => row.text) } else { block.pasted }
+  if not block.pasted.is_empty() { return block.pasted }
+  rows = rows_of(block, width)
+  lines = rows.map(row => row.text)
+  proof flat_map_same(rows, row => wording(row.text), lines, line => wording(line))
+  proof wording_has_words(lines, block.text)
+  lines
 }
 
 fn remade(message: [Block], span: Span, ruling: Ruling, width: Int) -> List<Block> {
+  claim obeys(result, message[span.first..span.end], ruling)
+
+  old_blocks = message[span.first..span.end]
+  if ruling is :treat_as(kind) and kind.wraps and old_blocks.all(block => block.kind.wraps) {
+    chosen = old_blocks.map(block => relabeled(block, kind))
+    proof labels_say_nothing(chosen, old_blocks)
+    return chosen
+  }
+
+  lines = all_source_lines(old_blocks, width)
+  guesses = guesses_for(message, span, ruling, lines)
+  var blocks = gather(guesses)
+  spec gathered = blocks
+  label(edit blocks, old_blocks, ruling, width)
+  proof labels_say_nothing(blocks, gathered)
+  proof says_its_pasted_lines(gathered)
+  proof flat_map_same(guesses, guess => wording(guess.line), lines, line => wording(line))
+  blocks
+}
+
+fn all_source_lines(blocks: [Block], width: Int) -> List<Text> {
+  claim every line in result { not line.has('\n') }
+  claim result.flat_map(line => wording(line)) == first_wording(blocks)
+  claim result.flat_map(line => words(line)) == message_words(blocks)
+  claim if blocks.all(block => not block.pasted.is_empty()) {
+    result == blocks.flat_map(block => block.pasted)
+  }
+
+  var lines = List<Text>()
+  for block in blocks { lines.append(source_lines(block, width)) }
+
+  lines
+}
+
+fn label(edit blocks: List<Block>, old_blocks: [Block], ruling: Ruling, width: Int) {
+  claim have_same_lines(blocks, old blocks) and fixed_lines(blocks) == fixed_lines(old blocks)
+
+  // A run of log lines may be partly the writer's own, and partly a quotation.
+  was_typed = old_blocks.flat_map(block => source_lines(block, width).map(_ => block.is_typed))
+  var line = 0
+  for edit block in blocks {
+    block.is_typed = was_typed[line]
+    block.is_chosen = ruling is :treat_as(_)
+    line += block.pasted.size
+  }
+}
+
+fn relabeled(take block: Block, kind: Kind) -> Block {
+  block.kind = kind
+  block.is_chosen = true
+  block
+}
+
+fn guesses_for(message: [Block], span: Span, ruling: Ruling, lines: [Text]) -> List<Guess> {
+  claim result.map(guess => guess.line) == lines
+  claim if ruling is :treat_as(_) | :unjoin { result.all(guess => guess.role != :mends) }
+  claim if ruling == :guess_again {
+    every guess in result { guess.role != :mends or could_be_scrap(guess.line) }
+  }
+
+  claim if ruling is :treat_as(kind) and not kind.wraps { result.all(is_fixed) }
+
   first = message[span.first]
-  lines = message[span.first..span.end].flat_map(block => source_lines(block, width))
   var guesses = List<Guess>()
   for index, line in lines {
     role: Role = match ruling {
-      :guess_again => return gather(guessed_again(message, span, lines))
-      :treat_as(kind) if kind.wraps and first.kind.wraps => {
-        var block = first
-        block.kind = kind
-        return [block]
-      }
+      :guess_again => return guessed_again(message, span, lines)
       :treat_as(kind) => role_as(kind, lines[..index], line)
       :unjoin => :begins(if index == 0 { first.kind } else { :prose })
       :join_above => if index == 0 { :begins(first.kind) } else { :mends }
@@ -64,13 +162,14 @@ fn remade(message: [Block], span: Span, ruling: Ruling, width: Int) -> List<Bloc
     guesses.push(Guess { line, role })
   }
 
-  gather(guesses)
+  guesses
 }
 
 // A span may be just part of a stretch or a hunk, so those are looked for among the lines that were
 // pasted around it. What was typed or edited is no part of either.
 fn guessed_again(message: [Block], span: Span, lines: [Text]) -> List<Guess> {
   claim result.map(guess => guess.line) == lines
+  claim every guess in result { guess.role != :mends or could_be_scrap(guess.line) }
 
   var guesses = first_guesses(lines)
   if not message[span.first..span.end].all(is_as_pasted) { return guesses }
@@ -79,7 +178,7 @@ fn guessed_again(message: [Block], span: Span, lines: [Text]) -> List<Guess> {
   around = pasted_lines(message)
   is_in_hunk = hunk_lines(around)
   for index, guess in guess_roles(around)[start..start + lines.size] {
-    if guess.is_dense or is_in_hunk[start + index] {
+    if guess.role is :begins(_) and (guess.is_dense or is_in_hunk[start + index]) {
       guesses[index] = Guess { ..guess, line: lines[index] }
     }
   }
@@ -131,4 +230,26 @@ fn ink(blocks: [Block]) -> List<Spot> {
   }
 
   spots
+}
+
+spec fn have_same_lines(blocks: [Block], others: [Block]) -> Bool {
+  blocks.size == others.size and every index, block in blocks {
+    block.text == others[index].text and block.pasted == others[index].pasted
+  }
+}
+
+proof fn labels_say_nothing(blocks: [Block], others: [Block]) {
+  require have_same_lines(blocks, others)
+  claim message_words(blocks) == message_words(others)
+  claim message_wording(blocks) == message_wording(others)
+  claim first_wording(blocks) == first_wording(others)
+  claim shown_lines(blocks) == shown_lines(others)
+}
+
+proof fn says_its_pasted_lines(blocks: [Block]) {
+  require every block in blocks { block.pasted.size > 0 }
+
+  spec lines = blocks.flat_map(block => block.pasted)
+  claim message_words(blocks) == lines.flat_map(line => words(line))
+  claim first_wording(blocks) == lines.flat_map(line => wording(line))
 }

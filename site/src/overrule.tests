@@ -70,4 +70,10 @@ test "a quoted log is still a quotation after a ruling that it shared with a typ
   expect shown(draft) == "$ make all‸\n> $ ls"
 }
 
+test "a ruling on several paragraphs keeps them all" {
+  var draft = draft_of("One.\n\nTwo.‸")
+  overrule(edit draft, Span { first: 0, end: 3 }, :treat_as(:item), 72)
+  expect shown(draft) == "One.\n\nTwo.‸" and draft.blocks.all(block => block.kind == :item)
+}
+
 expect not can_join_above(read_text(each("a\n> b", "$ a\nb", "\nb")), 1)

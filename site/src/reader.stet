@@ -33,16 +33,19 @@ pub fn read_lines(lines: [Text]) -> List<Block> {
   gather(guess_roles(lines))
 }
 
-// The rules of pasting.
+// The rules of pasting. The blocks are made from just those lines, in order, and a log's or a
+// table's is as it came.
 pub spec fn is_read_from(blocks: [Block], lines: [List<u8>]) -> Bool {
-  shown = shown_lines(blocks)
-
-  // The message has the words of those lines, in order, and a log's or a table's is as it came.
-  shown.map(((_, line)) => line.bytes) == lines
-    and message_wording(blocks) == shown.flat_map(shown_wording)
+  shown_lines(blocks).map(((_, line)) => line.bytes) == lines
+    and mends_only_scraps(blocks)
     and every block in blocks { block.kind.wraps or block.pasted == [block.text] }
-    // A line can only get deeper, and only if it's short and no list item.
-    and every (level, line) in shown {
+}
+
+// The blocks have the words of their pasted lines, each at its own depth. A line can only have got
+// deeper, and only if it's short and no list item.
+pub spec fn mends_only_scraps(blocks: [Block]) -> Bool {
+  message_wording(blocks) == shown_lines(blocks).flat_map(shown_wording)
+    and every (level, line) in shown_lines(blocks) {
       level == quote_depth(line) or level > quote_depth(line) and could_be_scrap(line)
     }
 }

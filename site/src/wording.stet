@@ -37,6 +37,28 @@ pub spec fn at_depth(level: Int, some_words: [List<u8>]) -> List<(Int, List<u8>)
   some_words.map(word => (level, word))
 }
 
+// Lines that say what `whole` does have its words.
+pub proof fn wording_has_words(lines: [Text], whole: [u8]) {
+  require lines.flat_map(line => wording(line)) == wording(whole)
+  claim lines.flat_map(line => words(line)) == words(whole)
+
+  prove wording(whole).map(said => said.1) == words(whole)
+
+  without_depths(lines)
+}
+
+proof fn without_depths(lines: [Text]) {
+  claim lines.flat_map(line => wording(line)).map(said => said.1)
+    == lines.flat_map(line => words(line))
+
+  last = lines.last() else return
+  rest = lines[..lines.size - 1]
+  prove lines == rest + [last]
+  prove wording(last).map(said => said.1) == words(last)
+  without_depths(rest)
+  map_join(rest.flat_map(line => wording(line)), wording(last), said => said.1)
+}
+
 // This is why a line can be broken or joined at any space.
 proof fn words_part_at_space(before: [u8], space: u8, after: [u8]) {
   require space.is_space()

@@ -3,7 +3,7 @@
 import ./block { Block }
 import ./line { columns }
 import ./wording { looks_like_item, wording }
-import ./wrap { Row, covers, wrap }
+import ./wrap { Row, covers, is_well_filled, wrap }
 
 // A place in a message, which doesn't depend on how it's wrapped. It's before the byte at `offset`.
 pub data Spot { block: Size, offset: Size }
@@ -22,18 +22,20 @@ spec fn row_bytes(rows: [Row]) -> [u8] { rows.flat_map(row => row.text.bytes + [
 spec fn all_bytes(blocks: [Wrapped]) -> [u8] { blocks.flat_map(block => row_bytes(block.rows)) }
 
 pub fn rows_of(block: Block, width: Int) -> List<Row> {
-  claim is_laid_out(result, block)
+  claim is_laid_out(result, block, width)
 
   if block.kind.wraps { return wrap(block.text, block.kind == :item, width) }
   [Row { text: block.text, from: 0, to: block.text.size }]
 }
 
 // The rules of rewrapping, for one block.
-pub spec fn is_laid_out(rows: [Row], block: Block) -> Bool {
+pub spec fn is_laid_out(rows: [Row], block: Block, width: Int) -> Bool {
   covers(rows, block.text)
     and rows.flat_map(row => wording(row.text)) == wording(block.text)
     and every row in rows { not row.text.has('\n') }
     and (block.kind.wraps or rows.size == 1 and rows[0].text == block.text)
+    and (not block.kind.wraps
+      or every row in rows { is_well_filled(row, block.text, block.kind == :item, width) })
     and every index, row in rows {
       looks_like_item(row.text) == (index == 0 and looks_like_item(block.text))
     }
@@ -42,12 +44,15 @@ pub spec fn is_laid_out(rows: [Row], block: Block) -> Bool {
 pub fn lay_out(blocks: [Block], width: Int) -> Layout {
   claim result.blocks.size == blocks.size
   claim every index, block in blocks {
-    result.blocks[index].line == block.text and is_laid_out(result.blocks[index].rows, block)
+    result.blocks[index].line == block.text and is_laid_out(result.blocks[index].rows, block, width)
   }
 
   var wrapped = List<Wrapped>(), text = ""
-  for block in blocks {
-    invariant text == all_bytes(wrapped)
+  for at, block in blocks {
+    invariant text == all_bytes(wrapped) and wrapped.size == at
+    invariant every index in 0..at {
+      wrapped[index].line == blocks[index].text and is_laid_out(wrapped[index].rows, blocks[index], width)
+    }
 
     rows = rows_of(block, width)
     text.add(text_of(rows))

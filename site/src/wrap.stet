@@ -1,7 +1,7 @@
 // Wraps one long line into rows. A row ends at a space, which the line break stands in for, and
 // nothing else is taken away. So every place in the line is at just one place in the rows.
 import ./line { begins_item, columns, first_word, is_margin, lead_size, margin, margin_size }
-import ./wording { break_keeps_wording, looks_like_item, quote_depth, wording }
+import ./wording { break_keeps_wording, looks_like_item, margin_end, quote_depth, wording }
 
 // `text` is the line's bytes `from..to`, after whatever margin the row was given.
 pub data Row { text: Text, from: Size, to: Size }
@@ -41,18 +41,20 @@ pub fn wrap(line: Str, is_item: Bool, width: Int) -> List<Row> {
     looks_like_item(row.text) == (index == 0 and looks_like_item(line))
   }
 
+  // Each row fits unless it can't be broken, and holds all the words that it has room for.
+  claim every row in result { is_well_filled(row, line, is_item, width) }
+
   claim line.has('\n') or every row in result { not row.text.has('\n') }
 
   later_margin = hang(line, is_item)
   var rows = List<Row>(), from: Size = 0, row_margin = ""
 
-  // An item's marker is never left alone on its row.
-  earliest = if is_item { lead_size(line) } else { 0 }
-  while next_break(line, from, earliest, columns(row_margin), width) is some(at) {
+  while next_break(line, is_item, from, columns(row_margin), width) is some(at) {
     // The rows so far, and the rest as one more row, say what the line does.
     invariant from == 0 and row_margin == "" or row_margin == later_margin and can_break(line, from)
     invariant rows.flat_map(row => wording(row.text)) + wording(row_margin + line[from..])
       == wording(line)
+    invariant every row in rows { is_well_filled(row, line, is_item, width) }
     invariant every index, row in rows {
       looks_like_item(row.text) == (index == 0 and looks_like_item(line))
     }
@@ -88,16 +90,69 @@ pub spec fn shows_part(row: Row, line: [u8]) -> Bool {
     and (row.to == line.size or line[row.to] == ' ')
 }
 
+pub spec fn is_well_filled(row: Row, line: Str, is_item: Bool, width: Int) -> Bool {
+  shows_part(row, line)
+    and ends_well(line, is_item, row.from, row.to, columns(row.text[..row.hang_size()]), width)
+}
+
+// Whether `to` is the right end for a row that has the bytes from `from` on, starting at `column`.
+spec fn ends_well(line: Str, is_item: Bool, from: Int, to: Int, column: Int, width: Int) -> Bool {
+  if not may_end(line, is_item, to) { return false }
+
+  // It runs over only if it has no earlier place to end.
+  if not fits(line[from..to], column, width) { return is_unbreakable(line, is_item, from, to) }
+
+  // It would run over if it went on to the next.
+  every later in to + 1..=line.size {
+    if may_end(line, is_item, later) and is_unbreakable(line, is_item, to + 1, later) {
+      not fits(line[from..later], column, width)
+    }
+  }
+}
+
+// Spaces at the end of a row take no room.
+spec fn fits(text: Str, column: Int, width: Int) -> Bool {
+  columns(text.trim_end(), from: column) <= width
+}
+
+spec fn is_unbreakable(line: Str, is_item: Bool, from: Int, to: Int) -> Bool {
+  every at in from..to { not may_end(line, is_item, at) }
+}
+
+// A row may end with its line, or at a space between two words if the second is a safe one to begin
+// with. An item's marker is never left alone.
+spec fn may_end(line: Str, is_item: Bool, at: Int) -> Bool {
+  at == line.size
+    or margin_end(line) <= at < line.size - 1
+      and line[at] == ' '
+      and not is_margin(line[at + 1])
+      and not looks_like_item(line.bytes[at + 1..])
+      and first_word(line[at + 1..]) is not "$" | "#" | "|" | "--" | "From"
+      and not (is_item and at < lead_size(line))
+}
+
 // Where the next row begins, if the row that begins at `from` can't hold all the rest. It takes as
 // many words as fit, and runs over only if it has no earlier place to break.
-fn next_break(line: Str, from: Size, earliest: Size, column: Int, width: Int) -> Size? {
+fn next_break(line: Str, is_item: Bool, from: Size, column: Int, width: Int) -> Size? {
   claim if result is some(at) { from < at and can_break(line, at) }
+  claim ends_well(line, is_item, from, (result else line.size + 1) - 1, column, width)
 
+  // An item's marker is never left alone on its row.
+  earliest = if is_item { lead_size(line) } else { 0 }
   var best: Size? = none
   for at in max(from, earliest) + 1..line.size {
+    invariant if best is some(last) {
+      from < last < at
+        and can_break(line, last)
+        and may_end(line, is_item, last - 1)
+        and fits(line[from..last - 1], column, width)
+    }
+
+    invariant is_unbreakable(line, is_item, best else from, at - 1)
+
     if line[at - 1] != ' ' or not can_break(line, at) { continue }
     if misleading_starts.has(first_word(line[at..])) { continue }
-    if columns(line[from..at].trim_end(), from: column) > width { return best else at }
+    if columns(line[from..at - 1].trim_end(), from: column) > width { return best else at }
     best = at
   }
 

@@ -49,3 +49,55 @@ test "ordinary words are filled as a plain loop would fill them" (sizes: List<u8
 
   if not words.is_empty() { expect wrapped("> " + words.join(" "), width) == expected }
 }
+
+// The proof believes `columns` and `lead_size`. Here all that they'd say was counted by hand.
+table Lead | first: Str | later: Str | column: Int | is_item: Bool {
+  bare     | ""         | ""         | 0           | false
+  quoted   | "> > "     | "> > "     | 4           | false
+  tabbed   | ">\t"      | ">\t"      | 8           | false
+  bullet   | "•  "      | "   "      | 3           | true
+  numbered | "> (12) "  | ">      "  | 7           | true
+}
+
+table Word | spelling: Str | size: Int | can_begin_row: Bool {
+  short    | "a"           | 1         | true
+  long     | "builders"    | 8         | true
+  accented | "nai\u{308}f" | 4         | true
+  wide     | "構築"        | 4         | true
+  emoji    | "👍🏽"          | 2         | true
+  number   | "137."        | 4         | false
+  mark     | ">8"          | 2         | false
+  from     | "From"        | 4         | false
+}
+
+test "rows are filled by columns, whatever the margin and the words" (
+  lead: Lead,
+  words: List<Word>,
+  limit: u8,
+) {
+  // A word that can't begin a row is tied to the one before it.
+  var runs: List<(Text, Int)> = [("It", 2)]
+  for word in words {
+    if word.can_begin_row {
+      runs.push((word.spelling, word.size))
+    } else {
+      runs[runs.size - 1].0.add(" {word.spelling}")
+      runs[runs.size - 1].1 += 1 + word.size
+    }
+  }
+
+  width = Int(limit) % 30 + 1
+  var expected: List<Text> = [lead.first + runs[0].0], column = lead.column + runs[0].1
+  for (text, size) in runs[1..] {
+    if column + 1 + size <= width {
+      expected[expected.size - 1].add(" {text}")
+      column += 1 + size
+    } else {
+      expected.push(lead.later + text)
+      column = lead.column + size
+    }
+  }
+
+  line = lead.first + runs.map(run => run.0).join(" ")
+  expect wrapped(line, width, is_item: lead.is_item) == expected
+}

@@ -1,6 +1,6 @@
 // Lays a message out at some width, as the text that's shown and sent, and maps places in the
 // message to positions in that text and back.
-import ./block { Block }
+import ./block { Block, message_wording }
 import ./line { columns }
 import ./wording { looks_like_item, wording }
 import ./wrap { Row, covers, is_well_filled, wrap }
@@ -20,6 +20,10 @@ pub type Layout { pub readonly blocks: List<Wrapped>, pub readonly text: Text }
 spec fn row_bytes(rows: [Row]) -> [u8] { rows.flat_map(row => row.text.bytes + ['\n']) }
 
 spec fn all_bytes(blocks: [Wrapped]) -> [u8] { blocks.flat_map(block => row_bytes(block.rows)) }
+
+spec fn row_texts(blocks: [Wrapped]) -> List<Text> {
+  blocks.flat_map(block => block.rows.map(row => row.text))
+}
 
 pub fn rows_of(block: Block, width: Int) -> List<Row> {
   claim is_laid_out(result, block, width)
@@ -47,20 +51,60 @@ pub fn lay_out(blocks: [Block], width: Int) -> Layout {
     result.blocks[index].line == block.text and is_laid_out(result.blocks[index].rows, block, width)
   }
 
+  // Read line by line, the text that's shown and sent says just what the message does.
+  claim blocks.is_empty() or result.text.bytes.parts('\n') == row_texts(result.blocks)
+  claim row_texts(result.blocks).flat_map(line => wording(line)) == message_wording(blocks)
+
   var wrapped = List<Wrapped>(), text = ""
   for at, block in blocks {
     invariant text == all_bytes(wrapped) and wrapped.size == at
     invariant every index in 0..at {
-      wrapped[index].line == blocks[index].text and is_laid_out(wrapped[index].rows, blocks[index], width)
+      wrapped[index].line == blocks[index].text
+        and is_laid_out(wrapped[index].rows, blocks[index], width)
     }
 
+    invariant text.bytes.parts('\n') == row_texts(wrapped) + [""]
+    invariant row_texts(wrapped).flat_map(line => wording(line)) == message_wording(blocks[..at])
+
     rows = rows_of(block, width)
+    proof rows_are_lines(text, row_texts(wrapped), rows)
+    proof flat_map_same(
+      rows,
+      row => wording(row.text),
+      rows.map(row => row.text),
+      line => wording(line),
+    )
     text.add(text_of(rows))
     wrapped.push(Wrapped { line: block.text, rows })
   }
 
+  proof parts_join(text.bytes[..max(text.size - 1, 0)], '\n', [])
   text.truncate(max(text.size - 1, 0))
   Layout { blocks: wrapped, text }
+}
+
+proof fn rows_are_lines(text: [u8], lines: [Text], rows: [Row]) {
+  require text.parts('\n') == lines + [""], text.size == 0 or text[text.size - 1] == '\n'
+  require every row in rows { not row.text.has('\n') }
+  claim (text + row_bytes(rows)).parts('\n') == lines + rows.map(row => row.text) + [""]
+
+  last = rows.last() else return
+  rest = rows[..rows.size - 1]
+  prove rows == rest + [last]
+  rows_are_lines(text, lines, rest)
+  one_more_line(text + row_bytes(rest), lines + rest.map(row => row.text), last.text)
+}
+
+proof fn one_more_line(text: [u8], lines: [Text], line: Text) {
+  require text.parts('\n') == lines + [""], text.size == 0 or text[text.size - 1] == '\n'
+  require not line.has('\n')
+  claim (text + line.bytes + ['\n']).parts('\n') == lines + [line, ""]
+
+  parts_join(line, '\n', [])
+  if text.size == 0 { return }
+  start = text[..text.size - 1]
+  parts_join(start, '\n', [])
+  parts_join(start, '\n', line.bytes + ['\n'])
 }
 
 fn text_of(rows: [Row]) -> Text {

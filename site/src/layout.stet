@@ -117,6 +117,11 @@ fn text_of(rows: [Row]) -> Text {
   text
 }
 
+// Where a block's row begins in the text.
+spec fn row_start(blocks: [Wrapped], block: Int, row: Int) -> Int {
+  all_bytes(blocks[..block]).size + row_bytes(blocks[block].rows[..row]).size
+}
+
 // Where a spot is in the text.
 pub fn Layout.position(self, spot: Spot) -> Int {
   require spot.block < @blocks.size and spot.offset <= @blocks[spot.block].line.size
@@ -124,6 +129,14 @@ pub fn Layout.position(self, spot: Spot) -> Int {
   // At any width, the cursor is before the same byte. Only a space can have become a line break.
   spec line = @blocks[spot.block].line
   claim 0 <= result <= @text.size
+
+  // It's that very byte, and not just another that's equal to it.
+  spec rows = @blocks[spot.block].rows
+  claim any index, row in rows {
+    row.from <= spot.offset <= row.to
+      and result == row_start(@blocks, spot.block, index) + row.hang_size() + spot.offset - row.from
+  }
+
   claim if spot.offset < line.size {
     @text[result] == line[spot.offset] or line[spot.offset] == ' ' and @text[result] == '\n'
   } else {
@@ -150,6 +163,11 @@ fn position_in(block: Wrapped, offset: Size) -> Int {
   proved require covers(block.rows, block.line) and offset <= block.line.size
   spec shown = row_bytes(block.rows)
   claim 0 <= result < shown.size
+  claim any index, row in block.rows {
+    row.from <= offset <= row.to
+      and result == row_bytes(block.rows[..index]).size + row.hang_size() + offset - row.from
+  }
+
   claim if offset < block.line.size {
     shown[result] == block.line[offset] or block.line[offset] == ' ' and shown[result] == '\n'
   } else {
@@ -178,9 +196,19 @@ fn row_holding(rows: [Row], offset: Size) -> Size {
 
 // The spot at a position in the text. One in a later row's margin counts as the start of its words.
 pub fn Layout.spot_at(self, position: Int) -> Spot {
+  claim result.block < @blocks.size
+  claim position < 0 or any index, row in @blocks[result.block].rows {
+    column = position - row_start(@blocks, result.block, index)
+    0 <= column <= row.text.size and result.offset == row.from + max(column - row.hang_size(), 0)
+  }
+
   var left = position
   for index, block in @blocks {
-    for row in block.rows {
+    invariant left == position - all_bytes(@blocks[..index]).size and (position < 0 or left >= 0)
+
+    for at, row in block.rows {
+      invariant left == position - row_start(@blocks, index, at) and (position < 0 or left >= 0)
+
       if left <= row.text.size {
         return Spot { block: index, offset: row.from + max(left - row.hang_size(), 0) }
       }
@@ -190,6 +218,59 @@ pub fn Layout.spot_at(self, position: Int) -> Spot {
   }
 
   panic("the position is in the text")
+}
+
+// A cursor that's put in the text and read back is where it was, at any width.
+pub proof fn spot_reads_back(layout: Layout, spot: Spot) {
+  require spot.block < layout.blocks.size and spot.offset <= layout.blocks[spot.block].line.size
+  claim if layout.spot_at(layout.position(spot)) returns found { found == spot }
+
+  if layout.spot_at(layout.position(spot)) returns found {
+    blocks = layout.blocks
+    prove every row, _ in blocks[spot.block].rows {
+      every other, _ in blocks[found.block].rows {
+        ends_before(blocks, spot.block, row, found.block, other)
+          and ends_before(blocks, found.block, other, spot.block, row)
+      }
+    } by {
+      rows_are_in_order(blocks, spot.block, row, found.block, other)
+      rows_are_in_order(blocks, found.block, other, spot.block, row)
+    }
+  }
+}
+
+spec fn ends_before(
+  blocks: [Wrapped],
+  block: Int,
+  row: Int,
+  later_block: Int,
+  later_row: Int,
+) -> Bool {
+  if block < later_block or block == later_block and row < later_row {
+    row_start(blocks, block, row) + blocks[block].rows[row].text.size
+      < row_start(blocks, later_block, later_row)
+  }
+}
+
+proof fn rows_are_in_order(
+  blocks: [Wrapped],
+  block: Int,
+  row: Int,
+  later_block: Int,
+  later_row: Int,
+) {
+  require 0 <= block < blocks.size, 0 <= row < blocks[block].rows.size
+  require 0 <= later_block < blocks.size, 0 <= later_row < blocks[later_block].rows.size
+  claim ends_before(blocks, block, row, later_block, later_row)
+
+  rows = blocks[block].rows
+  if block < later_block {
+    prove rows == rows[..row] + [rows[row]] + rows[row + 1..]
+    prove blocks[..later_block]
+      == blocks[..block] + [blocks[block]] + blocks[block + 1..later_block]
+  } else if block == later_block and row < later_row {
+    prove rows[..later_row] == rows[..row] + [rows[row]] + rows[row + 1..later_row]
+  }
 }
 
 // Where a spot is on the screen. Both count from 0.

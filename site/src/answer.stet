@@ -1,6 +1,6 @@
 // Opens a gap in a quotation, for an answer to go in.
-import ./block { Block, fixed_lines, message_wording, wording_joins }
-import ./draft { Draft }
+import ./block { Block, fixed_lines, message_wording, solid, wording_joins }
+import ./draft { Draft, spares_the_rest }
 import ./layout { Spot }
 import ./line { lead_size, margin_size }
 import ./wording { break_keeps_wording, looks_like_item, wording }
@@ -10,6 +10,7 @@ import ./wrap { can_break, hang }
 pub fn open_answer(edit draft: Draft) {
   claim says_the_same(draft.blocks, old draft.blocks)
   claim draft.caret.block < draft.blocks.size and draft.blocks[draft.caret.block].text == ""
+  claim if old draft.anchor == old draft.caret { spares_the_rest(draft, old draft) }
 
   index = draft.caret.block
   (before, block, after) = (draft.blocks[..index], draft.blocks[index], draft.blocks[index + 1..])
@@ -24,12 +25,15 @@ pub fn open_answer(edit draft: Draft) {
   proof wording_joins(above, [Block("")], below)
 
   caret = Spot { block: above.size, offset: 0 }
+  prove solid(above).starts_with(solid(before)) and solid(below).ends_with(solid(after))
+  prove (above + [Block("")] + below)[..caret.block] == above
+  prove (above + [Block("")] + below)[caret.block + 1..] == below
   draft = Draft { blocks: above + [Block("")] + below, anchor: caret, caret }
 }
 
 // A quoted blank line beside the gap would only be clutter, so these put a plain one in its place.
 fn ending_in_blank(blocks: [Block]) -> List<Block> {
-  claim says_the_same(result, blocks)
+  claim says_the_same(result, blocks) and solid(result) == solid(blocks)
 
   last = blocks.last() else return []
   prove blocks == blocks[..blocks.size - 1] + [last]
@@ -37,7 +41,7 @@ fn ending_in_blank(blocks: [Block]) -> List<Block> {
 }
 
 fn starting_with_blank(blocks: [Block]) -> List<Block> {
-  claim says_the_same(result, blocks)
+  claim says_the_same(result, blocks) and solid(result) == solid(blocks)
 
   first = blocks.first() else return []
   prove blocks == [first] + blocks[1..]

@@ -156,6 +156,11 @@ pub spec fn fixed_lines(blocks: [Block]) -> List<Text> {
   blocks.filter(block => not block.kind.wraps).map(block => block.text)
 }
 
+// All but the blank lines between paragraphs.
+pub spec fn solid(blocks: [Block]) -> List<Block> {
+  blocks.filter(block => not (block.is_blank() and block.kind.wraps))
+}
+
 pub proof fn wording_joins(a: [Block], b: [Block], c: [Block]) {
   claim message_wording(a + b + c) == message_wording(a) + message_wording(b) + message_wording(c)
   claim fixed_lines(a + b + c) == fixed_lines(a) + fixed_lines(b) + fixed_lines(c)

@@ -1,5 +1,5 @@
 // A message with its cursor, and the plainest edits to it.
-import ./block { Block, Kind, flowing_kind }
+import ./block { Block, Kind, flowing_kind, solid }
 import ./clues { clue_in }
 import ./fixed { has_columns }
 import ./layout { Spot }
@@ -30,12 +30,42 @@ pub fn Draft.move_to(edit self, block: Size, offset: Size) {
 }
 
 pub fn Draft.splice(edit self, first: Size, end: Size, blocks: [Block]) {
+  spec above = (old @blocks)[..first]
+  spec below = (old @blocks)[end..]
+  claim every index in first..first + blocks.size { surround(@blocks, index, above, below) }
+
   @blocks = @blocks[..first] + blocks + @blocks[end..]
+  prove every index in first..first + blocks.size { surround(@blocks, index, above, below) } by {
+    prove @blocks[..index] == above + blocks[..index - first]
+    prove @blocks[index + 1..] == blocks[index - first + 1..] + below
+  }
+}
+
+// Every paragraph, and every line of a log or a table, that was above or below the selection is
+// still on that side of the cursor, in order and just as it was.
+pub spec fn spares_the_rest(after: Draft, before: Draft) -> Bool {
+  first = min(before.anchor.block, before.caret.block)
+  last = max(before.anchor.block, before.caret.block)
+  after.anchor == after.caret
+    and (last >= before.blocks.size
+      or surround(
+        after.blocks,
+        after.caret.block,
+        before.blocks[..first],
+        before.blocks[last + 1..],
+      ))
+}
+
+spec fn surround(blocks: [Block], index: Int, above: [Block], below: [Block]) -> Bool {
+  0 <= index < blocks.size
+    and solid(blocks[..index]).starts_with(solid(above))
+    and solid(blocks[index + 1..]).ends_with(solid(below))
 }
 
 // Adds text that has no line breaks at the cursor.
 pub fn Draft.insert(edit self, text: Str) {
   proved require not text.has('\n')
+  claim if old @anchor == old @caret { spares_the_rest(self, old self) }
 
   Spot { block: index, offset } = @caret
   line = @blocks[index].text
@@ -46,6 +76,8 @@ pub fn Draft.insert(edit self, text: Str) {
 // Deletes what's selected. The words that are left keep their quote depth, unless all that was
 // selected is part of a margin.
 pub fn Draft.delete_selection(edit self) {
+  claim spares_the_rest(self, old self)
+
   (from, to) = @selection()
   if from == to { return }
   (first, last) = (copy @blocks[from.block], copy @blocks[to.block])

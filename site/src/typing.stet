@@ -2,13 +2,15 @@
 import ./answer { open_answer }
 import ./block { Block }
 import ./breaks { lines_of }
-import ./draft { Draft }
+import ./draft { Draft, spares_the_rest }
 import ./line { begins_item, body, first_word, is_bare, lead_size, margin, margin_size, quote }
 import ./reader { read_lines }
 import ./wrap { can_break, hang }
 
 // Puts `text` in place of the selection. If `answers` is true, it never goes inside a quotation.
 pub fn enter_text(edit draft: Draft, text: Str, answers: Bool) {
+  claim spares_the_rest(draft, old draft)
+
   draft.delete_selection()
   if text.is_empty() { return }
   if answers and draft.block().is_quotation() {
@@ -29,6 +31,9 @@ pub fn enter_text(edit draft: Draft, text: Str, answers: Bool) {
 
 // The same for blocks that were copied from the editor itself, and so needn't be guessed at again.
 pub fn enter_blocks(edit draft: Draft, blocks: [Block], answers: Bool) {
+  require not blocks.is_empty()
+  claim spares_the_rest(draft, old draft)
+
   draft.delete_selection()
   if answers and draft.block().is_quotation() { open_answer(edit draft) }
   if blocks is [only] and (only.is_blank() or not draft.block().is_blank()) {
@@ -41,6 +46,9 @@ pub fn enter_blocks(edit draft: Draft, blocks: [Block], answers: Bool) {
 }
 
 fn break_line(edit draft: Draft) {
+  proved require draft.anchor == draft.caret
+  claim spares_the_rest(draft, old draft)
+
   (index, offset, block) = (draft.caret.block, draft.caret.offset, copy draft.block())
   line = block.text
   is_item = block.kind == :item and begins_item(line)
@@ -81,7 +89,8 @@ fn next_marker(marker: Str) -> Text {
 // Cuts a block in two at the cursor. Spaces stay with a paragraph's first half, so that deleting
 // the break puts it back as it was.
 fn split_block(edit draft: Draft, lead: Str) {
-  proved require not lead.has('\n')
+  proved require draft.anchor == draft.caret and not lead.has('\n')
+  claim spares_the_rest(draft, old draft)
 
   (index, line) = (draft.caret.block, copy draft.block().text)
   rest = line[draft.caret.offset..]
@@ -95,6 +104,9 @@ fn split_block(edit draft: Draft, lead: Str) {
 }
 
 fn paste_text(edit draft: Draft, text: Str) {
+  proved require draft.anchor == draft.caret
+  claim spares_the_rest(draft, old draft)
+
   // What's pasted after a typed ">" is pasted as a quotation.
   block = draft.block()
   lead = if block.is_blank() and block.depth() > 0 { copy block.text } else { "" }
@@ -102,6 +114,9 @@ fn paste_text(edit draft: Draft, text: Str) {
 }
 
 fn paste(edit draft: Draft, blocks: [Block]) {
+  proved require draft.anchor == draft.caret and not blocks.is_empty()
+  claim spares_the_rest(draft, old draft)
+
   (index, block) = (draft.caret.block, copy draft.block())
   if block.is_blank() {
     draft.splice(index, index + 1, blocks)
@@ -115,6 +130,10 @@ fn paste(edit draft: Draft, blocks: [Block]) {
 
 // Pasted lines get lines of their own, so that a log's first and last don't run into a paragraph.
 fn paste_between(edit draft: Draft, take blocks: List<Block>) {
+  proved require draft.anchor == draft.caret and draft.caret.block < draft.blocks.size
+  proved require not draft.block().is_blank() and not blocks.is_empty()
+  claim spares_the_rest(draft, old draft)
+
   (index, block) = (draft.caret.block, copy draft.block())
   offset = safe_cut(block.text, draft.caret.offset)
   (head, tail) = (block.text[..offset], block.text[offset..])

@@ -18,6 +18,17 @@ pub fn selected_span(draft: Draft) -> Span {
 }
 
 pub fn requote_selection(edit draft: Draft, direction: Direction) {
+  // Each block that's touched keeps its words and moves by one level, and no other changes.
+  spec touched = selected_span(old draft)
+  claim draft.blocks.size == (old draft).blocks.size
+  claim every index, was in (old draft).blocks {
+    if touched.has(index) {
+      is_requoted(draft.blocks[index], was, direction)
+    } else {
+      draft.blocks[index] == was
+    }
+  }
+
   // On an empty line it's the same as typing the mark, which begins a quotation to write or paste.
   if direction == :deeper and draft.anchor == draft.caret and draft.block().text.is_empty() {
     return draft.insert("> ")
@@ -35,12 +46,25 @@ pub fn requote_selection(edit draft: Draft, direction: Direction) {
 
 // The whole message as a quotation, with the cursor below it.
 pub fn reply_to(blocks: [Block]) -> Draft {
+  claim every index, was in blocks {
+    was.text.is_blank()
+      or index < result.blocks.size and is_requoted(result.blocks[index], was, :deeper)
+  }
+
   end = (blocks.find_last_where(block => not block.text.is_blank()) else -1) + 1
   quoted = blocks[..end].map(block => requoted(block, :deeper))
   Draft(quoted + [Block(""), Block("")])
 }
 
+spec fn is_requoted(block: Block, was: Block, direction: Direction) -> Bool {
+  words(block.text) == words(was.text)
+    and quote_depth(block.text) == requoted_depth(quote_depth(was.text), direction)
+    and (block.kind == was.kind or was.text == "")
+}
+
 fn requoted(block: Block, direction: Direction) -> Block {
+  claim is_requoted(result, block, direction)
+
   var moved = block.with_text(
     requoted_line(block.text, direction),
     pasted: block.pasted.map(line => requoted_line(line, direction)),

@@ -56,6 +56,15 @@ fn expect_cursor_after(draft: Draft, first: Int, passed: [Said]) {
 
 fn is_quoted(block: Block) -> Bool { level_of(block.text) > 0 and not block.is_typed }
 
+// Editing a line doesn't change whose words they are, or undo a choice that was made in the margin.
+fn expect_same_standing(was: Block, left: [Block]) {
+  for block in left {
+    if said(block.text).is_empty() { continue }
+    if level_of(block.text) > 0 { expect is_quoted(block) == is_quoted(was) }
+    if was.is_chosen { expect block.is_chosen and block.kind == was.kind }
+  }
+}
+
 // The end of a line, behind that line's margin.
 fn rest_of(line: Str, offset: Int) -> Text {
   line[..words_start(line)] + line[max(offset, words_start(line))..]
@@ -100,6 +109,7 @@ fn expect_deleted(before: Draft, from: Spot, to: Spot, after: Draft) {
     level_of(first.text) != level_of(last.text) and (is_quoted(first) or is_quoted(last))
   is_pasted_log = first.kind.wraps and not last.kind.wraps and not last.pasted.is_empty()
   expect_cursor_after(after, from.block, said(head))
+  if from.block == to.block { expect_same_standing(first, left) }
 
   if from.block == to.block and not from.offset < marks_end(last.text) < to.offset {
     expect left.map(block => block.text) == [head + tail]
@@ -193,6 +203,7 @@ fn expect_inserted(before: Draft, text: Str, after: Draft) {
   (Spot { block: index, offset }, line) = (before.caret, before.block().text)
   left = replacement(before.blocks, index, index + 1, after.blocks)
   expect left.map(block => block.text) == [line[..offset] + text + line[offset..]]
+  expect_same_standing(before.block(), left)
   expect after.caret == Spot { block: index, offset: offset + text.size }
   expect after.anchor == after.caret
 }
@@ -212,7 +223,12 @@ fn expect_broken(before: Draft, after: Draft) {
 
   expect left.size == 2 and after.caret.block == index + 1
   expect said(left[0].text) == said(head)
+  expect_same_standing(block, left)
   if tail.is_empty() { expect left[0] == block }
+  if not block.kind.wraps and not said(head).is_empty() {
+    expect left.map(half => half.text) == [Text(head), line[..marks_end(line)] + tail]
+  }
+
   if said(head).is_empty() and not words.is_empty() { expect left[1] == block }
 
   // Past an item's marker and its gap, the new line begins with a marker of its own.
@@ -298,12 +314,21 @@ const message = """
   Hi > 2) é
   > - a 137. b c
   > > d > e
+  > > Of
   >
   >  $ f  > g
   $ h
 
   1. i j
   """
+
+fn small_message() -> List<Block> {
+  var blocks = read_text(message)
+  is_chosen = each(false, true)
+  for edit block in blocks { block.is_chosen = is_chosen }
+
+  blocks
+}
 
 fn at_each_spot(blocks: [Block]) -> List<Spot> {
   var spots = List<Spot>()
@@ -317,7 +342,7 @@ fn at_each_spot(blocks: [Block]) -> List<Spot> {
 }
 
 test "deleting any selection leaves the rest of the words as they were" {
-  (blocks, field) = (read_text(message), Field { width: each(8, 72), answers: true })
+  (blocks, field) = (small_message(), Field { width: each(8, 72), answers: true })
   is_backspace = each(true, false)
   spots = at_each_spot(blocks)
   for index, anchor in spots {
@@ -328,8 +353,19 @@ test "deleting any selection leaves the rest of the words as they were" {
 }
 
 test "a key, Enter or a paste, at any spot, leaves the rest of the words as they were" {
-  text = each("x", " ", ">", "\n", "two words", "$ make\n  Killed", "\n> Hi\n", "- a\n- b")
-  (blocks, field) = (read_text(message), Field { width: 8, answers: each(true, false) })
+  text = each(
+    "x",
+    " ",
+    ">",
+    "\n",
+    "two words",
+    "$ make\n  Killed",
+    "\n> Hi\n",
+    "- a\n- b",
+    "- a\n  b",
+    "> a\n> b",
+  )
+  (blocks, field) = (small_message(), Field { width: 8, answers: each(true, false) })
   for caret in at_each_spot(blocks) {
     _ = checked_input(Draft { blocks, anchor: caret, caret }, field, text)
   }

@@ -8,6 +8,13 @@ test "only the blocks that the selection touches are quoted" {
   expect draft.anchor == Spot { block: 1, offset: 3 } and draft.blocks[1].is_quotation()
 }
 
+test "typed words become a quotation when they're quoted" {
+  var draft = draft_of("‸")
+  draft.insert("Mine.")
+  requote_selection(edit draft, :deeper)
+  expect draft.block().is_quotation()
+}
+
 test "unquoting takes off one level, and keeps a log's indent" {
   var draft = draft_of("‸>> One.\n>   $ make\na > ‸b")
   requote_selection(edit draft, :shallower)

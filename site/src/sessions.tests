@@ -63,6 +63,9 @@ fn checked_requote(before: Draft, direction: Direction) -> Draft {
       level = max(level_of(block.text) + if direction == :deeper { 1 } else { -1 }, 0)
       expect level_of(now.text) == level and just_words(now.text) == just_words(block.text)
       expect now.kind == block.kind or block.text == ""
+
+      // What the writer has quoted is then answered like anyone else's words.
+      if level_of(block.text) == 0 and block.text != "" { expect now.is_quotation() == (level > 0) }
     } else {
       expect now == block
     }

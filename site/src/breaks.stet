@@ -19,16 +19,6 @@ pub spec fn text_lines(text: [u8]) -> List<List<u8>> {
 
 spec fn with_newlines(text: [u8]) -> List<u8> { text.replace("\r\n", "\n").replace("\r", "\n") }
 
-proof fn replace_steps(text: [u8], part: [u8], by: [u8]) {
-  require text.size > 0, part.size > 0
-  claim text.replace(part, by)
-    == if text.starts_with(part) {
-      by + text[part.size..].replace(part, by)
-    } else {
-      [text[0]] + text[1..].replace(part, by)
-    }
-}
-
 proof fn newlines_step(text: [u8]) {
   require text.size > 0
   claim with_newlines(text)
@@ -37,9 +27,6 @@ proof fn newlines_step(text: [u8]) {
     } else {
       ['\n'] + with_newlines(text[if text.get(1) == '\n' { 2 } else { 1 }..])
     }
-
-  replace_steps(text, "\r\n", "\n")
-  replace_steps(text.replace("\r\n", "\n"), "\r", "\n")
 }
 
 proof fn start_is_kept(text: [u8], end: Int) {
@@ -60,7 +47,5 @@ proof fn breaks_become_newlines(text: [u8]) {
 
   rest = text[if text[end] == '\r' and text.get(end + 1) == '\n' { end + 2 } else { end + 1 }..]
   newlines_step(text[end..])
-  prove with_newlines(text) == text[..end] + ['\n'] + with_newlines(rest)
-  parts_join(text[..end], '\n', with_newlines(rest))
   breaks_become_newlines(rest)
 }

@@ -36,7 +36,6 @@ pub fn Draft.splice(edit self, first: Size, end: Size, blocks: [Block]) {
 
   @blocks = @blocks[..first] + blocks + @blocks[end..]
   prove every index in first..first + blocks.size { surround(@blocks, index, above, below) } by {
-    prove @blocks[..index] == above + blocks[..index - first]
     prove @blocks[index + 1..] == blocks[index - first + 1..] + below
   }
 }

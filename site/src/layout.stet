@@ -90,7 +90,6 @@ proof fn rows_are_lines(text: [u8], lines: [Text], rows: [Row]) {
 
   last = rows.last() else return
   rest = rows[..rows.size - 1]
-  prove rows == rest + [last]
   rows_are_lines(text, lines, rest)
   one_more_line(text + row_bytes(rest), lines + rest.map(row => row.text), last.text)
 }
@@ -100,11 +99,9 @@ proof fn one_more_line(text: [u8], lines: [Text], line: Text) {
   require not line.has('\n')
   claim (text + line.bytes + ['\n']).parts('\n') == lines + [line, ""]
 
-  parts_join(line, '\n', [])
   if text.size == 0 { return }
   start = text[..text.size - 1]
   parts_join(start, '\n', [])
-  parts_join(start, '\n', line.bytes + ['\n'])
 }
 
 fn text_of(rows: [Row]) -> Text {
@@ -233,6 +230,7 @@ pub proof fn spot_reads_back(layout: Layout, spot: Spot) {
           and ends_before(blocks, found.block, other, spot.block, row)
       }
     } by {
+      // Whichever row came first would end before the other began, so they're the same row.
       rows_are_in_order(blocks, spot.block, row, found.block, other)
       rows_are_in_order(blocks, found.block, other, spot.block, row)
     }
@@ -262,15 +260,6 @@ proof fn rows_are_in_order(
   require 0 <= block < blocks.size, 0 <= row < blocks[block].rows.size
   require 0 <= later_block < blocks.size, 0 <= later_row < blocks[later_block].rows.size
   claim ends_before(blocks, block, row, later_block, later_row)
-
-  rows = blocks[block].rows
-  if block < later_block {
-    prove rows == rows[..row] + [rows[row]] + rows[row + 1..]
-    prove blocks[..later_block]
-      == blocks[..block] + [blocks[block]] + blocks[block + 1..later_block]
-  } else if block == later_block and row < later_row {
-    prove rows[..later_row] == rows[..row] + [rows[row]] + rows[row + 1..later_row]
-  }
 }
 
 // Where a spot is on the screen. Both count from 0.

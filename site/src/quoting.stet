@@ -78,7 +78,6 @@ fn requoted_line(line: Str, direction: Direction) -> Text {
   claim quote_depth(result) == requoted_depth(quote_depth(line), direction)
 
   if direction == :deeper {
-    proof margin_adds_marks("> ", line)
     return if line.is_empty() { ">" } else { "> {line}" }
   }
 

@@ -42,8 +42,6 @@ pub proof fn wording_has_words(lines: [Text], whole: [u8]) {
   require lines.flat_map(line => wording(line)) == wording(whole)
   claim lines.flat_map(line => words(line)) == words(whole)
 
-  prove wording(whole).map(said => said.1) == words(whole)
-
   without_depths(lines)
 }
 
@@ -89,7 +87,6 @@ pub proof fn cut_at_space(line: [u8], at: Int) {
   claim looks_like_item(line[..at]) == looks_like_item(line)
 
   start = margin_end(line)
-  prove line[start..] == line[start..at] + [' '] + line[at + 1..]
 
   // No word lies across the cut.
   words_part_at_space(line[start..at], ' ', line[at + 1..])

@@ -25,6 +25,7 @@ pub fn can_break(line: Str, at: Int) -> Bool {
 pub fn hang(line: Str, is_item: Bool) -> Text {
   claim every byte in result.bytes { is_margin(byte) }
   claim quote_depth(result) == quote_depth(line)
+  claim line.has('\n') or not result.has('\n')
 
   marker_width = if is_item { columns(line[..lead_size(line)]) - columns(margin(line)) } else { 0 }
   margin(line) + " ".repeat(marker_width)
@@ -44,6 +45,7 @@ pub fn wrap(line: Str, is_item: Bool, width: Int) -> List<Row> {
   // Each row fits unless it can't be broken, and holds all the words that it has room for.
   claim every row in result { is_well_filled(row, line, is_item, width) }
 
+  // A row is one line of the text that's sent.
   claim line.has('\n') or every row in result { not row.text.has('\n') }
 
   later_margin = hang(line, is_item)
@@ -54,7 +56,10 @@ pub fn wrap(line: Str, is_item: Bool, width: Int) -> List<Row> {
     invariant from == 0 and row_margin == "" or row_margin == later_margin and can_break(line, from)
     invariant rows.flat_map(row => wording(row.text)) + wording(row_margin + line[from..])
       == wording(line)
+    invariant looks_like_item(row_margin + line[from..])
+      == (rows.is_empty() and looks_like_item(line))
     invariant every row in rows { is_well_filled(row, line, is_item, width) }
+    invariant line.has('\n') or every row in rows { not row.text.has('\n') }
     invariant every index, row in rows {
       looks_like_item(row.text) == (index == 0 and looks_like_item(line))
     }
@@ -65,6 +70,10 @@ pub fn wrap(line: Str, is_item: Bool, width: Int) -> List<Row> {
       later_margin,
       later_margin + line[at..],
     )
+
+    // This keeps the proof quick.
+    prove (row_margin + line[from..]).bytes[..row_margin.size + at - 1 - from]
+      == row_margin + line[from..at - 1]
     rows.push(Row { text: row_margin + line[from..at - 1], from, to: at - 1 })
     from = at
     row_margin = later_margin
@@ -91,12 +100,15 @@ pub spec fn shows_part(row: Row, line: [u8]) -> Bool {
 }
 
 pub spec fn is_well_filled(row: Row, line: Str, is_item: Bool, width: Int) -> Bool {
-  shows_part(row, line)
-    and ends_well(line, is_item, row.from, row.to, columns(row.text[..row.hang_size()]), width)
+  given = if row.from == 0 { Text("") } else { hang(line, is_item) }
+  row.from <= row.to <= line.size
+    and row.text.bytes == given.bytes + line.bytes[row.from..row.to]
+    and ends_well(line, is_item, row.from, row.to, columns(given), width)
 }
 
 // Whether `to` is the right end for a row that has the bytes from `from` on, starting at `column`.
 spec fn ends_well(line: Str, is_item: Bool, from: Int, to: Int, column: Int, width: Int) -> Bool {
+  if not 0 <= from <= to <= line.size or from > 0 and line[from - 1] != ' ' { return false }
   if not may_end(line, is_item, to) { return false }
 
   // It runs over only if it has no earlier place to end.
@@ -134,6 +146,7 @@ spec fn may_end(line: Str, is_item: Bool, at: Int) -> Bool {
 // Where the next row begins, if the row that begins at `from` can't hold all the rest. It takes as
 // many words as fit, and runs over only if it has no earlier place to break.
 fn next_break(line: Str, is_item: Bool, from: Size, column: Int, width: Int) -> Size? {
+  proved require from == 0 or can_break(line, from)
   claim if result is some(at) { from < at and can_break(line, at) }
   claim ends_well(line, is_item, from, (result else line.size + 1) - 1, column, width)
 

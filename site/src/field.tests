@@ -51,6 +51,15 @@ test "Backspace can't run an answer into the quotation above it" {
   expect tab.value("Message") == "> Why\nBecause."
 }
 
+test "Backspace takes back an Enter that was pressed before a > of the writer's own" {
+  (head, tail) = each(("It dies if jobs ", ">= 8"), ("$ make check ", "> out"))
+  tab = open_with(head + tail)
+  press_times(tab, "left", tail.size)
+  tab.press("enter")
+  tab.press("backspace")
+  expect tab.value("Message") == head + tail
+}
+
 test "the text that's typed lies exactly over the text that's drawn" {
   tab = open_with("> one\n\n$ make " + "all ".repeat(60))
   (field, line) = (tab.bounding_box("Message"), tab.bounding_boxes(css(".line"))[0])

@@ -370,3 +370,22 @@ test "a key, Enter or a paste, at any spot, leaves the rest of the words as they
     _ = checked_input(Draft { blocks, anchor: caret, caret }, field, text)
   }
 }
+
+// Each character of the words, at its depth. A space may take the place of a deleted quote mark.
+fn letters(blocks: [Block]) -> List<(Int, Char)> {
+  said_in(blocks).flat_map(((level, word)) => word.chars.map(char => (level, char)))
+}
+
+test "in the writer's own lines, deleting what Enter put in loses nothing that was there" {
+  var blocks = small_message()
+  for edit block in blocks { block.is_typed = true }
+
+  field = Field { width: 8, answers: true }
+  for caret in at_each_spot(blocks) {
+    // In a margin, Enter leaves the line whole or ends a quotation.
+    if said(blocks[caret.block].text[..caret.offset]).is_empty() { continue }
+    var draft = checked_input(Draft { blocks, anchor: caret, caret }, field, "\n")
+    draft.anchor = Spot { ..caret, offset: draft.blocks[caret.block].text.size }
+    expect letters(checked_delete(draft, field, true).blocks) == letters(blocks)
+  }
+}

@@ -92,6 +92,10 @@ pub fn Draft.delete_selection(edit self) {
   } else if is_bare(head) {
     left = [@rewritten(to.block, rest)]
     offset = if to.offset < marks.size { to.offset } else { marks.size }
+  } else if last.depth() > first.depth() and not first.is_quotation() and last.is_typed {
+    // The writer's extra marks may be words that Enter put at the start of a line, as in ">= 8".
+    own = last.text.trim_prefix(quote(first.text))
+    left = [@rewritten(from.block, head + own.last_bytes(tail.size))]
   } else if is_bare(rest) or can_join(first, last) {
     left = [@rewritten(from.block, joined(head, last.text, to.offset))]
   } else {

@@ -121,6 +121,11 @@ fn expect_deleted(before: Draft, from: Spot, to: Spot, after: Draft) {
     expect said_in(left) == said(head) + said(rest)
     if to.offset == 0 { expect left[1] == last }
     if head == first.text { expect left[0] == first }
+  } else if level_of(last.text) > level_of(first.text) and not is_other_speaker {
+    // Only marks that the first line has too are dropped.
+    marks = first.text[..marks_end(first.text)]
+    shared = if last.text.starts_with(marks) { marks.size } else { 0 }
+    expect left.map(block => block.text) == [head + last.text[max(to.offset, shared)..]]
   } else if level_of(last.text) > 0 and to.offset <= words_start(last.text) {
     expect said_in(left) == said("{head} {last.text[words_start(last.text)..]}")
   } else {

@@ -85,6 +85,28 @@ test "a phrase that's cut across a line break is pasted back as just its words" 
   expect tab.value("Message") == "- The linker ran out of disk\n  and memory again"
 }
 
+test "a quotation's second row is still a quotation when it's copied with its mark" {
+  tab = open_with("> The linker ran out of memory again")
+  tab.type("Width in columns", "30")
+  tab.focus("Message")
+  tab.press("shift+home")
+  tab.fire_event("Message", "copy")
+  tab.click("New message")
+  tab.paste("Message", "> again")
+  expect tab.value("Message") == "> again"
+}
+
+test "a quotation's first word is no deeper when it's cut with its mark and pasted back" {
+  tab = open_with("> Is it up?")
+  tab.click("Split quotes")
+  tab.press_in("Message", "home")
+  press_times(tab, "shift+right", 5)
+  tab.fire_event("Message", "cut")
+  tab.press("backspace")
+  tab.paste("Message", "> Is ")
+  expect tab.value("Message") == "> Is it up?"
+}
+
 test "while the ruler has the focus, the cursor is still drawn beside its character" {
   tab = open_with("- The linker ran out of memory again")
   press_times(tab, "left", 5)

@@ -2,7 +2,7 @@
 // would make it, in the wrapped text, and is judged by a plain reading of the lines.
 import ./block { Block }
 import ./change { apply, change_between }
-import ./clip { Clip }
+import ./clip { Clip, clip_selection }
 import ./draft { Draft }
 import ./drawn { Said, ink, is_bullet, just_words, level_of, marks_end, said, said_in, words_start }
 import ./layout { Spot, lay_out }
@@ -392,5 +392,30 @@ test "in the writer's own lines, deleting what Enter put in loses nothing that w
     var draft = checked_input(Draft { blocks, anchor: caret, caret }, field, "\n")
     draft.anchor = Spot { ..caret, offset: draft.blocks[caret.block].text.size }
     expect letters(checked_delete(draft, field, true).blocks) == letters(blocks)
+  }
+}
+
+test "whole rows keep their words and depths when they're cut, and pasted back or elsewhere" {
+  (blocks, field) = (small_message(), Field { width: 8, answers: each(true, false) })
+  layout = lay_out(blocks, field.width)
+  text = layout.text
+  for from in 0..text.size {
+    if from > 0 and text[from - 1] != '\n' { continue }
+    for to in from + 1..=text.size {
+      if to < text.size and text[to] != '\n' and text[to - 1] != '\n' { continue }
+      draft = Draft { blocks, anchor: layout.spot_at(from), caret: layout.spot_at(to) }
+      clip = clip_selection(draft, text[from..to])
+      elsewhere = edited(Draft([]), field, 0, 0, clip.text, clip: clip)
+      expect said_in(elsewhere.blocks) == said(clip.text)
+
+      // That cut would join an item to a paragraph, and a paste then goes in after its marker.
+      if draft.anchor.offset > 0 and draft.caret.offset == 0 and draft.block().kind == :item {
+        continue
+      }
+
+      cut = edited(draft, field, from, to, "")
+      at = selected(cut, field).0
+      expect said_in(edited(cut, field, at, at, clip.text, clip: clip).blocks) == said(text)
+    }
   }
 }

@@ -2,7 +2,7 @@
 import ./clip { Clip }
 import ./draft { Draft }
 import ./layout { Layout }
-import ./typing { enter_blocks, enter_text }
+import ./typing { enter_clip, enter_text }
 
 // The bytes `from..to` were replaced by `text`.
 pub data Change { from: Int, to: Int, text: Text }
@@ -39,7 +39,7 @@ pub fn apply(
   }
 
   if clip is some(copied) and copied.text == change.text {
-    enter_blocks(edit draft, copied.blocks, answers)
+    enter_clip(edit draft, copied, answers)
   } else {
     enter_text(edit draft, change.text, answers)
   }

@@ -3,23 +3,30 @@
 // copied.
 import ./block { Block }
 import ./draft { Draft }
-import ./line { quote }
+import ./line { depth, quote }
 
-pub data Clip { text: Text, blocks: List<Block> }
+// It `has_marks` if the selection took in the quote marks before its first word. If not, a ">" at
+// its start is a word.
+pub data Clip { text: Text, blocks: List<Block>, has_marks: Bool }
 
 // `text` is what the browser copies, which is the selected part of the wrapped text.
 pub fn clip_selection(draft: Draft, text: Str) -> Clip {
   (from, to) = draft.selection()
+  first = draft.blocks[from.block].text
+  is_at_word = from.offset >= quote(first).size and depth(first[from.offset..]) > 0
+  has_marks = depth(text) > 0 and not is_at_word
+
   var blocks = List<Block>()
   for index in from.block..=to.block {
     line = draft.blocks[index].text
     start = if index == from.block { from.offset } else { 0 }
     end = if index == to.block { to.offset } else { line.size }
 
-    // A phrase alone is just words, but part of a longer passage is still a quotation.
-    marks = if from.block < to.block and start >= quote(line).size { quote(line) } else { "" }
+    // A phrase alone is just words. With its marks, or in a longer passage, it's still a quotation.
+    is_quoted = has_marks or from.block < to.block
+    marks = if is_quoted and start >= quote(line).size { quote(line) } else { "" }
     blocks.push(draft.rewritten(index, marks + line[start..end]))
   }
 
-  Clip { text, blocks }
+  Clip { text, blocks, has_marks }
 }

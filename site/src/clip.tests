@@ -1,9 +1,9 @@
 import ./helpers { draft_of, shown }
-import ./typing { enter_blocks }
+import ./typing { enter_clip }
 
 fn moved(source: Str, target: Str) -> Text {
   var draft = draft_of(target)
-  enter_blocks(edit draft, clip_selection(draft_of(source), "").blocks, true)
+  enter_clip(edit draft, clip_selection(draft_of(source), source.split_text("‸")[1]), true)
   shown(draft)
 }
 
@@ -15,6 +15,15 @@ test "a phrase is moved as words, and a passage as it was" {
 
 test "a line that only its neighbors showed to be a log stays one" {
   var draft = draft_of("‸")
-  enter_blocks(edit draft, clip_selection(draft_of("$ make\n‸all is well‸"), "").blocks, true)
+  enter_clip(edit draft, clip_selection(draft_of("$ make\n‸all is well‸"), "all is well"), true)
   expect draft.block().kind == :log
+}
+
+test "words that are copied with their marks go in among others only at the same depth" {
+  expect moved("‸> one ‸two", "Say ‸so.") == "Say \n> one ‸\nso."
+  expect moved("‸> one ‸two", "> A.‸ B.") == "> A.\n\n> one ‸\n\n> B."
+}
+
+test "a > among the words is moved as a word" {
+  expect moved("{each("", "> ")}jobs ‸> 8‸", "If n ‸.") == "If n > 8‸."
 }

@@ -145,7 +145,7 @@ pub fn checked_input(draft: Draft, field: Field, text: Str, clip: Clip? = none) 
   if is_answer { ready = checked_gap(ready, field) }
 
   if clip is some(copied) {
-    expect_pasted_back(ready, copied.blocks, after)
+    expect_pasted_back(ready, copied, after)
   } else if text.is_empty() or is_answer and text.is_blank() {
     expect after == ready
   } else if text == "\n" {
@@ -250,18 +250,29 @@ fn expect_broken(before: Draft, after: Draft) {
   }
 }
 
-// What's pasted on a line that has only quote marks is quoted.
-fn behind_marks(draft: Draft, text: Str) -> Text {
+// What's pasted after a quote mark, on a line that has no words, is quoted.
+fn quotes_paste(draft: Draft) -> Bool {
   line = draft.block().text
-  lead = if said(line).is_empty() and level_of(line) > 0 { line } else { "" }
+  said(line).is_empty() and level_of(line[..draft.caret.offset]) > 0
+}
+
+fn behind_marks(draft: Draft, text: Str) -> Text {
+  lead = if quotes_paste(draft) { draft.block().text } else { "" }
   text.split('\n').map(each => lead + each).join("\n")
 }
 
-fn expect_pasted_back(before: Draft, blocks: [Block], after: Draft) {
-  line = before.block().text
-  if blocks is [only] and (said(only.text).is_empty() or not said(line).is_empty()) {
+fn expect_pasted_back(before: Draft, clip: Clip, after: Draft) {
+  (line, blocks) = (before.block().text, clip.blocks)
+  is_among_words = not said(line).is_empty() and not said_in(blocks).is_empty()
+  if blocks is [only] and clip.has_marks and is_among_words {
+    if level_of(only.text) == level_of(line) and before.caret.offset >= marks_end(line) {
+      expect_inserted(before, only.text[marks_end(only.text)..], after)
+    } else {
+      expect_pasted(before, blocks, after)
+    }
+  } else if blocks is [only] and (said(only.text).is_empty() or not said(line).is_empty()) {
     expect_inserted(before, only.text, after)
-  } else if said(line).is_empty() and level_of(line) > 0 {
+  } else if quotes_paste(before) {
     text = blocks.map(block => block.text).join("\n")
     expect_pasted(before, read_text(behind_marks(before, text)), after)
   } else {

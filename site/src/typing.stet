@@ -2,8 +2,11 @@
 import ./answer { open_answer }
 import ./block { Block }
 import ./breaks { lines_of }
+import ./clip { Clip }
 import ./draft { Draft, spares_the_rest }
-import ./line { begins_item, body, first_word, is_bare, lead_size, margin, margin_size, quote }
+import ./line {
+  begins_item, body, first_word, is_bare, lead_size, margin, margin_size, quote, unquoted,
+}
 import ./reader { read_lines }
 import ./wrap { can_break, hang }
 
@@ -30,18 +33,36 @@ pub fn enter_text(edit draft: Draft, text: Str, answers: Bool) {
 }
 
 // The same for blocks that were copied from the editor itself, and so needn't be guessed at again.
-pub fn enter_blocks(edit draft: Draft, blocks: [Block], answers: Bool) {
-  require not blocks.is_empty()
+pub fn enter_clip(edit draft: Draft, clip: Clip, answers: Bool) {
+  require not clip.blocks.is_empty()
   claim spares_the_rest(draft, old draft)
 
+  blocks = clip.blocks
   draft.delete_selection()
   if answers and draft.block().is_quotation() { open_answer(edit draft) }
   if blocks is [only] and (only.is_blank() or not draft.block().is_blank()) {
-    draft.insert(only.text)
-  } else if draft.block().is_blank() and draft.block().depth() > 0 {
+    if clip.has_marks and not only.is_blank() {
+      paste_quotation(edit draft, only)
+    } else {
+      draft.insert(only.text)
+    }
+  } else if is_after_bare_marks(draft) {
     paste_text(edit draft, blocks.map(block => block.text).join("\n"))
   } else {
     paste(edit draft, blocks)
+  }
+}
+
+// Quoted words go in among others only at their own depth, and leave their marks behind.
+fn paste_quotation(edit draft: Draft, quoted: Block) {
+  proved require draft.anchor == draft.caret
+  claim spares_the_rest(draft, old draft)
+
+  block = draft.block()
+  if block.depth() == quoted.depth() and draft.caret.offset >= quote(block.text).size {
+    draft.insert(unquoted(quoted.text))
+  } else {
+    paste(edit draft, [quoted])
   }
 }
 
@@ -107,10 +128,13 @@ fn paste_text(edit draft: Draft, text: Str) {
   proved require draft.anchor == draft.caret
   claim spares_the_rest(draft, old draft)
 
-  // What's pasted after a typed ">" is pasted as a quotation.
-  block = draft.block()
-  lead = if block.is_blank() and block.depth() > 0 { copy block.text } else { "" }
+  lead = if is_after_bare_marks(draft) { copy draft.block().text } else { "" }
   paste(edit draft, read_lines(lines_of(text).map(line => lead + line)))
+}
+
+// What's pasted after a ">" that has no words is pasted as a quotation.
+fn is_after_bare_marks(draft: Draft) -> Bool {
+  draft.block().is_blank() and draft.block().text[..draft.caret.offset].has('>')
 }
 
 fn paste(edit draft: Draft, blocks: [Block]) {
@@ -118,11 +142,12 @@ fn paste(edit draft: Draft, blocks: [Block]) {
   claim spares_the_rest(draft, old draft)
 
   (index, block) = (draft.caret.block, copy draft.block())
-  if block.is_blank() {
+  is_phrase = blocks is [only] and only.kind == :prose and only.depth() == 0
+  if block.is_blank() and block.depth() == 0 or is_after_bare_marks(draft) {
     draft.splice(index, index + 1, blocks)
     draft.move_to(index + blocks.size - 1, blocks[blocks.size - 1].text.size)
-  } else if blocks is [only] and only.kind == :prose and only.depth() == 0 and block.kind.wraps {
-    draft.insert(only.text)
+  } else if is_phrase and block.kind.wraps and not block.is_blank() {
+    draft.insert(blocks[0].text)
   } else {
     paste_between(edit draft, blocks)
   }
@@ -131,7 +156,7 @@ fn paste(edit draft: Draft, blocks: [Block]) {
 // Pasted lines get lines of their own, so that a log's first and last don't run into a paragraph.
 fn paste_between(edit draft: Draft, take blocks: List<Block>) {
   proved require draft.anchor == draft.caret and draft.caret.block < draft.blocks.size
-  proved require not draft.block().is_blank() and not blocks.is_empty()
+  proved require not blocks.is_empty()
   claim spares_the_rest(draft, old draft)
 
   (index, block) = (draft.caret.block, copy draft.block())

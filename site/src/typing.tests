@@ -63,3 +63,9 @@ test "text that's pasted after a quote mark is quoted" {
 
   expect shown(draft) == "> Hi,\n> \n> Bye‸"
 }
+
+test "text that's pasted before a quote mark isn't quoted" {
+  var draft = draft_of("> A.\n‸>\n> B.")
+  enter_text(edit draft, "$ make\nKilled\n", false)
+  expect shown(draft) == "> A.\n$ make\nKilled\n‸>\n> B."
+}

@@ -28,6 +28,16 @@ test "a log that's marked as prose is joined and wrapped, until it's guessed aga
   expect shown(draft, width: 5) == "ERROR is all\nthat it says\n\nB‸ye"
 }
 
+test "a line that only its neighbors show to be a log is one when it's guessed again" {
+  text = each("$ make\nall is well\n$ make", "```\nAll is well.\n```")
+  var draft = Draft(read_text(text))
+  for ruling in [Ruling.treat_as(:prose), :guess_again] {
+    overrule(edit draft, Span { first: 1, end: 2 }, ruling, 72)
+  }
+
+  expect draft.blocks[1].kind == :log
+}
+
 test "any first word can be an item's marker, and a marker needn't be one" {
   var draft = draft_of("Q: one two‸")
   overrule(edit draft, one, :treat_as(:item), 72)

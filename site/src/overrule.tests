@@ -1,3 +1,4 @@
+import ./drawn { Lines, text_of }
 import ./helpers { draft_of, shown }
 import ./reader { read_text }
 
@@ -36,6 +37,21 @@ test "a line that only its neighbors show to be a log is one when it's guessed a
   }
 
   expect draft.blocks[1].kind == :log
+}
+
+test "in an unedited message, guessing again gives back the first guess" (
+  lines: Lines,
+  kind: Kind,
+) {
+  blocks = read_text(text_of(lines))
+  for first, block in blocks {
+    if block.is_blank() { continue }
+    var draft = Draft(blocks)
+    overrule(edit draft, Span { first, end: first + 1 }, :treat_as(kind), 72)
+    end = first + 1 + draft.blocks.size - blocks.size
+    overrule(edit draft, Span { first, end }, :guess_again, 72)
+    expect draft.blocks == blocks
+  }
 }
 
 test "any first word can be an item's marker, and a marker needn't be one" {

@@ -5,7 +5,6 @@ import ./block {
 }
 import ./draft { Draft }
 import ./gather { Guess, Role, gather, is_fixed, shown_lines, shown_wording }
-import ./hunks { hunk_lines }
 import ./layout { Spot, rows_of }
 import ./line { begins_item, indent, margin_size }
 import ./reader { first_guesses, guess_roles, mends_only_scraps }
@@ -165,25 +164,16 @@ fn guesses_for(message: [Block], span: Span, ruling: Ruling, lines: [Text]) -> L
   guesses
 }
 
-// A span may be just part of a stretch or a hunk, so those are looked for among the lines that were
-// pasted around it. What was typed or edited is no part of either.
+// A span may be just part of a log, so it's guessed among the lines that were pasted around it.
+// What was typed or edited is guessed alone.
 fn guessed_again(message: [Block], span: Span, lines: [Text]) -> List<Guess> {
   claim result.map(guess => guess.line) == lines
   claim every guess in result { guess.role != :mends or could_be_scrap(guess.line) }
 
-  var guesses = first_guesses(lines)
-  if not message[span.first..span.end].all(is_as_pasted) { return guesses }
-
-  start = pasted_lines(message[..span.first]).size
-  around = pasted_lines(message)
-  is_in_hunk = hunk_lines(around)
-  for index, guess in guess_roles(around)[start..start + lines.size] {
-    if guess.role is :begins(_) and (guess.is_dense or is_in_hunk[start + index]) {
-      guesses[index] = Guess { ..guess, line: lines[index] }
-    }
-  }
-
-  guesses
+  if not message[span.first..span.end].all(is_as_pasted) { return first_guesses(lines) }
+  above = pasted_lines(message[..span.first])
+  guesses = guess_roles(above + lines + pasted_lines(message[span.end..]))
+  guesses[above.size..above.size + lines.size].list()
 }
 
 fn is_as_pasted(block: Block) -> Bool { not block.is_typed and not block.pasted.is_empty() }

@@ -36,6 +36,11 @@ test "an answer is never taken for a scrap" {
   expect texts(text) == lines_of(text)
 }
 
+test "nor is one below a sentence that ends in a curly quotation mark" {
+  text = "> The log only says “the builder ran out of memory and was killed.”\nagreed"
+  expect texts(text) == lines_of(text)
+}
+
 const guess = "> > My guess is that the workspace path has had the number of the job"
 
 test "a quotation that was mangled twice is mended whole, and taken back whole" with test_tabs {

@@ -41,6 +41,14 @@ test "nor is one below a sentence that ends in a curly quotation mark" {
   expect texts(text) == lines_of(text)
 }
 
+test "however a sentence's end is written, what follows is read as it is after a full stop" {
+  stop = each(".", "?", "!", ":", "...", "…", "。", "？", "！")
+  closer = each("", "\"", "')", "]", "*", "”", "’”", "“", "»", " »", "\u{a0}»", "«", "」")
+  sentence = "{full} night{stop}{closer}"
+  text = each("> {sentence}\nagreed", "{sentence}\n2. Drain it.")
+  expect texts(text) == lines_of(text)
+}
+
 const guess = "> > My guess is that the workspace path has had the number of the job"
 
 test "a quotation that was mangled twice is mended whole, and taken back whole" with test_tabs {

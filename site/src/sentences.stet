@@ -6,10 +6,16 @@ import ./line { body, columns, first_word }
 // Mail is seldom wrapped at fewer columns than this.
 const narrowest_wrap = 56
 
-const closers = ascii_set(")\"' \t")
-
 pub fn ends_sentence(line: Str) -> Bool {
-  line.trim_end_chars(closers).bytes.last() is some('.' | '?' | '!' | ':')
+  text = unicode.trim_where(line, is_closer)
+  [".", "?", "!", ":", "…", "。", "？", "！"].any(stop => text.ends_with(stop))
+}
+
+// A mark that opens a quotation in one language closes it in another.
+fn is_closer(char: Char) -> Bool {
+  char.is_space()
+    or char is ')' | ']' | '*' | '"' | '\'' | '“' | '”' | '‘' | '’' | '«' | '»' | '‹' | '›' | '」'
+      | '』'
 }
 
 pub fn starts_lower(line: Str) -> Bool { body(line).first_chars(1).chars.any(unicode.is_lower) }

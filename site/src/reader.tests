@@ -41,6 +41,11 @@ test "a number that ends a sentence doesn't begin a list" {
   expect texts("1. {full}\n2. Drain it.").size == 2
 }
 
+test "a list's next item isn't taken for one, below an item's second paragraph" {
+  expect texts("1. Drain it.\n\n   {full}\n2. Restart it.")
+    == ["1. Drain it.", "", "   {full}", "2. Restart it."]
+}
+
 test "a paragraph doesn't swallow the log that follows it" {
   expect texts("{full}\nld: out of memory") == [full, "ld: out of memory"]
 }

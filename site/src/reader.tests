@@ -49,3 +49,28 @@ test "a list's next item isn't taken for one, below an item's second paragraph" 
 test "a paragraph doesn't swallow the log that follows it" {
   expect texts("{full}\nld: out of memory") == [full, "ld: out of memory"]
 }
+
+// What stands between one item and the next, with "~" for the list's quote marks.
+table Between | text: Str {
+  nothing     | ""
+  hanging     | "~   {full}\n"
+  paragraph   | "~\n~   {full}\n"
+  flush       | "~\n~{full}\n"
+  command     | "~\n~   $ make\n~\n~   {full}\n"
+  bullet      | "~   - and this\n~\n~   {full}\n"
+  answer      | "\nWhy is that?\n\n~   {full}\n"
+}
+
+type Gaps = List<Between> where it.size <= 6
+
+test "every item of a numbered list is a block, whatever is between them" (
+  gaps: Gaps,
+  is_quoted: Bool,
+) {
+  var text = ""
+  for index, gap in gaps { text.add("~{index + 1}. Drain it.\n{gap.text}") }
+
+  blocks = read_text("{text}~{gaps.size + 1}. Drain it.".replace("~", "> ".repeat(Int(is_quoted))))
+  items = blocks.filter(block => block.kind == :item and block.text.contains("Drain"))
+  expect items.size == gaps.size + 1
+}

@@ -15,6 +15,9 @@ const widest_wrap = 110
 // A line that's narrower than this may be a name or a heading, even with no full stop.
 const narrowest_clause = 32
 
+// The depth and the number of each numbered item so far.
+type Numbers = Set<(Int, Int)>
+
 pub fn read_text(text: Str) -> List<Block> {
   claim is_read_from(result, text_lines(text))
 
@@ -66,7 +69,7 @@ pub fn first_guesses(lines: [Text]) -> List<Guess> {
   claim every index, kind in fixed_kinds(lines) { kind is none or is_fixed(result[index]) }
 
   kinds = fixed_kinds(lines)
-  var guesses = List<Guess>(), start = 0, scraps_end = 0
+  var guesses = List<Guess>(), start = 0, scraps_end = 0, numbers = Numbers()
   for index, line in lines {
     invariant every later in index..min(scraps_end, lines.size) { could_be_scrap(lines[later]) }
 
@@ -76,7 +79,7 @@ pub fn first_guesses(lines: [Text]) -> List<Guess> {
       :begins(kind)
     } else if index < scraps_end {
       :mends
-    } else if not paragraph.is_empty() and not is_bare(line) and goes_on(paragraph, line) {
+    } else if not paragraph.is_empty() and not is_bare(line) and goes_on(paragraph, line, numbers) {
       :continues
     } else {
       scraps_end = index + scrap_count(paragraph, lines[index..], kinds[index..])
@@ -85,6 +88,7 @@ pub fn first_guesses(lines: [Text]) -> List<Guess> {
 
     if role is :begins(kind) {
       start = if kind.wraps and not is_bare(line) { index } else { index + 1 }
+      if kind == :item and item_number(line) is some(number) { numbers.add((depth(line), number)) }
     }
 
     guesses.push(Guess { line, role })
@@ -93,10 +97,10 @@ pub fn first_guesses(lines: [Text]) -> List<Guess> {
   guesses
 }
 
-fn goes_on(paragraph: [Text], line: Str) -> Bool {
+fn goes_on(paragraph: [Text], line: Str, numbers: Numbers) -> Bool {
   (first, above) = (paragraph[0], paragraph[paragraph.size - 1])
   if depth(line) != depth(first) or above.trim_end().ends_with("wrote:") { return false }
-  if begins_item(line) { return is_false_item(paragraph, line) }
+  if begins_item(line) { return is_false_item(paragraph, line, numbers) }
 
   // A scrap is where a line was cut, and so says nothing about where the paragraph ends.
   if depth(above) < depth(first) { return true }
@@ -120,8 +124,11 @@ fn follows_full_line(paragraph: [Text]) -> Bool {
 }
 
 // A careless wrap can leave "137. That means…" at the start of a line, where no list begins.
-fn is_false_item(paragraph: [Text], line: Str) -> Bool {
+fn is_false_item(paragraph: [Text], line: Str, numbers: Numbers) -> Bool {
   above = paragraph[paragraph.size - 1]
-  number = first_word(body(line)).trim_suffix(".").to_int() else return false
-  number > 1 and not begins_item(paragraph[0]) and is_full(above, line) and not ends_sentence(above)
+  number = item_number(line) else return false
+  if number <= 1 or numbers.has((depth(line), number - 1)) { return false }
+  not begins_item(paragraph[0]) and is_full(above, line) and not ends_sentence(above)
 }
+
+fn item_number(line: Str) -> Int? { first_word(body(line)).trim_suffix(".").to_int() }

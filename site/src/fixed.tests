@@ -95,6 +95,20 @@ test "fenced and indented code is kept, but a list's indented lines aren't code"
     """)
 }
 
+test "a fence that a reply has cut short doesn't turn the next one inside out" {
+  check("""
+    l > ```
+    l > make check
+    .
+    . Mine prints this:
+    .
+    l ```
+    l
+    l These are words that would read as prose.
+    l ```
+    """)
+}
+
 test "a signature runs to the next blank line" {
   check("""
     s --

@@ -134,3 +134,20 @@ test "a time that wrapping put at the start of a line is still prose" {
 test "every line gets an answer" (lines: List<Text>) {
   expect fixed_kinds(lines).size == lines.size
 }
+
+// Passages that have fences, marked as for `check`. A reply may trim a quotation anywhere.
+table Passage | marked: Str {
+  talk        | ". These are words that really are prose."
+  whole       | "l ```sh\nl\nl These are words that would read as prose.\nl\nl ```"
+  one_line    | "l ```make check```"
+  snug        | "l ```make\nl\nl These are words that would read as prose.```"
+  nested      | "l ```\nl > ```\nl\nl These are words that would read as prose.\nl ```"
+  cut_short   | "l > > ```sh"
+  answered    | "l > > ```sh\n.\n. Why?\n.\nl > > These are words that would read as prose.\nl > > ```"
+}
+
+type Passages = List<Passage> where it.size <= 6
+
+test "just what's inside a fence is kept, whatever other fences there are" (passages: Passages) {
+  check(passages.map(passage => passage.marked).join("\n.\n"))
+}

@@ -45,15 +45,22 @@ fn excuse_prose(lines: [Text], edit kinds: List<Kind?>) {
   }
 }
 
+// A reply may cut a quoted fence short, or write between its lines, so each depth has its own.
 fn mark_fences(lines: [Text], edit kinds: List<Kind?>) {
-  var opening: Int? = none
+  var openings = Map<Int, Size>()
   for index, line in lines {
-    if not body(line).starts_with("```") { continue }
-    if opening is some(first) {
-      for inside in first..index { kinds[inside] = :log }
-      opening = none
-    } else {
-      opening = index
+    (level, text) = (depth(line), body(line).trim_end())
+    if text.count("```") != 1 { continue }
+    may_close = text.ends_with("```") or text.starts_with("``` ")
+    if may_close and openings.get(level) is some(opening) {
+      first = copy opening
+      for inside in first..=index {
+        if depth(lines[inside]) >= level { kinds[inside] = :log }
+      }
+
+      openings.retain((other, at) => other < level or at < first)
+    } else if text.starts_with("```") {
+      openings[level] = index
     }
   }
 }

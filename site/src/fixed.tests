@@ -141,6 +141,7 @@ table Passage | marked: Str {
   whole       | "l ```sh\nl\nl These are words that would read as prose.\nl\nl ```"
   one_line    | "l ```make check```"
   snug        | "l ```make\nl\nl These are words that would read as prose.```"
+  remarked    | "l ```\nl\nl These are words that would read as prose.\nl ``` Any ideas?"
   nested      | "l ```\nl > ```\nl\nl These are words that would read as prose.\nl ```"
   cut_short   | "l > > ```sh"
   answered    | "l > > ```sh\n.\n. Why?\n.\nl > > These are words that would read as prose.\nl > > ```"

@@ -74,3 +74,8 @@ test "every item of a numbered list is a block, whatever is between them" (
   items = blocks.filter(block => block.kind == :item and block.text.contains("Drain"))
   expect items.size == gaps.size + 1
 }
+
+test "a no-break space doesn't hide a blank line, or a quote mark" {
+  text = each("{full}\n\u{a0}\n{full}", ">\u{a0}> {full}\n> That is not what I saw.")
+  expect texts(text) == lines_of(text)
+}

@@ -1,3 +1,7 @@
+import ./block { Kind }
+import ./drawn { Lines, text_of }
+import ./helpers { rewrapped }
+
 const full = "The linker ran out of memory on all of the arm64 builders last"
 
 fn texts(text: Str) -> List<Text> { read_text(text).map(block => block.text) }
@@ -78,4 +82,32 @@ test "every item of a numbered list is a block, whatever is between them" (
 test "a no-break space doesn't hide a blank line, or a quote mark" {
   text = each("{full}\n\u{a0}\n{full}", ">\u{a0}> {full}\n> That is not what I saw.")
   expect texts(text) == lines_of(text)
+}
+
+const unseen: List<Text> = ["\u{a0}", "\u{a0} \u{a0}", "\u{3000}", "\u{200b}"]
+
+fn sorted_out(text: Str, space: Str) -> List<(Text, Kind)> {
+  read_text(text).map(block => (Text(block.text.trim_suffix(space)), block.kind))
+}
+
+test "a line that looks empty parts what's around it as an empty one does" (
+  above: Lines,
+  below: Lines,
+  pick: u8,
+  level: u8,
+) {
+  (space, marks) = (unseen[pick % unseen.size], "> ".repeat(level % 3))
+  expect sorted_out("{text_of(above)}\n{marks}{space}\n{text_of(below)}", space)
+    == sorted_out("{text_of(above)}\n{marks}\n{text_of(below)}", space)
+}
+
+test "a line with a quote mark behind an unseen space stays as it came" (
+  above: Lines,
+  below: Lines,
+  pick: u8,
+  level: u8,
+) {
+  line = "{"> ".repeat(level % 3)}{unseen[pick % unseen.size]}> {full}"
+  text = "{text_of(above)}\n{line}\n{text_of(below)}"
+  expect lines_of(rewrapped(text, width: 30)).has(line)
 }

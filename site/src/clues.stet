@@ -4,6 +4,7 @@ import ./line { body, first_word }
 
 pub table Clue | kind: Kind | reason: Str {
   sign_off     | :signature | "It begins with “--” on a line of its own."
+  masked       | :log       | "It has a quote mark behind a no-break space, so its depth is in doubt."
   ruled        | :tabular   | "It has bars or rules between its cells."
   header       | :tabular   | "It looks like a mail header."
   prompt       | :log       | "It has a shell prompt."
@@ -27,6 +28,7 @@ pub fn clue_in(line: Str) -> Clue? {
 fn shows(text: Str, clue: Clue) -> Bool {
   match clue {
     :sign_off => text == "--"
+    :masked => text.cut('>') is (before, some(_)) and before.is_blank()
     :ruled => is_ruled(text)
     :header => headers.has(first_word(text))
     :prompt => has_prompt(text)

@@ -3,8 +3,8 @@
 import ./block { Kind }
 import ./clues { clue_in, is_wordy, shape }
 import ./hunks { hunk_lines }
-import ./line { begins_item, body, columns, depth, indent, is_bare, lead_size, margin_size }
-import ./sentences { ends_sentence, is_full, reads_as_prose, starts_lower }
+import ./line { begins_item, body, columns, depth, indent, lead_size, margin_size }
+import ./sentences { ends_sentence, is_full, looks_blank, reads_as_prose, starts_lower }
 
 // The kind of each line, or none for one that may be wrapped.
 pub fn fixed_kinds(lines: [Text]) -> List<Kind?> {
@@ -25,7 +25,7 @@ pub fn fixed_kinds(lines: [Text]) -> List<Kind?> {
 fn is_attached(lines: [Text], index: Int) -> Bool {
   if not 0 < index < lines.size { return false }
   (above, line) = (lines[index - 1], lines[index])
-  not is_bare(above) and not is_bare(line) and depth(above) == depth(line)
+  not looks_blank(above) and not looks_blank(line) and depth(above) == depth(line)
 }
 
 // Earlier wrapping can put a word such as "03:12:44" or "--" at the start of a line in
@@ -129,7 +129,7 @@ fn mark_repeats(lines: [Text], edit kinds: List<Kind?>) {
 fn mark_indented(lines: [Text], edit kinds: List<Kind?>) {
   var is_in_list = false
   for index, line in lines {
-    if is_bare(line) or kinds[index] is not none { continue }
+    if looks_blank(line) or kinds[index] is not none { continue }
     if begins_item(line) or indent(line) == 0 { is_in_list = begins_item(line) }
     goes_on =
       is_attached(lines, index) and kinds[index - 1] is none and indent(lines[index - 1]) >= 4

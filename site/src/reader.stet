@@ -3,9 +3,9 @@ import ./block { Block, fixed_lines, flowing_kind, message_wording }
 import ./breaks { lines_of, text_lines }
 import ./fixed { fixed_kinds }
 import ./gather { Guess, Role, gather, is_fixed, shown_lines, shown_wording }
-import ./line { begins_item, body, columns, depth, first_word, indent, is_bare }
+import ./line { begins_item, body, columns, depth, first_word, indent }
 import ./scraps { could_be_scrap, scrap_count }
-import ./sentences { ends_sentence, is_full, starts_lower }
+import ./sentences { ends_sentence, is_full, looks_blank, starts_lower }
 import ./stretches { keep_dense_stretches }
 import ./wording { quote_depth }
 
@@ -79,7 +79,9 @@ pub fn first_guesses(lines: [Text]) -> List<Guess> {
       :begins(kind)
     } else if index < scraps_end {
       :mends
-    } else if not paragraph.is_empty() and not is_bare(line) and goes_on(paragraph, line, numbers) {
+    } else if not paragraph.is_empty()
+        and not looks_blank(line)
+        and goes_on(paragraph, line, numbers) {
       :continues
     } else {
       scraps_end = index + scrap_count(paragraph, lines[index..], kinds[index..])
@@ -87,7 +89,7 @@ pub fn first_guesses(lines: [Text]) -> List<Guess> {
     }
 
     if role is :begins(kind) {
-      start = if kind.wraps and not is_bare(line) { index } else { index + 1 }
+      start = if kind.wraps and not looks_blank(line) { index } else { index + 1 }
       if kind == :item and item_number(line) is some(number) { numbers.add((depth(line), number)) }
     }
 

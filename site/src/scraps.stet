@@ -8,8 +8,8 @@
 // Each careless reply can leave another, below the last and deeper than it. A scrap has to be told
 // from a short answer, which mustn't be put in someone else's mouth.
 import ./block { Kind }
-import ./line { begins_item, body, columns, depth, is_bare }
-import ./sentences { ends_sentence, is_full, starts_lower, starts_upper }
+import ./line { begins_item, body, columns, depth }
+import ./sentences { ends_sentence, is_full, looks_blank, starts_lower, starts_upper }
 import ./wording { looks_like_item }
 
 const widest_scrap = 30
@@ -62,11 +62,11 @@ fn is_scrap(paragraph: [Text], line: Str, below: Str) -> Bool {
 }
 
 fn has_scrap_shape(line: Str) -> Bool {
-  not is_bare(line)
+  not looks_blank(line)
     and not begins_item(line)
     and columns(body(line)) <= widest_scrap
     and not line.trim_end().ends_with("wrote:")
 }
 
 // Whether a quotation at `level` goes on with `line`.
-fn resumes(line: Str, level: Int) -> Bool { depth(line) == level and not is_bare(line) }
+fn resumes(line: Str, level: Int) -> Bool { depth(line) == level and not looks_blank(line) }

@@ -6,6 +6,9 @@ import ./line { body, columns, first_word }
 // Mail is seldom wrapped at fewer columns than this.
 const narrowest_wrap = 56
 
+// Some mail programs put a no-break space on an empty line.
+pub fn looks_blank(line: Str) -> Bool { body(line).is_blank() }
+
 pub fn ends_sentence(line: Str) -> Bool {
   text = unicode.trim_where(line, is_closer)
   [".", "?", "!", ":", "…", "。", "？", "！"].any(stop => text.ends_with(stop))

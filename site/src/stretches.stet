@@ -2,7 +2,8 @@
 // one depth, that would otherwise be prose. It's a log if it's dense with numbers, paths and such.
 import unicode
 import ./gather { Guess }
-import ./line { body, depth, is_bare }
+import ./line { body, depth }
+import ./sentences { looks_blank }
 
 pub const dense_reason =
   "At least one word in five isn’t plain, but is a number, a path or the like."
@@ -50,7 +51,7 @@ fn prose_lines(guesses: [Guess]) -> List<Bool> {
     match guess.role {
       :begins(kind) => {
         start = index
-        found.push(kind == :prose and not is_bare(guess.line))
+        found.push(kind == :prose and not looks_blank(guess.line))
       }
       :continues => found.push(found[start])
       :mends => {

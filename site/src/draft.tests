@@ -33,6 +33,10 @@ test "an edit doesn't unwrap a long paragraph, or wrap one line of a log" {
   expect kind_after_typing("$ make\nKilled‸", " twice") == :log
 }
 
+test "a sentence that's typed below a log is prose, though its first key looked like a prompt" {
+  expect kind_after_typing("$ make\nKilled\n‸", "#4127 is the run that failed") == :prose
+}
+
 test "deleting a line break joins two paragraphs" {
   expect deleted("One.‸\n‸Two.") == "One.‸Two."
   expect deleted("> One.‸\n‸> Two.") == "> One.‸ Two."

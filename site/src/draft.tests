@@ -1,3 +1,4 @@
+import ./drawn { Line, text_of }
 import ./helpers { draft_of, shown }
 
 fn deleted(marked: Str) -> Text {
@@ -35,6 +36,12 @@ test "an edit doesn't unwrap a long paragraph, or wrap one line of a log" {
 
 test "a sentence that's typed below a log is prose, though its first key looked like a prompt" {
   expect kind_after_typing("$ make\nKilled\n‸", "#4127 is the run that failed") == :prose
+}
+
+test "a new line is guessed the same, whatever it's typed beside" (line: Line) {
+  text = each("", "#", "$", "With -j8 -k ", "|") + text_of([line])
+  beside = each("$ make\n‸", "‸\n$ make", "| a | b |\n‸", "--\nPriya\n‸")
+  expect kind_after_typing(beside, text) == kind_after_typing("‸", text)
 }
 
 test "deleting a line break joins two paragraphs" {

@@ -23,6 +23,8 @@ pub type Block {
   pub is_typed: Bool = false,
   // It's a log only because it was pasted in a stretch that had too few plain words.
   pub is_dense: Bool = false,
+  // It got its kind from an edit, and so owes it to none of the lines around it.
+  pub is_guessed_alone: Bool = false,
   // The lines that it was made from, which it forgets once it's edited.
   pub readonly pasted: List<Text> = [],
 }
@@ -48,6 +50,7 @@ pub data Stored {
   is_chosen: Bool = false,
   is_typed: Bool = false,
   is_dense: Bool = false,
+  is_guessed_alone: Bool = false,
   pasted: List<Text> = [],
 }
 
@@ -61,18 +64,19 @@ pub Block is StandIn {
       is_chosen: @is_chosen,
       is_typed: @is_typed,
       is_dense: @is_dense,
+      is_guessed_alone: @is_guessed_alone,
       pasted: @pasted,
     }
   }
 
   // One that isn't sound is made so, since refusing it would lose the whole message.
   fn from_stand_in(take stored: Stored) -> Block? {
-    Stored { text, kind, is_chosen, is_typed, is_dense, pasted } = take stored
+    Stored { text, kind, is_chosen, is_typed, is_dense, is_guessed_alone, pasted } = take stored
     if not text.has('\n') and is_made_from(text, pasted) {
-      return Block { text, kind, is_chosen, is_typed, is_dense, pasted }
+      return Block { text, kind, is_chosen, is_typed, is_dense, is_guessed_alone, pasted }
     }
 
-    Block { text: text.replace("\n", " "), kind, is_chosen, is_typed, is_dense }
+    Block { text: text.replace("\n", " "), kind, is_chosen, is_typed, is_dense, is_guessed_alone }
   }
 }
 

@@ -3,11 +3,11 @@ import ./drawn { Lines, text_of }
 import ./quoting { reply_to }
 import ./reader { read_text }
 
-test "a block is saved as it always was" {
+test "a block that an earlier version saved is read, and keeps its fields when it's saved" {
   saved = `{"text":"> a b","kind":"item","is_chosen":true,"is_typed":false,"is_dense":true,"pasted":["> a","b"]}`
   block = json.decode<Block>(saved)
   expect block.is_mended() and block.is_chosen and block.is_dense and not block.is_typed
-  expect json.encode(block) == saved
+  expect json.encode(block) == saved.replace(`"pasted"`, `"is_guessed_alone":false,"pasted"`)
 }
 
 test "any message reads back as it was saved" (lines: Lines) {

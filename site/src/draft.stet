@@ -130,6 +130,7 @@ pub fn Draft.rewritten(self, index: Size, text: Str) -> Block {
   var edited = Block(text, kind: @kind_after_edit(index, text), is_typed: is_typed)
   edited.is_chosen = block.is_chosen
   edited.is_dense = block.is_dense and edited.kind == :log
+  edited.is_guessed_alone = block.is_guessed_alone or edited.kind != block.kind
   edited
 }
 
@@ -141,7 +142,7 @@ fn Draft.kind_after_edit(self, index: Size, text: Str) -> Kind {
   if block.kind.wraps and columns(block.text) > widest_to_unwrap { return flowing_kind(text) }
 
   is_in_run = [index - 1, index + 1].any(near => @blocks.get(near)?.kind == block.kind)
-  if not block.kind.wraps and is_in_run { return block.kind }
+  if not block.kind.wraps and is_in_run and not block.is_guessed_alone { return block.kind }
   if own_kind(text) == own_kind(block.text) { block.kind } else { own_kind(text) }
 }
 

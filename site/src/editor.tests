@@ -77,6 +77,15 @@ test "two tabs share one message, and neither can undo the other's work" {
   expect second.value("Message") == "One two!"
 }
 
+test "Undo brings the last message back after the ruler was moved in another tab" {
+  first = open_with("Mine")
+  second = open_tab("/")
+  first.click("New message")
+  second.type("Width in columns", "40")
+  first.press_in("Message", "ctrl+z")
+  expect first.value("Message") == "Mine" and first.value("Width in columns") == "40"
+}
+
 test "saved text that can't be used doesn't stop the page" {
   tab = open_blank_tab()
   tab.store(:local, "message", each("junk", `{"blocks":[],"width":72}`, `{"blocks":[],"width":0}`))

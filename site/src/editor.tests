@@ -86,6 +86,28 @@ test "Undo brings the last message back after the ruler was moved in another tab
   expect first.value("Message") == "Mine" and first.value("Width in columns") == "40"
 }
 
+type Harmless = resize | undo | refused_key | move | reload | toggle
+
+test "whatever another tab does that leaves the message alone, Undo and the cursor stay" {
+  first = open_with("> Why?\nIt is up.")
+  press_times(first, "left", 3)
+  second = open_tab("/")
+  second.focus("Message")
+  match each(Harmless.all) {
+    :resize => second.type("Width in columns", "40")
+    :undo => second.press("ctrl+z")
+    :refused_key => for key in ["home", "backspace"] { second.press(key) }
+    :move => second.press("up")
+    :reload => second.reload()
+    :toggle => second.click("Split quotes")
+  }
+
+  expect first.is_enabled("Undo")
+  first.focus("Message")
+  write(first, "not ")
+  expect first.value("Message") == "> Why?\nIt is not up."
+}
+
 test "saved text that can't be used doesn't stop the page" {
   tab = open_blank_tab()
   tab.store(:local, "message", each("junk", `{"blocks":[],"width":72}`, `{"blocks":[],"width":0}`))

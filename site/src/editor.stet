@@ -132,12 +132,16 @@ fn settle() {
   @saved.set(Saved { blocks: @draft.blocks, width: @width })
 }
 
-// Another tab has changed the message. Undo would now erase its work, so that starts afresh.
+// Another tab has saved. If it changed the message, Undo would erase its work, so that starts
+// afresh.
 fn adopt_saved() {
   newer = @saved.value else return
-  @draft = Draft(newer.blocks)
+  if newer.blocks != @draft.blocks {
+    @draft = Draft(newer.blocks)
+    @history.clear()
+  }
+
   @width = newer.width
-  @history.clear()
   @is_at_cursor = false
   @burst = none
   @revision += 1

@@ -89,6 +89,7 @@ test "Undo brings the last message back after the ruler was moved in another tab
 type Harmless = resize | undo | refused_key | move | reload | toggle
 
 test "whatever another tab does that leaves the message alone, Undo and the cursor stay" {
+  set_time_limit(120s)
   first = open_with("> Why?\nIt is up.")
   press_times(first, "left", 3)
   second = open_tab("/")

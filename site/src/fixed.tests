@@ -152,3 +152,8 @@ type Passages = List<Passage> where it.size <= 6
 test "just what's inside a fence is kept, whatever other fences there are" (passages: Passages) {
   check(passages.map(passage => passage.marked).join("\n.\n"))
 }
+
+// The time that a test is allowed is what checks this.
+test "a progress meter that has lost its carriage returns is read without a long wait" {
+  expect fixed_kinds(["12%   eta 3s   ".repeat(20_000)]) == [some(:tabular)]
+}

@@ -111,3 +111,11 @@ test "a line with a quote mark behind an unseen space stays as it came" (
   text = "{text_of(above)}\n{line}\n{text_of(below)}"
   expect lines_of(rewrapped(text, width: 30)).has(line)
 }
+
+// The steps that a test is allowed are what check this. Work that grew with the square of a line's
+// size would run out of them.
+test "long lines of any make are read and laid out without a long wait" {
+  unit = each("ab  ", "é   ", "a\t", "a.  ", "word ", "- ", "k=v ", "| ", "7", "”")
+  line = unit.repeat(400_000 / unit.size)
+  expect rewrapped("x{line}\nxx{line}").size > 2 * line.size
+}

@@ -77,7 +77,7 @@ data Cell { column: Int, is_wide: Bool }
 
 fn cells(line: Str) -> List<Cell> {
   start = if begins_item(line) { lead_size(line) } else { margin_size(line) }
-  var found = List<Cell>(), gap = 0
+  var found = List<Cell>(), gap = 0, column = 0, measured: Size = 0
   for at in start..line.size {
     if line[at].is_space() {
       gap += if line[at] == '\t' { 3 } else { 1 }
@@ -86,7 +86,9 @@ fn cells(line: Str) -> List<Cell> {
 
     // Many people put two spaces after a sentence.
     if gap > 2 or gap == 2 and not ends_sentence(line[..at]) {
-      found.push(Cell { column: columns(line[..at]), is_wide: gap > 2 })
+      column = columns(line[measured..at], from: column)
+      measured = at
+      found.push(Cell { column, is_wide: gap > 2 })
     }
 
     gap = 0
@@ -112,7 +114,9 @@ fn mark_columns(lines: [Text], edit kinds: List<Kind?>) {
 
 // Numbers are often aligned at the right, so two rows with wide gaps needn't share a column.
 fn lines_up(row: [Cell], other: [Cell]) -> Bool {
-  row.any(cell => other.any(near => near.column == cell.column or near.is_wide and cell.is_wide))
+  starts = Set.of(other.map(cell => cell.column))
+  row.any(cell => starts.has(cell.column))
+    or row.any(cell => cell.is_wide) and other.any(cell => cell.is_wide)
 }
 
 // A program begins line after line in the same way, apart from the numbers. A person seldom does.

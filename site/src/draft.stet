@@ -92,14 +92,14 @@ pub fn Draft.delete_selection(edit self) {
   } else if is_bare(head) {
     left = [@rewritten(to.block, rest)]
     offset = if to.offset < marks.size { to.offset } else { marks.size }
+  } else if not is_bare(rest) and not can_join(first, last) {
+    left = [@rewritten(from.block, head), @rewritten(to.block, rest)]
   } else if last.depth() > first.depth() and not first.is_quotation() and last.is_typed {
     // The writer's extra marks may be words that Enter put at the start of a line, as in ">= 8".
     own = last.text.trim_prefix(quote(first.text))
     left = [@rewritten(from.block, head + own.last_bytes(tail.size))]
-  } else if is_bare(rest) or can_join(first, last) {
-    left = [@rewritten(from.block, joined(head, last.text, to.offset))]
   } else {
-    left = [@rewritten(from.block, head), @rewritten(to.block, rest)]
+    left = [@rewritten(from.block, joined(head, last.text, to.offset))]
   }
 
   @splice(from.block, to.block + 1, left)
@@ -113,7 +113,7 @@ fn can_join(first: Block, last: Block) -> Bool {
   not mixes_speakers and not spoils_log
 }
 
-// Quote marks mustn't end up among the words, so a space takes their place.
+// A quotation's marks mustn't end up among the words, so a space takes their place.
 fn joined(head: Str, line: Str, from: Size) -> Text {
   if from > margin_size(line) or quote(line).is_empty() { return head + line[from..] }
   if head.ends_with(" ") or is_bare(line) { head + body(line) } else { "{head} {body(line)}" }

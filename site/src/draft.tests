@@ -1,5 +1,7 @@
 import ./drawn { Line, text_of }
 import ./helpers { draft_of, shown }
+import ./overrule { overrule }
+import ./sections { Span }
 
 fn deleted(marked: Str) -> Text {
   var draft = draft_of(marked)
@@ -54,6 +56,16 @@ test "it doesn't join two speakers, or a paragraph and a pasted log" {
   expect deleted("> Why?‸\n‸Because.") == "> Why?‸\nBecause."
   expect deleted("Mine‸ own.\n> Not ‸yours.") == "Mine‸\n> yours."
   expect deleted("Look:‸\n‸$ make") == "Look:‸\n$ make"
+}
+
+test "nor a log that the writer has quoted by typing, and marked as one" {
+  var draft = draft_of("Look:\n‸$ make")
+  draft.insert("> ")
+  overrule(edit draft, Span { first: 1, end: 2 }, :treat_as(:log), 72)
+  draft.anchor = Spot { block: 0, offset: 5 }
+  draft.caret = Spot { block: 1, offset: 0 }
+  draft.delete_selection()
+  expect shown(draft) == "Look:‸\n> $ make"
 }
 
 test "what's left of a quotation stays quoted" {

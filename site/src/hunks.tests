@@ -93,6 +93,36 @@ test "the part of a hunk below a remark is a hunk when it's guessed again" {
   expect draft.blocks == read_text(reviewed)
 }
 
+test "a hunk goes on past a line that says there's no newline" {
+  patch = """
+    @@ -1,2 +1,3 @@
+     host=arm-03
+    -retries=2
+    \\ No newline at end of file
+    +retries=3
+    +    # Three tries are enough, since a builder that fails more often than that is sick.
+    \\ No newline at end of file
+    """
+  item = "- This is a list item again, and it is long enough that it has to be"
+  text = "{patch}\n\n{item} wrapped."
+  expect rewrapped(text) == "{patch}\n\n{item}\n  wrapped."
+  expect rewrapped(text, width: 30).starts_with("{patch}\n\n")
+  expect marks_of(text) == "log item"
+}
+
+test "a hunk goes on past an unchanged line whose code begins with >" {
+  marks = each("> ", "")
+  patch = """
+    {marks}@@ -8,3 +8,3 @@ def renew_at(lease):
+    {marks}     >>> renew_at(lease)
+    {marks}-    # Renew the lease at the very last moment, since that is cheaper for the server.
+    {marks}+    # Renew the lease when half of it is left, since a loaded builder may be late.
+    {marks}     return when
+    """
+  expect rewrapped(patch, width: each(72, 30)) == patch
+  expect marks_of(patch) == "log"
+}
+
 // Outside a hunk, most of these would be wrapped or joined.
 const contents: List<Text> = [
   " Renew the lease when half of it is left, since a loaded builder may be late",

@@ -123,12 +123,20 @@ test "a hunk goes on past an unchanged line whose code begins with >" {
   expect marks_of(patch) == "log"
 }
 
-// Outside a hunk, most of these would be wrapped or joined.
+// Outside a hunk, most of these would be wrapped or joined. The later ones look like a quotation,
+// or like a part of the patch itself.
 const contents: List<Text> = [
   " Renew the lease when half of it is left, since a loaded builder may be late",
   "and so on",
   "    return when  ",
   "",
+  "> Renew the lease when half of it is left, since a loaded builder may be late",
+  "    >>> renew_at(lease)",
+  ">",
+  "> @@ -1,9 +1,9 @@",
+  "@@ -1,9 +1,9 @@",
+  "\\ and so on",
+  "- and so on",
 ]
 
 table Edit  | sign: Str | old_lines: Int | new_lines: Int {
@@ -136,6 +144,7 @@ table Edit  | sign: Str | old_lines: Int | new_lines: Int {
   emptied   | ""        | 1              | 1
   removal   | "-"       | 1              | 0
   addition  | "+"       | 0              | 1
+  note      | "\\ "     | 0              | 0
 }
 
 type Remark = silence | question | spaced_item | suggestion
@@ -156,9 +165,15 @@ fn remark_lines(remark: Remark) -> List<(Text, Kind)> {
   }
 }
 
-fn quoted(line: Str, level: Int, mark: Str) -> Text {
-  marks = mark.repeat(level).trim_end()
-  if level == 0 or line.is_empty() { marks + line } else { "{marks} {line}" }
+table Quoting | mark: Str | gap: Str {
+  spaced      | "> "      | " "
+  tight       | ">"       | " "
+  gapless     | ">"       | ""
+}
+
+fn quoted(line: Str, level: Int, style: Quoting) -> Text {
+  marks = style.mark.repeat(level).trim_end()
+  if level == 0 or line.is_empty() { marks + line } else { marks + style.gap + line }
 }
 
 fn range_of(count: Int) -> Text {
@@ -168,29 +183,28 @@ fn range_of(count: Int) -> Text {
 test "every line of a hunk stays as pasted, and what's around it is read as usual" (
   patch: DrawnPatch,
   level: Depth,
-  is_tight: Bool,
+  style: Quoting,
   width: u8,
 ) {
-  mark = if is_tight { ">" } else { "> " }
   var lines = List<(Text, Kind)>()
   for hunk in patch {
     before = range_of(hunk.sum(line => line.change.old_lines))
     after = range_of(hunk.sum(line => line.change.new_lines))
-    lines.push((quoted("@@ -{before} +{after} @@ class Worker:", level, mark), :log))
+    lines.push((quoted("@@ -{before} +{after} @@ class Worker:", level, style), :log))
     for line in hunk {
       if level > 0 {
         for (text, kind) in remark_lines(line.remark) {
-          lines.push((quoted(text, line.remark_depth % level, mark), kind))
+          lines.push((quoted(text, line.remark_depth % level, style), kind))
         }
       }
 
       content = if line.change == :emptied { "" } else { contents[line.content % contents.size] }
-      lines.push((quoted(line.change.sign + content, level, mark), :log))
+      lines.push((quoted(line.change.sign + content, level, style), :log))
     }
   }
 
-  lines.push((quoted("", level, mark), :prose))
-  lines.push((quoted("- An item.", level, mark), :item))
+  lines.push((quoted("", level, style), :prose))
+  lines.push((quoted("- An item.", level, style), :item))
   text = lines.map(((line, _)) => line).join("\n")
   expect read_text(text).map(block => (block.text, block.kind)) == lines
   expect rewrapped(text, width: Int(width) % 67 + 30) == text

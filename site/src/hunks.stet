@@ -1,48 +1,59 @@
 // Finds the lines of a patch's hunks. Mail programs strip the one space from a hunk's empty lines,
 // and reviewers write between its lines, so it takes the counts in "@@ -41,4 +41,5 @@" to tell
 // whether it's over.
-import ./line { depth, unquoted }
+import ./line { depth, quote, unquoted }
 
-// The counts are of the lines that are still to come. They go below 0 if they were too low.
-data Hunk { depth: Int, old_count: Int, new_count: Int }
+// The counts are of the lines that are still to come. They go below 0 if they were too low. Once it
+// `is_over`, only a note such as "\ No newline at end of file" can still belong to it.
+data Hunk {
+  margin: Text,
+  depth: Int,
+  old_count: Int = 0,
+  new_count: Int = 0,
+  is_over: Bool = false,
+}
 
 // Whether each line is one of those below an "@@" line.
 pub fn hunk_lines(lines: [Text]) -> List<Bool> {
   // A remark may suggest a hunk of its own, so one can be open at each depth.
   var open = List<Hunk>(), found = List<Bool>()
   for index, line in lines {
-    (level, text) = (depth(line), unquoted(line))
+    (level, text) = depth_and_text(line, open)
 
     // What follows the last line break is where the writer goes on typing.
     is_end = line.is_empty() and index == lines.size - 1
     open.retain(hunk => not is_end and hunk.survives(level, text))
     found.push(open.any(hunk => hunk.depth == level))
-    for edit hunk in open {
-      if hunk.depth != level { continue }
-      if not text.starts_with("+") { hunk.old_count -= 1 }
-      if not text.starts_with("-") { hunk.new_count -= 1 }
-    }
+    for edit hunk in open { hunk.pass(level, text) }
 
-    // If an empty line just completes a hunk, a "-" below it begins a list or a signature.
-    if text.is_empty() {
-      open.retain(hunk => hunk.old_count != 0 or hunk.new_count != 0)
-    }
-
-    if text.starts_with("@@ -") { open.push(Hunk(level, text)) }
+    if text.starts_with("@@ -") { open.push(Hunk(line)) }
   }
 
   found
 }
 
-// If the counts can't be read, no lines are known to be coming.
-fn Hunk.new(level: Int, header: Str) -> Hunk {
-  if header.words().list() is [_, before, after, ..]
-      and count_in(before, "-") is some(old_count)
-      and count_in(after, "+") is some(new_count) {
-    return Hunk { depth: level, old_count, new_count }
+// A line's depth, and what follows its quote marks. In an unchanged line of a hunk, any further ">"
+// is code.
+fn depth_and_text(line: Str, open: [Hunk]) -> (Int, Text) {
+  for hunk in reverse open {
+    if hunk.has_more() and line.strip_prefix(hunk.margin) is some(text) and text.starts_with(" ") {
+      return (hunk.depth, text)
+    }
   }
 
-  Hunk { depth: level, old_count: 0, new_count: 0 }
+  (depth(line), unquoted(line))
+}
+
+// If the counts can't be read, no lines are known to be coming.
+fn Hunk.new(header: Str) -> Hunk {
+  empty = Hunk { margin: quote(header), depth: depth(header) }
+  if unquoted(header).words().list() is [_, before, after, ..]
+      and count_in(before, "-") is some(old_count)
+      and count_in(after, "+") is some(new_count) {
+    return Hunk { ..empty, old_count, new_count }
+  }
+
+  empty
 }
 
 fn count_in(range: Str, sign: Str) -> Int? {
@@ -51,9 +62,26 @@ fn count_in(range: Str, sign: Str) -> Int? {
   (count else "1").parse_digits(10)
 }
 
+fn is_note(text: Str) -> Bool { text.starts_with("\\ ") }
+
+fn Hunk.has_more(self) -> Bool { @old_count > 0 or @new_count > 0 }
+
 // Whether the hunk is still open after a line at `level`, which has `text` after its quote marks.
 fn Hunk.survives(self, level: Int, text: Str) -> Bool {
-  if level > @depth { return false }
-  if level < @depth or text.is_empty() { return @old_count > 0 or @new_count > 0 }
-  text[0] is '+' | '-' | ' '
+  if level != @depth { return level < @depth }
+  if text.is_empty() { return @has_more() }
+  is_note(text) or not @is_over and text[0] is '+' | '-' | ' '
+}
+
+// Takes account of a line that the hunk has survived.
+fn Hunk.pass(edit self, level: Int, text: Str) {
+  if level < @depth {
+    @is_over = not @has_more()
+  } else if not is_note(text) {
+    if not text.starts_with("+") { @old_count -= 1 }
+    if not text.starts_with("-") { @new_count -= 1 }
+
+    // If an empty line just completes a hunk, a "-" below it begins a list or a signature.
+    @is_over = text.is_empty() and @old_count == 0 and @new_count == 0
+  }
 }

@@ -123,6 +123,20 @@ test "a hunk goes on past an unchanged line whose code begins with >" {
   expect marks_of(patch) == "log"
 }
 
+test "a backslash line counts as no line, and doesn't bring a hunk back" {
+  note = "\\ No newline at end of file"
+  expect marks_of("@@ -1 +1 @@\n-a\n{note}\n\n+ b") == "log log"
+  expect read_text("@@ -1 +1 @@\n\n{note}\n-- \nPriya").last()?.kind == :signature
+  expect marks_of("@@ -1 +1 @@\n a\n\n{note}") == "log prose"
+  expect marks_of("@@ -1,9 +1,9 @@\n a\n> {note}") == "log prose"
+}
+
+test "a > is code only behind a further space, and while lines are to come" {
+  expect marks_of("> @@ -1,2 +1,2 @@\n>  a\n>  > note") == "log"
+  expect marks_of("> @@ -1,2 +1,2 @@\n>  a\n> > note") == "log prose"
+  expect marks_of("> @@ -1 +1 @@\n>  a\n>  > note") == "log prose"
+}
+
 // Outside a hunk, most of these would be wrapped or joined. The later ones look like a quotation,
 // or like a part of the patch itself.
 const contents: List<Text> = [

@@ -17,6 +17,9 @@ pub const vocabulary: List<Text> = [
   "-",
   "137.",
   "2)",
+  "b.",
+  "(iv)",
+  "–",
   ">",
   ">=8",
   "$",
@@ -76,6 +79,10 @@ pub fn just_words(text: Str) -> List<Text> { said(text).map(((_, word)) => word)
 // How many bytes some words have.
 pub fn ink(words: [Said]) -> Int { words.sum(((_, word)) => word.size) }
 
+pub const romans = "i ii iii iv v vi vii viii ix x xi xii xiii xiv xv xvi xvii xviii xix xx"
+
+const roman_markers: List<Text> = romans.words().list().flat_map(n => ["{n}.", "{n})", "({n})"])
+
 // Whether a word is one of the markers that README.md lists.
 pub fn is_bullet(word: Str) -> Bool {
   form = word.chars
@@ -88,7 +95,7 @@ pub fn is_bullet(word: Str) -> Bool {
   numbered = ["9", "99", "999"].any(
     n => form == "{n}." or form == "{n})" or form == "({n})" or form == "[{n}]"
   )
-  numbered or form is "-" | "*" | "+" | "•" | "a)" | "(a)"
+  numbered or roman_markers.has(word) or form is "-" | "*" | "+" | "•" | "–" | "a." | "a)" | "(a)"
 }
 
 pub fn item_count(text: Str) -> Int {

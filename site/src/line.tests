@@ -14,10 +14,12 @@ test "only the marks in the margin count toward the depth" {
 
 test "these words are markers" {
   expect is_marker(each("-", "*", "+", "•", "1.", "137.", "2)", "(3)", "a)", "(b)", "[4]"))
+  expect is_marker(each("–", "a.", "z.", "iv.", "iv)", "(iv)", "xviii.", "(xx)"))
 }
 
 test "these words aren't markers" {
-  expect not is_marker(each("", "--", "-j8", "2027.", "1.5", "a.", ".", "()", "[]", "(ok)", "7"))
+  expect not is_marker(each("", "--", "-j8", "2027.", "1.5", ".", "()", "[]", "(ok)", "7"))
+  expect not is_marker(each("J.", "IV.", "xxi.", "iiii.", "vx.", "[iv]", "(a.", "e.g.", "é.", "—"))
 }
 
 expect begins_item("> - one") and begins_item("-") and not begins_item("one - two")

@@ -1,5 +1,6 @@
 // Lists of every kind of marker, as they're pasted, wrapped and typed.
 import ./draft { Draft }
+import ./drawn { romans }
 import ./helpers { marks_of, rewrapped, shown }
 import ./reader { read_text }
 import ./typing { enter_text }
@@ -39,4 +40,50 @@ test "Enter after i goes on by numeral, unless h came before, and a capital is n
   expect typed_after("", "i. Drain it\n") == "i. Drain it\nii. ‸"
   expect typed_after("", "h. Wait\nDrain it\n") == "h. Wait\ni. Drain it\nj. ‸"
   expect typed_after("", "J. Smith\n") == "J. Smith\n‸"
+}
+
+const alphabet = "a b c d e f g h i j k l m n o p q r s t u v w x y z"
+
+// All the markers of a series, in order. `form` has "~" for the label.
+fn series(labels: Str, form: Str) -> List<Text> {
+  labels.words().map(label => form.replace("~", label))
+}
+
+test "every item of a series is a block, whatever is between them" {
+  markers = if each(true, false) {
+    series(each(alphabet, romans), each("~.", "~)", "(~)"))
+  } else {
+    series("– – –", "~")
+  }
+
+  marks = each("", "> ")
+  gap = each(
+    "",
+    "{marks}\n{marks}    {full}\n",
+    "{marks}\n{marks}{full}\n",
+    "\nWhy?\n\n{marks}{full}\n",
+  )
+  items = markers.map(marker => "{marks}{marker} {full}")
+  blocks = read_text(items.join("\n{gap}"))
+  expect blocks.filter(block => block.kind == :item).map(block => block.text) == items
+}
+
+test "Enter goes through a whole series, and then repeats its last marker" {
+  markers = series(each(alphabet, romans), each("~.", "~)", "(~)"))
+  margin = each("", ">   ")
+  items = markers.map(marker => "{margin}{marker} Go\n").join("")
+  expect typed_after("{margin}{markers[0]} ", "Go\n".repeat(markers.size))
+    == "{items}{margin}{markers[markers.size - 1]} ‸"
+}
+
+test "in mid-sentence, a marker with no list before it is a word, unless it could begin one" {
+  form = each("~.", "~)", "(~)")
+  for label in "{alphabet} {romans}".words() {
+    is_item = label is "a" | "i" or label.size == 1 and form != "~."
+    line = "{form.replace("~", label)} Nobody knows."
+    expect marks_of("{full}\n{line}") == if is_item { "prose item" } else { "prose" }
+    expect marks_of("{full} it.\n{line}") == "prose item"
+    expect marks_of("We went for plan\n{line}") == "prose item"
+    expect marks_of("- {full}\n{line}") == "item item"
+  }
 }

@@ -16,14 +16,31 @@ pub spec fn looks_like_item(line: [u8]) -> Bool {
 }
 
 pub spec fn is_marker_word(word: [u8]) -> Bool {
-  if word == "-" or word == "*" or word == "+" or word == "•" { return true }
+  if word == "-" or word == "*" or word == "+" or word == "•" or word == "–" { return true }
   if word.size < 2 { return false }
   (first, last) = (word[0], word[word.size - 1])
   is_bracketed = first == '(' and last == ')' or first == '[' and last == ']'
   label = word[if is_bracketed { 1 } else { 0 }..word.size - 1]
   is_number = 1 <= label.size <= 3 and every byte in label { '0' <= byte <= '9' }
   is_letter = label.size == 1 and 'a' <= label[0] <= 'z'
-  is_number and (is_bracketed or last == '.' or last == ')') or is_letter and last == ')'
+  is_closed = last == '.' or last == ')'
+  is_number and (is_bracketed or is_closed) or (is_letter or is_roman(label)) and is_closed
+}
+
+// The numerals from "i" to "xx".
+spec fn is_roman(label: [u8]) -> Bool {
+  units = if label.first() == 'x' { label[1..] } else { label }
+  label == "x"
+    or units == "i"
+    or units == "ii"
+    or units == "iii"
+    or units == "iv"
+    or units == "v"
+    or units == "vi"
+    or units == "vii"
+    or units == "viii"
+    or units == "ix"
+    or units == "x"
 }
 
 pub spec fn words(line: [u8]) -> List<List<u8>> { line[margin_end(line)..].word_list() }

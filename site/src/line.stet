@@ -5,6 +5,11 @@ import ./wording { is_marker_word, looks_like_item, margin_end, quote_depth }
 
 const tab_stop = 8
 
+pub const numerals: List<Text> = [
+  "i", "ii", "iii", "iv", "v", "vi", "vii", "viii", "ix", "x", "xi", "xii", "xiii", "xiv", "xv",
+  "xvi", "xvii", "xviii", "xix", "xx",
+]
+
 pub fn is_margin(byte: u8) -> Bool { byte == '>' or byte.is_space() }
 
 pub fn margin_size(line: [u8]) -> Size {
@@ -47,11 +52,16 @@ pub fn is_marker(word: [u8]) -> Bool {
 
   match word {
     ['-' | '*' | '+'] => true
-    ['a'..='z', ')'] | ['(', 'a'..='z', ')'] => true
-    ['(', .., ')'] | ['[', .., ']'] => is_count(word[1..word.size - 1])
-    [.., '.' | ')'] => is_count(word[..word.size - 1])
-    else => word == "•".bytes
+    ['(', .., ')'] => is_label(word[1..word.size - 1])
+    ['[', .., ']'] => is_count(word[1..word.size - 1])
+    [.., '.' | ')'] => is_label(word[..word.size - 1])
+    else => word == "•".bytes or word == "–".bytes
   }
+}
+
+// A capital is more likely someone's initial.
+fn is_label(label: [u8]) -> Bool {
+  is_count(label) or label is ['a'..='z'] or numerals.any(numeral => numeral.bytes == label)
 }
 
 // A longer number is more likely a year or a build's number that ends a sentence.

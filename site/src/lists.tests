@@ -87,3 +87,18 @@ test "in mid-sentence, a marker with no list before it is a word, unless it coul
     expect marks_of("- {full}\n{line}") == "item item"
   }
 }
+
+test "only the marker before, in the same form and at the same depth, shows that a list goes on" {
+  (earlier, marker) = each(("a.", "c."), ("> a.", "b."), ("a)", "b."), ("-", "–"), ("i.", "(ii)"))
+  expect marks_of("{earlier} Go.\n\n{full}\n{marker} Nobody knows.") == "item prose"
+  expect marks_of("01. Go.\n\n{full}\n02. Nobody knows.") == "item prose item"
+}
+
+test "Enter looks for the item before in the same list" {
+  between = each("", "   More.", "   a. Under it", "$ make", "> u. Why?")
+  expect typed_after("h. Wait.\n\n{between}\n\ni. Go", "\n").ends_with("\nj. ‸")
+
+  elsewhere =
+    each("> h. Wait.\n", "h. Wait.\n   ", "   h. Wait.\n", "h. Wait.\n\nOr else:\n", "g. Wait.\n")
+  expect typed_after("{elsewhere}i. Go", "\n").ends_with("ii. ‸")
+}

@@ -3,9 +3,10 @@ import ./block { Block, fixed_lines, flowing_kind, message_wording }
 import ./breaks { lines_of, text_lines }
 import ./fixed { fixed_kinds }
 import ./gather { Guess, Role, gather, is_fixed, shown_lines, shown_wording }
-import ./line { begins_item, body, columns, depth, first_word, indent }
+import ./line { begins_item, columns, depth, indent }
 import ./scraps { could_be_scrap, scrap_count }
 import ./sentences { ends_sentence, is_full, looks_blank, starts_lower }
+import ./series { marker_of, may_be_word, next_marker }
 import ./stretches { keep_dense_stretches }
 import ./wording { quote_depth }
 
@@ -15,8 +16,11 @@ const widest_wrap = 110
 // A line that's narrower than this may be a name or a heading, even with no full stop.
 const narrowest_clause = 32
 
-// The depth and the number of each numbered item so far.
-type Numbers = Set<(Int, Int)>
+// A number is the same with these in front, as in "02.".
+const padding = ascii_set("0")
+
+// Each marker that would follow one of the items so far, after that item's depth.
+type Awaited = Set<(Int, Text)>
 
 pub fn read_text(text: Str) -> List<Block> {
   claim is_read_from(result, text_lines(text))
@@ -69,7 +73,7 @@ pub fn first_guesses(lines: [Text]) -> List<Guess> {
   claim every index, kind in fixed_kinds(lines) { kind is none or is_fixed(result[index]) }
 
   kinds = fixed_kinds(lines)
-  var guesses = List<Guess>(), start = 0, scraps_end = 0, numbers = Numbers()
+  var guesses = List<Guess>(), start = 0, scraps_end = 0, awaited = Awaited()
   for index, line in lines {
     invariant every later in index..min(scraps_end, lines.size) { could_be_scrap(lines[later]) }
 
@@ -81,7 +85,7 @@ pub fn first_guesses(lines: [Text]) -> List<Guess> {
       :mends
     } else if not paragraph.is_empty()
         and not looks_blank(line)
-        and goes_on(paragraph, line, numbers) {
+        and goes_on(paragraph, line, awaited) {
       :continues
     } else {
       scraps_end = index + scrap_count(paragraph, lines[index..], kinds[index..])
@@ -90,7 +94,7 @@ pub fn first_guesses(lines: [Text]) -> List<Guess> {
 
     if role is :begins(kind) {
       start = if kind.wraps and not looks_blank(line) { index } else { index + 1 }
-      if kind == :item and item_number(line) is some(number) { numbers.add((depth(line), number)) }
+      if kind == :item { await_next(edit awaited, line) }
     }
 
     guesses.push(Guess { line, role })
@@ -99,10 +103,10 @@ pub fn first_guesses(lines: [Text]) -> List<Guess> {
   guesses
 }
 
-fn goes_on(paragraph: [Text], line: Str, numbers: Numbers) -> Bool {
+fn goes_on(paragraph: [Text], line: Str, awaited: Awaited) -> Bool {
   (first, above) = (paragraph[0], paragraph[paragraph.size - 1])
   if depth(line) != depth(first) or above.trim_end().ends_with("wrote:") { return false }
-  if begins_item(line) { return is_false_item(paragraph, line, numbers) }
+  if begins_item(line) { return is_false_item(paragraph, line, awaited) }
 
   // A scrap is where a line was cut, and so says nothing about where the paragraph ends.
   if depth(above) < depth(first) { return true }
@@ -126,11 +130,18 @@ fn follows_full_line(paragraph: [Text]) -> Bool {
 }
 
 // A careless wrap can leave "137. That means…" at the start of a line, where no list begins.
-fn is_false_item(paragraph: [Text], line: Str, numbers: Numbers) -> Bool {
+fn is_false_item(paragraph: [Text], line: Str, awaited: Awaited) -> Bool {
   above = paragraph[paragraph.size - 1]
-  number = item_number(line) else return false
-  if number <= 1 or numbers.has((depth(line), number - 1)) { return false }
+  marker = marker_of(line)
+  if not may_be_word(marker) or awaited.has((depth(line), marker.trim_start_chars(padding))) {
+    return false
+  }
+
   not begins_item(paragraph[0]) and is_full(above, line) and not ends_sentence(above)
 }
 
-fn item_number(line: Str) -> Int? { first_word(body(line)).trim_suffix(".").to_int() }
+fn await_next(edit awaited: Awaited, item: Str) {
+  for is_lettered in [true, false] {
+    awaited.add((depth(item), next_marker(marker_of(item), is_lettered)))
+  }
+}

@@ -4,10 +4,9 @@ import ./block { Block }
 import ./breaks { lines_of }
 import ./clip { Clip }
 import ./draft { Draft, spares_the_rest }
-import ./line {
-  begins_item, body, first_word, is_bare, lead_size, margin, margin_size, quote, unquoted,
-}
+import ./line { begins_item, is_bare, lead_size, margin, margin_size, quote, unquoted }
 import ./reader { read_lines }
+import ./series { follows_letter, marker_of, next_marker }
 import ./wrap { can_break, hang }
 
 // Puts `text` in place of the selection. If `answers` is true, it never goes inside a quotation.
@@ -82,29 +81,22 @@ fn break_line(edit draft: Draft) {
     draft.splice(index, index, [draft.rewritten(index, quote(line).trim_end())])
     draft.move_to(index + 1, offset)
   } else {
-    split_block(edit draft, new_lead(block, offset))
+    split_block(edit draft, new_lead(draft.blocks, index, offset))
   }
 }
 
 // What the line after a break begins with.
-fn new_lead(block: Block, offset: Size) -> Text {
+fn new_lead(blocks: [Block], index: Size, offset: Size) -> Text {
   claim not result.has('\n')
 
+  block = blocks[index]
   line = block.text
   if block.is_blank() or not block.kind.wraps { return quote(line) }
   if block.kind != :item or not begins_item(line) or offset < lead_size(line) {
     return margin(line)
   }
 
-  "{margin(line)}{next_marker(first_word(body(line)))} "
-}
-
-const around_label = ascii_set("()[].")
-
-fn next_marker(marker: Str) -> Text {
-  label = marker.trim_chars(around_label)
-  if label.parse_digits(10) is some(number) { return marker.replace(label, "{number + 1}") }
-  if label.bytes is ['a'..='y'] { marker.replace(label, "{Char(label[0] + 1)}") } else { marker }
+  "{margin(line)}{next_marker(marker_of(line), follows_letter(blocks, index))} "
 }
 
 // Cuts a block in two at the cursor. Spaces stay with a paragraph's first half, so that deleting

@@ -1,4 +1,6 @@
-import ./helpers { draft_of, shown }
+import test_tabs { css }
+import ./helpers { draft_of, kernel_line, shown }
+import ./page_helpers { open_with, press_times }
 
 fn typed(marked: Str, keys: Str, answers: Bool = true) -> Text {
   var draft = draft_of(marked)
@@ -44,6 +46,23 @@ test "a log that's pasted into a paragraph gets lines of its own" {
   expect pasted("See:‸", "\n$ make\n") == "See:\n$ make\n‸"
   expect pasted("‸See.", "$ make\n") == "$ make\n‸See."
   expect pasted("> A.‸ B.", "$ make") == "> A.\n\n$ make‸\n\n> B."
+}
+
+test "so does one long line of a log" with test_tabs {
+  tab = open_with("It died with this: and came back.")
+  press_times(tab, "left", 14)
+  tab.paste("Message", kernel_line)
+  expect tab.value("Message") == "It died with this: \n{kernel_line}\nand came back."
+  expect tab.texts(css("[data-kind=log] .line")) == [kernel_line]
+}
+
+test "a line of up to 40 columns, or one that's no log, goes in among the words" {
+  (marked, line) =
+    ("It died with this: ‸and came back.", "03:12:44 arm-03 kernel: Out of memory 13")
+  expect pasted(marked, "{line}7") == "It died with this: \n{line}7‸\nand came back."
+
+  text = each(line, "make -j8 -k all", "https://ci.example/nightly/4127/arm64/link/log.txt")
+  expect pasted(marked, text) == "It died with this: {text}‸and came back."
 }
 
 test "the words below a paste don't become a quotation or a list item" {

@@ -6,6 +6,7 @@ import ./clip { Clip, clip_selection }
 import ./draft { Draft }
 import ./drawn { Said, ink, is_bullet, just_words, level_of, marks_end, said, said_in, words_start }
 import ./layout { Spot, lay_out }
+import ./line { columns }
 import ./reader { read_text }
 
 pub data Field { width: Int, answers: Bool }
@@ -152,11 +153,18 @@ pub fn checked_input(draft: Draft, field: Field, text: Str, clip: Clip? = none) 
     expect_broken(ready, after)
   } else if text.has('\n') or text.char_count() > 1 and said(ready.block().text).is_empty() {
     expect_pasted(ready, read_text(behind_marks(ready, text)), after)
+  } else if ready.block().kind.wraps and is_long_output(read_text(text)) {
+    expect_pasted(ready, read_text(text), after)
   } else {
     expect_inserted(ready, text, after)
   }
 
   after
+}
+
+// One such line is never pasted among a paragraph's words.
+fn is_long_output(blocks: [Block]) -> Bool {
+  blocks is [only] and only.kind is :log | :tabular and columns(only.text) > 40
 }
 
 // Blank lines beside a gap may come and go, unless they're part of a log.
@@ -380,10 +388,30 @@ test "a key, Enter or a paste, at any spot, leaves the rest of the words as they
     "- a\n- b",
     "- a\n  b",
     "> a\n> b",
+    "03:12:44 arm-03 kernel: Out of memory 137",
   )
   (blocks, field) = (small_message(), Field { width: 8, answers: each(true, false) })
   for caret in at_each_spot(blocks) {
     _ = checked_input(Draft { blocks, anchor: caret, caret }, field, text)
+  }
+}
+
+test "a long line of a log or a table is a row, from wherever it's pasted into a paragraph" {
+  line = each(
+    "$ make -j8 -k all check install DESTDIR=/tmp/stage",
+    "  at farm.Worker.renewLeaseOrDie(Worker.java:41)",
+    "> > [4127/9000] Linking CXX executable bin/worker",
+    "| 構築構築構築構築 | 失敗失敗失敗失敗失敗 |",
+    "arm-03\t\t\tdown\t\t137",
+  )
+  var source = Draft(read_text(line))
+  source.anchor.offset = 0
+  clip: Clip? = if each(false, true) { clip_selection(source, line) } else { none }
+  (blocks, field) = (small_message(), Field { width: 8, answers: each(true, false) })
+  for caret in at_each_spot(blocks) {
+    if not blocks[caret.block].kind.wraps or blocks[caret.block].is_blank() { continue }
+    after = checked_input(Draft { blocks, anchor: caret, caret }, field, line, clip: clip)
+    expect lay_out(after.blocks, field.width).text.lines().has(line)
   }
 }
 

@@ -124,6 +124,8 @@ pub fn Block.is_blank(self) -> Bool { is_bare(@text) }
 
 pub fn Block.depth(self) -> Int { depth(@text) }
 
+pub fn Block.is_log_or_table(self) -> Bool { @kind is :log | :tabular }
+
 // Whether these are someone else's words.
 pub fn Block.is_quotation(self) -> Bool { @depth() > 0 and not @is_typed }
 

@@ -3,11 +3,11 @@
 // copied.
 import ./block { Block }
 import ./draft { Draft }
-import ./line { depth, quote }
+import ./line { depth, is_bare, quote }
 
 // It `has_marks` if the selection took in the quote marks before its first word. If not, a ">" at
-// its start is a word.
-pub data Clip { text: Text, blocks: List<Block>, has_marks: Bool }
+// its start is a word. It `is_partial` if it left out some words of the lines that it touched.
+pub data Clip { text: Text, blocks: List<Block>, has_marks: Bool, is_partial: Bool }
 
 // `text` is what the browser copies, which is the selected part of the wrapped text.
 pub fn clip_selection(draft: Draft, text: Str) -> Clip {
@@ -15,6 +15,8 @@ pub fn clip_selection(draft: Draft, text: Str) -> Clip {
   first = draft.blocks[from.block].text
   is_at_word = from.offset >= quote(first).size and depth(first[from.offset..]) > 0
   has_marks = depth(text) > 0 and not is_at_word
+  is_partial =
+    not is_bare(first[..from.offset]) or not draft.blocks[to.block].text[to.offset..].is_blank()
 
   var blocks = List<Block>()
   for index in from.block..=to.block {
@@ -28,5 +30,5 @@ pub fn clip_selection(draft: Draft, text: Str) -> Clip {
     blocks.push(draft.rewritten(index, marks + line[start..end]))
   }
 
-  Clip { text, blocks, has_marks }
+  Clip { text, blocks, has_marks, is_partial }
 }

@@ -1,4 +1,4 @@
-import ./helpers { draft_of, shown }
+import ./helpers { draft_of, kernel_line, shown }
 import ./typing { enter_clip }
 
 fn moved(source: Str, target: Str) -> Text {
@@ -26,4 +26,14 @@ test "words that are copied with their marks go in among others only at the same
 
 test "a > among the words is moved as a word" {
   expect moved("{each("", "> ")}jobs ‸> 8‸", "If n ‸.") == "If n > 8‸."
+}
+
+const address = "https://ci.example/nightly/4127/arm64/link/log.txt"
+
+test "a long line that's copied from a log gets a line of its own, but a phrase of it doesn't" {
+  source = each("> ‸{kernel_line}‸", "‸{kernel_line}‸ anon-rss:0kB")
+  expect moved(source, "See ‸it.") == "See \n{kernel_line}‸\nit."
+  expect moved("$ make\n‸{address}‸", "See ‸it.") == "See \n{address}‸\nit."
+  expect moved("$ make\n$ curl ‸{address}‸", "See ‸.") == "See {address}‸."
+  expect moved("$ make\n$ echo ‸> {kernel_line}‸", "See ‸.") == "See > {kernel_line}‸."
 }

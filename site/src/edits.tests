@@ -272,7 +272,12 @@ fn behind_marks(draft: Draft, text: Str) -> Text {
 fn expect_pasted_back(before: Draft, clip: Clip, after: Draft) {
   (line, blocks) = (before.block().text, clip.blocks)
   is_among_words = not said(line).is_empty() and not said_in(blocks).is_empty()
-  if blocks is [only] and clip.has_marks and is_among_words {
+  is_output = is_long_output(blocks)
+    and (not clip.is_partial or is_long_output(read_text(clip.text)))
+    and (clip.has_marks or level_of(clip.text) == 0)
+  if is_among_words and before.block().kind.wraps and is_output {
+    expect_pasted(before, blocks, after)
+  } else if blocks is [only] and clip.has_marks and is_among_words {
     if level_of(only.text) == level_of(line) and before.caret.offset >= marks_end(line) {
       expect_inserted(before, only.text[marks_end(only.text)..], after)
     } else {

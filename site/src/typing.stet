@@ -4,10 +4,15 @@ import ./block { Block }
 import ./breaks { lines_of }
 import ./clip { Clip }
 import ./draft { Draft, spares_the_rest }
-import ./line { begins_item, is_bare, lead_size, margin, margin_size, quote, unquoted }
-import ./reader { read_lines }
+import ./line {
+  begins_item, columns, depth, is_bare, lead_size, margin, margin_size, quote, unquoted,
+}
+import ./reader { read_lines, read_text }
 import ./series { follows_letter, marker_of, next_marker }
 import ./wrap { can_break, hang }
+
+// A command or a message that's no wider than this can be part of a sentence.
+const widest_among_words = 40
 
 // Puts `text` in place of the selection. If `answers` is true, it never goes inside a quotation.
 pub fn enter_text(edit draft: Draft, text: Str, answers: Bool) {
@@ -24,7 +29,9 @@ pub fn enter_text(edit draft: Draft, text: Str, answers: Bool) {
 
   if text == "\n" {
     break_line(edit draft)
-  } else if text.has('\n') or text.char_count() > 1 and draft.block().is_blank() {
+  } else if text.has('\n')
+      or text.char_count() > 1 and draft.block().is_blank()
+      or needs_own_line(draft, read_text(text)) {
     paste_text(edit draft, text)
   } else {
     draft.insert(text)
@@ -39,7 +46,9 @@ pub fn enter_clip(edit draft: Draft, clip: Clip, answers: Bool) {
   blocks = clip.blocks
   draft.delete_selection()
   if answers and draft.block().is_quotation() { open_answer(edit draft) }
-  if blocks is [only] and (only.is_blank() or not draft.block().is_blank()) {
+  if blocks is [only]
+      and (only.is_blank() or not draft.block().is_blank())
+      and not clip_needs_own_line(draft, clip) {
     if clip.has_marks and not only.is_blank() {
       paste_quotation(edit draft, only)
     } else {
@@ -50,6 +59,22 @@ pub fn enter_clip(edit draft: Draft, clip: Clip, answers: Bool) {
   } else {
     paste(edit draft, blocks)
   }
+}
+
+// Whether `pasted` is one long line of a log or a table, which would be wrapped at the cursor.
+fn needs_own_line(draft: Draft, pasted: [Block]) -> Bool {
+  draft.block().kind.wraps
+    and pasted is [only]
+    and only.is_log_or_table()
+    and columns(only.text) > widest_among_words
+}
+
+// Part of a log's line may be just a path or a few words, so it has to look like a log by itself.
+// And a ">" that's one of its words mustn't come to begin a line.
+fn clip_needs_own_line(draft: Draft, clip: Clip) -> Bool {
+  is_phrase = clip.is_partial and not needs_own_line(draft, read_text(clip.text))
+  would_deepen = depth(clip.text) > 0 and not clip.has_marks
+  needs_own_line(draft, clip.blocks) and not is_phrase and not would_deepen
 }
 
 // Quoted words go in among others only at their own depth, and leave their marks behind.

@@ -65,6 +65,10 @@ test "a line of up to 40 columns, or one that's no log, goes in among the words"
   expect pasted(marked, text) == "It died with this: {text}‸and came back."
 }
 
+test "a long line that's pasted into a log's line is part of it" {
+  expect pasted("$ grep '‸'", kernel_line) == "$ grep '{kernel_line}‸'"
+}
+
 test "the words below a paste don't become a quotation or a list item" {
   expect pasted("If jobs‸ > 8 it dies", "$ make\nKilled") == "If jobs >\n$ make\nKilled‸\n8 it dies"
   expect pasted("It gave ‸137. Why?", "$ make\nKilled") == "It gave 137.\n$ make\nKilled‸\nWhy?"

@@ -1,5 +1,5 @@
 import ./drawn { Line, text_of }
-import ./helpers { draft_of, shown }
+import ./helpers { draft_of, kernel_line, shown }
 import ./overrule { overrule }
 import ./sections { Span }
 
@@ -66,6 +66,14 @@ test "nor a log that the writer has quoted by typing, and marked as one" {
   draft.caret = Spot { block: 1, offset: 0 }
   draft.delete_selection()
   expect shown(draft) == "Look:‸\n> $ make"
+}
+
+test "what's left of a log's line, and of the paragraph below it, keep their own lines" {
+  rest = "third time this week that the linker has been killed."
+  var draft = draft_of("$ make\n{kernel_line.replace("Killed", "‸Killed")}\nThat is the ‸{rest}")
+  draft.delete_selection()
+  expect shown(draft) == "$ make\n03:12:44 arm-03 kernel: Out of memory: ‸\n{rest}"
+  expect draft.blocks.map(block => block.kind) == [:log, :log, :prose]
 }
 
 test "what's left of a quotation stays quoted" {

@@ -1,4 +1,5 @@
 import test_tabs { css }
+import ./helpers { kernel_line }
 import ./page_helpers { open_with, press_times, write }
 
 with test_tabs
@@ -49,6 +50,17 @@ test "Backspace can't run an answer into the quotation above it" {
   expect tab.value("Message") == "> Why?\nBecause."
   tab.press("backspace")
   expect tab.value("Message") == "> Why\nBecause."
+}
+
+test "nor can it, or Delete, run a paragraph into the log above it" {
+  remark = "That is the third time this week that the linker has been killed."
+  text = "$ make\n{kernel_line}\n{remark}"
+  tab = open_with(text)
+  tab.press("home")
+  for key in ["backspace", "delete"] {
+    tab.press(key)
+    expect tab.value("Message") == text and tab.is_visible("Line 2, column 89")
+  }
 }
 
 test "Backspace takes back an Enter that was pressed before a > of the writer's own" {

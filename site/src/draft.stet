@@ -4,6 +4,7 @@ import ./clues { clue_in }
 import ./fixed { has_columns }
 import ./layout { Spot }
 import ./line { body, columns, is_bare, margin_size, quote }
+import ./wording { margin_end }
 
 // Once a paragraph is wider than this, no edit makes it spring out into one line.
 const widest_to_unwrap = 72
@@ -76,6 +77,7 @@ pub fn Draft.insert(edit self, text: Str) {
 // selected is part of a margin.
 pub fn Draft.delete_selection(edit self) {
   claim spares_the_rest(self, old self)
+  claim keeps_output_apart(self, old self)
 
   (from, to) = @selection()
   if from == to { return }
@@ -104,6 +106,29 @@ pub fn Draft.delete_selection(edit self) {
 
   @splice(from.block, to.block + 1, left)
   @move_to(from.block, offset)
+}
+
+// If a selection ran between a paragraph and a pasted line of a log or a table, in either order,
+// and both have words left, then each has a line to itself.
+spec fn keeps_output_apart(after: Draft, before: Draft) -> Bool {
+  (from, to) = before.selection()
+  first = before.blocks.get(from.block) else return true
+  last = before.blocks.get(to.block) else return true
+  if from.offset > first.text.size or to.offset > last.text.size { return true }
+
+  (head, tail) = (first.text.bytes[..from.offset], last.text.bytes[to.offset..])
+  is_mixed =
+    is_pasted_output(first) and last.kind.wraps or first.kind.wraps and is_pasted_output(last)
+  if is_mixed and margin_end(head) < head.size and margin_end(tail) < tail.size {
+    from.block + 1 < after.blocks.size
+      and after.blocks.size == before.blocks.size - (to.block - from.block - 1)
+      and after.blocks[from.block].text.bytes == head
+      and after.blocks[from.block + 1].text.bytes.ends_with(tail)
+  }
+}
+
+spec fn is_pasted_output(block: Block) -> Bool {
+  block.kind is :log | :tabular and block.pasted == [block.text]
 }
 
 // One person's words never run on into another's, and a pasted log never runs into a paragraph.

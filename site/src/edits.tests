@@ -5,6 +5,7 @@ import ./change { apply, change_between }
 import ./clip { Clip, clip_selection }
 import ./draft { Draft }
 import ./drawn { Said, ink, is_bullet, just_words, level_of, marks_end, said, said_in, words_start }
+import ./helpers { kernel_line }
 import ./layout { Spot, lay_out }
 import ./line { columns }
 import ./reader { read_text }
@@ -109,6 +110,7 @@ fn expect_deleted(before: Draft, from: Spot, to: Spot, after: Draft) {
   is_other_speaker =
     level_of(first.text) != level_of(last.text) and (is_quoted(first) or is_quoted(last))
   is_pasted_log = first.kind.wraps and not last.kind.wraps and not last.pasted.is_empty()
+    or last.kind.wraps and first.kind is :log | :tabular and first.pasted == [first.text]
   expect_cursor_after(after, from.block, said(head))
   if from.block == to.block { expect_same_standing(first, left) }
 
@@ -436,6 +438,24 @@ test "in the writer's own lines, deleting what Enter put in loses nothing that w
     var draft = checked_input(Draft { blocks, anchor: caret, caret }, field, "\n")
     draft.anchor = Spot { ..caret, offset: draft.blocks[caret.block].text.size }
     expect letters(checked_delete(draft, field, true).blocks) == letters(blocks)
+  }
+}
+
+test "Enter inside a line of a log or a table, and then Backspace, gives that line back" {
+  line = each(
+    kernel_line,
+    "| arm-03 | down |",
+    "Checking that the linker has room on each of the builders that are in the rack ... ok",
+  )
+  blocks = read_text("{each("", line)}\n{line}\nThat is the third time this week.")
+  expect not blocks[1].kind.wraps
+
+  field = Field { width: 72, answers: true }
+  for offset in 0..=line.size {
+    caret = Spot { block: 1, offset }
+    parted = checked_input(Draft { blocks, anchor: caret, caret }, field, "\n")
+    expect checked_delete(parted, field, true).blocks.map(block => (block.text, block.kind))
+      == blocks.map(block => (block.text, block.kind))
   }
 }
 

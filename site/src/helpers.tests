@@ -3,7 +3,8 @@ import ./layout { lay_out }
 import ./reader { read_text }
 import ./sections { spans }
 
-pub const kernel_line = "03:12:44 arm-03 kernel: Out of memory: Killed process 88213 (ld.lld) total-vm:99887766kB"
+pub const kernel_line =
+  "03:12:44 arm-03 kernel: Out of memory: Killed process 88213 (ld.lld) total-vm:99887766kB"
 
 // Makes a draft whose cursor is at "‸", or whose selection lies between two of them. Each line of
 // `marked` has to be a block of its own.

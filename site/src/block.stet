@@ -126,6 +126,8 @@ pub fn Block.depth(self) -> Int { depth(@text) }
 
 pub fn Block.is_log_or_table(self) -> Bool { @kind is :log | :tabular }
 
+pub fn Block.is_unedited_output(self) -> Bool { @is_log_or_table() and not @pasted.is_empty() }
+
 // Whether these are someone else's words.
 pub fn Block.is_quotation(self) -> Bool { @depth() > 0 and not @is_typed }
 

@@ -4,7 +4,7 @@ import ./clues { clue_in }
 import ./fixed { has_columns }
 import ./layout { Spot }
 import ./line { body, columns, is_bare, margin_size, quote }
-import ./wording { margin_end }
+import ./wording { margin_end, words_at_end }
 
 // Once a paragraph is wider than this, no edit makes it spring out into one line.
 const widest_to_unwrap = 72
@@ -33,6 +33,7 @@ pub fn Draft.move_to(edit self, block: Size, offset: Size) {
 pub fn Draft.splice(edit self, first: Size, end: Size, blocks: [Block]) {
   spec above = (old @blocks)[..first]
   spec below = (old @blocks)[end..]
+  claim @blocks == above + blocks + below
   claim every index in first..first + blocks.size { surround(@blocks, index, above, below) }
 
   @blocks = @blocks[..first] + blocks + @blocks[end..]
@@ -87,6 +88,7 @@ pub fn Draft.delete_selection(edit self) {
   marks = quote(last.text)
   rest = marks + last.text[max(to.offset, marks.size)..]
   takes_marks = from.offset < marks.size < to.offset and not is_bare(tail)
+  proof words_at_end(rest, tail)
 
   var left: List<Block> = [], offset = from.offset
   if is_one_block and not takes_marks or tail.is_empty() {
@@ -104,6 +106,10 @@ pub fn Draft.delete_selection(edit self) {
     left = [@rewritten(from.block, joined(head, last.text, to.offset))]
   }
 
+  prove if are_unlike(first, last) and has_words(head) and has_words(tail) {
+    left.size == 2 and left[0].text == head and left[1].text == rest
+  }
+
   @splice(from.block, to.block + 1, left)
   @move_to(from.block, offset)
 }
@@ -117,15 +123,19 @@ spec fn keeps_output_apart(after: Draft, before: Draft) -> Bool {
   if from.offset > first.text.size or to.offset > last.text.size { return true }
 
   (head, tail) = (first.text.bytes[..from.offset], last.text.bytes[to.offset..])
-  is_mixed =
-    is_pasted_output(first) and last.kind.wraps or first.kind.wraps and is_pasted_output(last)
-  if is_mixed and margin_end(head) < head.size and margin_end(tail) < tail.size {
+  if are_unlike(first, last) and has_words(head) and has_words(tail) {
     from.block + 1 < after.blocks.size
       and after.blocks.size == before.blocks.size - (to.block - from.block - 1)
       and after.blocks[from.block].text.bytes == head
       and after.blocks[from.block + 1].text.bytes.ends_with(tail)
   }
 }
+
+spec fn are_unlike(first: Block, last: Block) -> Bool {
+  is_pasted_output(first) and last.kind.wraps or first.kind.wraps and is_pasted_output(last)
+}
+
+spec fn has_words(text: [u8]) -> Bool { margin_end(text) < text.size }
 
 spec fn is_pasted_output(block: Block) -> Bool {
   block.kind is :log | :tabular and block.pasted == [block.text]
@@ -135,6 +145,7 @@ spec fn is_pasted_output(block: Block) -> Bool {
 fn can_join(first: Block, last: Block) -> Bool {
   mixes_speakers = first.depth() != last.depth() and (first.is_quotation() or last.is_quotation())
   spoils_log = first.kind.wraps and not last.kind.wraps and not last.pasted.is_empty()
+    or first.is_unedited_output() and last.kind.wraps
   not mixes_speakers and not spoils_log
 }
 

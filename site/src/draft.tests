@@ -76,6 +76,15 @@ test "what's left of a log's line, and of the paragraph below it, keep their own
   expect draft.blocks.map(block => block.kind) == [:log, :log, :prose]
 }
 
+test "a paragraph can join a log's line that has been edited, or a signature above it" {
+  var draft = draft_of("$ make‸\nThat is the third time this week.")
+  draft.insert(" # ")
+  draft.caret = Spot { block: 1, offset: 0 }
+  draft.delete_selection()
+  expect shown(draft) == "$ make # ‸That is the third time this week."
+  expect deleted("--\nPriya‸\n\n‸, on call") == "--\nPriya‸, on call"
+}
+
 test "what's left of a quotation stays quoted" {
   expect deleted("‸> > One. ‸Two.") == "> > ‸Two."
   expect deleted("‸Hello.\n> One. ‸Two.") == "> ‸Two."

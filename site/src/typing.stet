@@ -133,12 +133,23 @@ fn split_block(edit draft: Draft, lead: Str) {
   (index, line) = (draft.caret.block, copy draft.block().text)
   rest = line[draft.caret.offset..]
   tail = if draft.block().kind.wraps { rest.trim_start() } else { rest }
-  halves = [
-    draft.rewritten(index, line[..line.size - tail.size]),
-    draft.rewritten(index, lead + tail),
-  ]
+  halves = [half_of(draft, line[..line.size - tail.size]), half_of(draft, lead + tail)]
   draft.splice(index, index + 1, halves)
   draft.move_to(index + 1, lead.size)
+}
+
+// The halves of a pasted log's line keep its kind, so that it's still a log if they're joined
+// again.
+fn half_of(draft: Draft, text: Str) -> Block {
+  proved require not text.has('\n')
+
+  var half = draft.rewritten(draft.caret.block, text)
+  if draft.block().is_unedited_output() and not half.is_blank() {
+    half.kind = draft.block().kind
+    half.is_guessed_alone = false
+  }
+
+  half
 }
 
 fn paste_text(edit draft: Draft, text: Str) {

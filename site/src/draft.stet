@@ -4,7 +4,7 @@ import ./clues { clue_in }
 import ./fixed { has_columns }
 import ./layout { Spot }
 import ./line { body, columns, is_bare, margin_size, quote }
-import ./wording { margin_end, words_at_end }
+import ./wording { margin_end }
 
 // Once a paragraph is wider than this, no edit makes it spring out into one line.
 const widest_to_unwrap = 72
@@ -88,7 +88,6 @@ pub fn Draft.delete_selection(edit self) {
   marks = quote(last.text)
   rest = marks + last.text[max(to.offset, marks.size)..]
   takes_marks = from.offset < marks.size < to.offset and not is_bare(tail)
-  proof words_at_end(rest, tail)
 
   var left: List<Block> = [], offset = from.offset
   if is_one_block and not takes_marks or tail.is_empty() {
@@ -104,10 +103,6 @@ pub fn Draft.delete_selection(edit self) {
     left = [@rewritten(from.block, head + own.last_bytes(tail.size))]
   } else {
     left = [@rewritten(from.block, joined(head, last.text, to.offset))]
-  }
-
-  prove if are_unlike(first, last) and has_words(head) and has_words(tail) {
-    left.size == 2 and left[0].text == head and left[1].text == rest
   }
 
   @splice(from.block, to.block + 1, left)

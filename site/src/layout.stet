@@ -232,6 +232,8 @@ pub proof fn spot_reads_back(layout: Layout, spot: Spot) {
     } by {
       // Whichever row came first would end before the other began, so they're the same row.
       rows_are_in_order(blocks, spot.block, row, found.block, other)
+
+      // Either might be the first.
       rows_are_in_order(blocks, found.block, other, spot.block, row)
     }
   }

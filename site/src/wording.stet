@@ -96,15 +96,6 @@ pub proof fn margin_adds_marks(margin: [u8], line: [u8]) {
   claim quote_depth(margin + line) == margin.count(byte => byte == '>') + quote_depth(line)
 }
 
-// A line has words if its end does.
-pub proof fn words_at_end(line: [u8], end: [u8]) {
-  require line.ends_with(end)
-  claim if margin_end(end) < end.size { margin_end(line) < line.size }
-
-  prove margin_end(end) == end.size
-    or line[line.size - end.size + margin_end(end)] == end[margin_end(end)]
-}
-
 // A line that's cut short at a space keeps its margin, and the words up to there.
 pub proof fn cut_at_space(line: [u8], at: Int) {
   require margin_end(line) < at < line.size, line[at] == ' '

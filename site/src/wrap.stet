@@ -60,6 +60,8 @@ pub fn wrap(line: Str, is_item: Bool, width: Int) -> List<Row> {
       == (rows.is_empty() and looks_like_item(line))
     invariant every row in rows { is_well_filled(row, line, is_item, width) }
     invariant line.has('\n') or every row in rows { not row.text.has('\n') }
+
+    // Of the rows so far, only the first can look like an item.
     invariant every index, row in rows {
       looks_like_item(row.text) == (index == 0 and looks_like_item(line))
     }

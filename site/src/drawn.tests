@@ -27,6 +27,8 @@ pub const vocabulary: List<Text> = [
   "--",
   "03:12:44",
   "ERROR",
+  "[...]",
+  "[... 3 lines]",
   "",
   "\t",
   "https://ci.example/nightly/4127/log",
@@ -96,6 +98,15 @@ pub fn is_bullet(word: Str) -> Bool {
     n => form == "{n}." or form == "{n})" or form == "({n})" or form == "[{n}]"
   )
   numbered or roman_markers.has(word) or form is "-" | "*" | "+" | "•" | "–" | "a." | "a)" | "(a)"
+}
+
+// Whether a line has only a trim mark after its margin.
+pub fn is_mark(line: Str) -> Bool {
+  match line[words_start(line)..].trim_end().split_text(" ") {
+    ["[...]"] => true
+    ["[...", count, "line]" | "lines]"] => count.parse_digits(10) is not none
+    else => false
+  }
 }
 
 pub fn item_count(text: Str) -> Int {

@@ -4,7 +4,9 @@ import ./block { Block }
 import ./change { apply, change_between }
 import ./clip { Clip, clip_selection }
 import ./draft { Draft }
-import ./drawn { Said, ink, is_bullet, just_words, level_of, marks_end, said, said_in, words_start }
+import ./drawn {
+  Said, ink, is_bullet, is_mark, just_words, level_of, marks_end, said, said_in, words_start,
+}
 import ./helpers { kernel_line }
 import ./layout { Spot, lay_out }
 import ./line { columns }
@@ -155,7 +157,7 @@ pub fn checked_input(draft: Draft, field: Field, text: Str, clip: Clip? = none) 
     expect_broken(ready, after)
   } else if text.has('\n') or text.char_count() > 1 and said(ready.block().text).is_empty() {
     expect_pasted(ready, read_text(behind_marks(ready, text)), after)
-  } else if ready.block().kind.wraps and is_long_output(read_text(text)) {
+  } else if gets_own_line(ready, read_text(text)) {
     expect_pasted(ready, read_text(text), after)
   } else {
     expect_inserted(ready, text, after)
@@ -164,9 +166,11 @@ pub fn checked_input(draft: Draft, field: Field, text: Str, clip: Clip? = none) 
   after
 }
 
-// One such line is never pasted among a paragraph's words.
-fn is_long_output(blocks: [Block]) -> Bool {
-  blocks is [only] and only.kind is :log | :tabular and columns(only.text) > 40
+// One long line of output is never pasted among a paragraph's words, nor a quoted mark among any.
+fn gets_own_line(draft: Draft, blocks: [Block]) -> Bool {
+  [only] = blocks else return false
+  is_long_output = only.kind is :log | :tabular and columns(only.text) > 40
+  draft.block().kind.wraps and is_long_output or is_mark(only.text) and level_of(only.text) > 0
 }
 
 // Blank lines beside a gap may come and go, unless they're part of a log.
@@ -274,10 +278,10 @@ fn behind_marks(draft: Draft, text: Str) -> Text {
 fn expect_pasted_back(before: Draft, clip: Clip, after: Draft) {
   (line, blocks) = (before.block().text, clip.blocks)
   is_among_words = not said(line).is_empty() and not said_in(blocks).is_empty()
-  is_output = is_long_output(blocks)
-    and (not clip.is_partial or is_long_output(read_text(clip.text)))
+  is_apart = gets_own_line(before, blocks)
+    and (not clip.is_partial or gets_own_line(before, read_text(clip.text)))
     and (clip.has_marks or level_of(clip.text) == 0)
-  if is_among_words and before.block().kind.wraps and is_output {
+  if is_among_words and is_apart {
     expect_pasted(before, blocks, after)
   } else if blocks is [only] and clip.has_marks and is_among_words {
     if level_of(only.text) == level_of(line) and before.caret.offset >= marks_end(line) {
@@ -395,6 +399,7 @@ test "a key, Enter or a paste, at any spot, leaves the rest of the words as they
     "- a\n- b",
     "- a\n  b",
     "> a\n> b",
+    "> [...]",
     "03:12:44 arm-03 kernel: Out of memory 137",
   )
   (blocks, field) = (small_message(), Field { width: 8, answers: each(true, false) })

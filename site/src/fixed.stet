@@ -5,6 +5,7 @@ import ./clues { clue_in, is_wordy, shape }
 import ./hunks { hunk_lines }
 import ./line { begins_item, body, columns, depth, indent, lead_size, margin_size }
 import ./sentences { ends_sentence, is_full, looks_blank, reads_as_prose, starts_lower }
+import ./trim_mark { is_counted_mark }
 
 // The kind of each line, or none for one that may be wrapped.
 pub fn fixed_kinds(lines: [Text]) -> List<Kind?> {
@@ -18,6 +19,7 @@ pub fn fixed_kinds(lines: [Text]) -> List<Kind?> {
   mark_repeats(lines, edit kinds)
   mark_indented(lines, edit kinds)
   spread(lines, edit kinds)
+  mark_counts(lines, edit kinds)
   kinds
 }
 
@@ -170,5 +172,13 @@ fn spread(lines: [Text], edit kinds: List<Kind?>) {
         and not is_talk {
       kinds[index - 1] = :log
     }
+  }
+}
+
+// A trim mark that has a count stands for lines of a log. This comes after `spread`, since what
+// follows one may well be prose.
+fn mark_counts(lines: [Text], edit kinds: List<Kind?>) {
+  for index, line in lines {
+    if is_counted_mark(line) { kinds[index] = kinds[index] else :log }
   }
 }

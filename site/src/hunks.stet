@@ -2,6 +2,7 @@
 // and reviewers write between its lines, so it takes the counts in "@@ -41,4 +41,5 @@" to tell
 // whether it's over.
 import ./line { depth, quote, unquoted }
+import ./trim_mark { is_trim_mark }
 
 // The counts are of the lines that are still to come. They go below 0 if they were too low. Once it
 // `is_over`, only a note such as "\ No newline at end of file" can still belong to it.
@@ -62,22 +63,25 @@ fn count_in(range: Str, sign: Str) -> Int? {
   (count else "1").parse_digits(10)
 }
 
-fn is_note(text: Str) -> Bool { text.starts_with("\\ ") }
-
 fn Hunk.has_more(self) -> Bool { @old_count > 0 or @new_count > 0 }
+
+// Whether a line at the hunk's depth belongs to it, but counts as none of its lines.
+fn Hunk.is_note(self, text: Str) -> Bool {
+  text.starts_with("\\ ") or @has_more() and depth(text) == 0 and is_trim_mark(text)
+}
 
 // Whether the hunk is still open after a line at `level`, which has `text` after its quote marks.
 fn Hunk.survives(self, level: Int, text: Str) -> Bool {
   if level != @depth { return level < @depth }
   if text.is_empty() { return @has_more() }
-  is_note(text) or not @is_over and text[0] is '+' | '-' | ' '
+  @is_note(text) or not @is_over and text[0] is '+' | '-' | ' '
 }
 
 // Takes account of a line that the hunk has survived.
 fn Hunk.pass(edit self, level: Int, text: Str) {
   if level < @depth {
     @is_over = not @has_more()
-  } else if not is_note(text) {
+  } else if not @is_note(text) {
     if not text.starts_with("+") { @old_count -= 1 }
     if not text.starts_with("-") { @new_count -= 1 }
 

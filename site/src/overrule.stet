@@ -10,6 +10,7 @@ import ./line { begins_item, indent, margin_size }
 import ./reader { first_guesses, guess_roles, mends_only_scraps }
 import ./scraps { could_be_scrap }
 import ./sections { Span }
+import ./trim_mark { is_trim_mark }
 import ./wording { quote_depth, wording, wording_has_words, words }
 
 pub type Ruling = treat_as(Kind) | guess_again | unjoin | join_above
@@ -186,7 +187,12 @@ fn pasted_lines(blocks: [Block]) -> List<Text> {
 fn role_as(kind: Kind, above: [Text], line: Str) -> Role {
   if not kind.wraps or above.is_empty() { return :begins(kind) }
   is_next_item = kind == :item and indent(line) <= indent(above[0])
-  if is_next_item or begins_item(line) { :begins(:item) } else { :continues }
+  if is_next_item or begins_item(line) { return :begins(:item) }
+  if is_trim_mark(line) or is_trim_mark(above[above.size - 1]) {
+    :begins(:prose)
+  } else {
+    :continues
+  }
 }
 
 // Where a spot is once `old_blocks` have become `blocks`. They have the same words, so it's found

@@ -5,7 +5,7 @@ import ./fixed { fixed_kinds }
 import ./gather { Guess, Role, gather, is_fixed, shown_lines, shown_wording }
 import ./line { begins_item, columns, depth, indent }
 import ./scraps { could_be_scrap, scrap_count }
-import ./sentences { ends_sentence, is_full, looks_blank, starts_lower }
+import ./sentences { ends_sentence, is_full, stands_alone, starts_lower }
 import ./series { marker_of, may_be_word, next_marker }
 import ./stretches { keep_dense_stretches }
 import ./wording { quote_depth }
@@ -84,7 +84,7 @@ pub fn first_guesses(lines: [Text]) -> List<Guess> {
     } else if index < scraps_end {
       :mends
     } else if not paragraph.is_empty()
-        and not looks_blank(line)
+        and not stands_alone(line)
         and goes_on(paragraph, line, awaited) {
       :continues
     } else {
@@ -93,7 +93,7 @@ pub fn first_guesses(lines: [Text]) -> List<Guess> {
     }
 
     if role is :begins(kind) {
-      start = if kind.wraps and not looks_blank(line) { index } else { index + 1 }
+      start = if kind.wraps and not stands_alone(line) { index } else { index + 1 }
       if kind == :item { await_next(edit awaited, line) }
     }
 

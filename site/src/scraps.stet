@@ -10,6 +10,7 @@
 import ./block { Kind }
 import ./line { begins_item, body, columns, depth }
 import ./sentences { ends_sentence, is_full, looks_blank, starts_lower, starts_upper }
+import ./trim_mark { is_trim_mark }
 import ./wording { looks_like_item }
 
 const widest_scrap = 30
@@ -64,6 +65,7 @@ fn is_scrap(paragraph: [Text], line: Str, below: Str) -> Bool {
 fn has_scrap_shape(line: Str) -> Bool {
   not looks_blank(line)
     and not begins_item(line)
+    and not is_trim_mark(line)
     and columns(body(line)) <= widest_scrap
     and not line.trim_end().ends_with("wrote:")
 }

@@ -3,7 +3,7 @@
 import unicode
 import ./gather { Guess }
 import ./line { body, depth }
-import ./sentences { looks_blank }
+import ./sentences { stands_alone }
 
 pub const dense_reason =
   "At least one word in five isn’t plain, but is a number, a path or the like."
@@ -51,7 +51,7 @@ fn prose_lines(guesses: [Guess]) -> List<Bool> {
     match guess.role {
       :begins(kind) => {
         start = index
-        found.push(kind == :prose and not looks_blank(guess.line))
+        found.push(kind == :prose and not stands_alone(guess.line))
       }
       :continues => found.push(found[start])
       :mends => {

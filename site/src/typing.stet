@@ -9,6 +9,7 @@ import ./line {
 }
 import ./reader { read_lines, read_text }
 import ./series { follows_letter, marker_of, next_marker }
+import ./trim_mark { is_trim_mark }
 import ./wrap { can_break, hang }
 
 // A command or a message that's no wider than this can be part of a sentence.
@@ -61,12 +62,12 @@ pub fn enter_clip(edit draft: Draft, clip: Clip, answers: Bool) {
   }
 }
 
-// Whether `pasted` is one long line of a log or a table, which would be wrapped at the cursor.
+// Whether `pasted` is one long line of a log or a table, which would be wrapped at the cursor, or a
+// quoted trim mark, which would lose its depth there.
 fn needs_own_line(draft: Draft, pasted: [Block]) -> Bool {
-  draft.block().kind.wraps
-    and pasted is [only]
-    and only.is_log_or_table()
-    and columns(only.text) > widest_among_words
+  [only] = pasted else return false
+  draft.block().kind.wraps and only.is_log_or_table() and columns(only.text) > widest_among_words
+    or only.depth() > 0 and is_trim_mark(only.text)
 }
 
 // Part of a log's line may be just a path or a few words, so it has to look like a log by itself.

@@ -5,6 +5,7 @@ import ./clues { clue_in }
 import ./layout { Layout }
 import ./line { body, depth, lead_size, margin_size }
 import ./stretches { dense_reason }
+import ./trim_mark { is_trim_mark }
 import ./wrap { Row }
 
 // The blocks `first..end` of a message.
@@ -16,7 +17,7 @@ pub type Ink = plain | marker | mended | level(Int)
 
 pub data Piece { text: Text, ink: Ink }
 
-pub data Painted { depth: Int, pieces: List<Piece> }
+pub data Painted { depth: Int, is_muted: Bool, pieces: List<Piece> }
 
 // A blank line has no kind.
 pub data Section { kind: Kind?, is_mended: Bool, is_chosen: Bool, rows: List<Painted> }
@@ -43,7 +44,8 @@ pub fn section(blocks: [Block], layout: Layout, span: Span) -> Section {
   var rows = List<Painted>()
   for index in span.first..span.end {
     accents = accents_of(blocks[index])
-    for row in layout.blocks[index].rows { rows.push(paint(row, accents)) }
+    is_muted = is_trim_mark(blocks[index].text)
+    for row in layout.blocks[index].rows { rows.push(paint(row, accents, is_muted)) }
   }
 
   first = blocks[span.first]
@@ -59,6 +61,7 @@ pub fn section(blocks: [Block], layout: Layout, span: Span) -> Section {
 pub fn reason(blocks: [Block]) -> Text {
   first = blocks[0]
   if blocks.any(block => block.is_chosen) { return "You chose this." }
+  if blocks is [only] and is_trim_mark(only.text) { return "It marks where something was trimmed." }
   if first.is_mended() {
     return "The highlighted words had lost quote marks, and were put back."
   }
@@ -96,7 +99,7 @@ fn accents_of(block: Block) -> List<Accent> {
   accents
 }
 
-fn paint(row: Row, accents: [Accent]) -> Painted {
+fn paint(row: Row, accents: [Accent], is_muted: Bool) -> Painted {
   var at: Int = margin_size(row.text)
   var pieces = paint_margin(row.text[..at])
   shift = row.hang_size() - row.from
@@ -109,7 +112,11 @@ fn paint(row: Row, accents: [Accent]) -> Painted {
   }
 
   pieces.push(Piece { text: row.text[at..], ink: :plain })
-  Painted { depth: depth(row.text), pieces: pieces.filter(piece => not piece.text.is_empty()) }
+  Painted {
+    depth: depth(row.text),
+    is_muted,
+    pieces: pieces.filter(piece => not piece.text.is_empty()),
+  }
 }
 
 // Each quote mark has the color of its own level.

@@ -32,7 +32,7 @@ view Passage(passage: Section, is_current: Bool, on.mark: PointerEvent) {
       <Mark kind={kind} passage={passage} on.click={on.mark(value)}/>
     }
     for index, row in passage.rows key index {
-      <div class="line level-{hue(row.depth)}" aria-hidden="true">
+      <div class="line level-{hue(row.depth)}" class.trim-mark={row.is_muted} aria-hidden="true">
         for at, piece in row.pieces key at {
           <span class={ink_class(piece.ink)}>{piece.text}</span>
         }

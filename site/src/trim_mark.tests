@@ -1,6 +1,8 @@
+import test_tabs { css }
 import ./draft { Draft }
 import ./helpers { draft_of, marks_of, rewrapped, shown }
 import ./overrule { overrule }
+import ./page_helpers { open_with }
 import ./reader { read_text }
 import ./sections { Span }
 import ./typing { enter_text }
@@ -90,4 +92,17 @@ test "a mark that's pasted by itself keeps its line if it's quoted, and otherwis
   var draft = draft_of("One ‸two")
   enter_text(edit draft, mark, true)
   expect shown(draft) == expected
+}
+
+test "a mark's line is muted, but not a mark among words, and nothing is highlighted"
+    with test_tabs {
+  tab = open_with("{unfinished}\n> [...]\n> > and [...] so on.\n\n> $ make\n> [... 2 lines]")
+  expect tab.texts(css(".trim-mark")) == ["> [...]", "> [... 2 lines]"]
+  expect tab.count(css(".mended")) == 0
+}
+
+test "the margin says why a mark stands alone" with test_tabs {
+  tab = open_with("> [... 2 lines]")
+  tab.press("ctrl+.")
+  expect tab.is_visible("It marks where something was trimmed.")
 }

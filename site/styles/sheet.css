@@ -79,6 +79,7 @@ textarea:focus + #cursor { opacity: 0 }
 .level-2 { color: var(--level-2) }
 .level-3 { color: var(--level-3) }
 .marker { color: var(--stop) }
+.trim-mark, .trim-mark span { color: var(--muted-foreground) }
 .mended { border-radius: 3px; background: var(--mend) }
 
 .passage:is([data-kind=log], [data-kind=tabular]) {

@@ -1,6 +1,6 @@
 import json
 import ./drawn { Lines, text_of }
-import ./quoting { reply_to }
+import ./quoting { quote_all }
 import ./reader { read_text }
 
 test "a block that an earlier version saved is read, and keeps its fields when it's saved" {
@@ -12,7 +12,7 @@ test "a block that an earlier version saved is read, and keeps its fields when i
 
 test "any message reads back as it was saved" (lines: Lines) {
   blocks = read_text(text_of(lines))
-  for message in [blocks, reply_to(blocks).blocks] {
+  for message in [blocks, quote_all(blocks).blocks] {
     expect json.decode<List<Block>>(json.encode(message)) == message
   }
 }

@@ -1,13 +1,15 @@
 // The message that's being written, and all that can be done to it.
 import storage
 import extra/undo
+import widgets/toasts
 import ./change { apply, change_between }
 import ./clip { Clip, clip_selection }
 import ./draft { Draft }
 import ./layout { Spot, lay_out }
 import ./overrule { Ruling, overrule }
-import ./quoting { Direction, reply_to, requote_selection }
+import ./quoting { Direction, requote_selection }
 import ./reader { read_text }
+import ./reply { reply_to }
 import ./samples
 import ./saved { Saved, Width }
 import ./sections { Span, spans }
@@ -115,7 +117,11 @@ pub fn start_with(text: Str) {
   commit(next)
 }
 
-pub fn reply() { commit(reply_to(@draft.blocks)) }
+pub fn reply() {
+  made = reply_to(@draft.blocks)
+  if made.notice() is some(notice) { toasts.show(notice) }
+  commit(made.draft)
+}
 
 pub fn set_answers(is_on: Bool) { @answers = is_on }
 

@@ -45,7 +45,7 @@ pub fn requote_selection(edit draft: Draft, direction: Direction) {
 }
 
 // The whole message as a quotation, with the cursor below it.
-pub fn reply_to(blocks: [Block]) -> Draft {
+pub fn quote_all(blocks: [Block]) -> Draft {
   claim every index, was in blocks {
     was.text.is_blank()
       or index < result.blocks.size and is_requoted(result.blocks[index], was, :deeper)

@@ -3,22 +3,41 @@ import ./block { Block }
 import ./draft { Draft }
 import ./headers { heading_of }
 import ./quoting { quote_all }
+import ./sentences { looks_blank }
 
 // The flags say what was left out.
-pub data Reply { draft: Draft, had_headers: Bool }
+pub data Reply { draft: Draft, had_headers: Bool, had_signature: Bool }
 
 pub fn reply_to(blocks: [Block]) -> Reply {
   heading = heading_of(blocks)
-  quoted = quote_all(blocks[heading?.end else 0..])
-  above: List<Block> = if heading is some(found) {
-    [Block(found.attribution, is_typed: true)]
-  } else {
-    []
-  }
+  var above = List<Block>()
+  if heading is some(found) { above.push(Block(found.attribution, is_typed: true)) }
 
-  Reply { draft: Draft(above + quoted.blocks), had_headers: heading is not none }
+  message = blocks[heading?.end else 0..]
+  Reply {
+    draft: Draft(above + quote_all(without_signature(message)).blocks),
+    had_headers: heading is not none,
+    had_signature: message.any(is_senders_signature),
+  }
+}
+
+fn is_senders_signature(block: Block) -> Bool {
+  block.kind == :signature and block.depth() == 0 and not block.is_blank()
+}
+
+// Leaves out the last unquoted signature, and the blank lines directly above it.
+fn without_signature(blocks: [Block]) -> List<Block> {
+  last = blocks.find_last_where(is_senders_signature) else return blocks.list()
+  first = (blocks[..last].find_last_where(block => not is_senders_signature(block)) else -1) + 1
+  end = (blocks[..first].find_last_where(block => not looks_blank(block.text)) else -1) + 1
+  blocks[..end] + blocks[last + 1..]
 }
 
 pub fn Reply.notice(self) -> Str? {
-  if @had_headers { "The headers were left out." } else { none }
+  match (@had_headers, @had_signature) {
+    (true, true) => "The headers and the signature were left out."
+    (true, false) => "The headers were left out."
+    (false, true) => "The signature was left out."
+    (false, false) => none
+  }
 }

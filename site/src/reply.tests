@@ -1,4 +1,6 @@
+import test_tabs { css }
 import ./helpers { shown }
+import ./page_helpers { open_with, press_times, write }
 import ./reader { read_text }
 
 fn replied(text: Str, width: Int = 72) -> Text {
@@ -68,4 +70,58 @@ test "a message with no headers is quoted whole" {
 
 test "a message may be all headers" {
   expect replied("From: Priya" + each("", "\n\n")) == "Priya wrote:\n\n‸"
+}
+
+const signed = """
+  Agreed.
+
+  --
+  Priya
+
+  > Shall we cap the jobs?
+  >
+  > --
+  > Tomas
+  """
+
+const quoted_question = "> > Shall we cap the jobs?\n> >\n> > --\n> > Tomas"
+
+test "the sender's signature goes with the blank lines above it, and a quoted one stays" {
+  expect replied(signed) == "> Agreed.\n>\n{quoted_question}\n\n‸"
+  expect reply_to(read_text(signed)).notice() == "The signature was left out."
+}
+
+test replied {
+  "One.\n\n--\nA\n\nTwo.\n\n\u{a0}\n--\nB\n" => "> One.\n>\n> --\n> A\n>\n> Two.\n\n‸"
+  "> --\n> Tomas\n--\nPriya"                 => "> > --\n> > Tomas\n\n‸"
+  "--\nPriya\n> --\n> Tomas"                 => "> > --\n> > Tomas\n\n‸"
+  "> Why?\n> --\n> Tomas"                    => "> > Why?\n> > --\n> > Tomas\n\n‸"
+  "From: Priya\n\n--\nPriya"                 => "Priya wrote:\n\n‸"
+  "--\nPriya"                                => "\n‸"
+}
+
+test "a reply says what it left out, and one Undo takes it all back" with test_tabs {
+  text =
+    "{six_headers}\n\nCould someone take a look?\n\n{each("--", "-- ")}\nPriya Raman\nBuild farm"
+  tab = open_with(text)
+  pasted = tab.value("Message")
+  tab.click("Quote all to reply")
+  expect tab.is_visible("The headers and the signature were left out.")
+  write(tab, "Yes")
+  expect tab.value("Message")
+    == "On Thu, 7 Jan 2027 09:14:02 +0100, Priya Raman wrote:\n> Could someone take a look?\n\nYes"
+
+  // The first takes back the typing.
+  press_times(tab, "ctrl+z", 2)
+  expect tab.value("Message") == pasted and pasted == text
+}
+
+test "a signature that's marked as a log is quoted, with no notice" with test_tabs {
+  tab = open_with(signed)
+  press_times(tab, "up", 5)
+  tab.press("ctrl+.")
+  tab.click("Log or code")
+  tab.click("Quote all to reply")
+  expect tab.value("Message") == "> Agreed.\n>\n> --\n> Priya\n>\n{quoted_question}\n\n"
+  expect not tab.has_text(css("body"), "left out")
 }

@@ -3,6 +3,10 @@ import ./line { body }
 
 pub const plain_mark = "[...]"
 
+pub fn counted_mark(count: Int) -> Text {
+  if count == 1 { "[... 1 line]" } else { "[... {count} lines]" }
+}
+
 // Whether a line has only a trim mark after its margin.
 pub fn is_trim_mark(line: Str) -> Bool {
   body(line).trim_end() == plain_mark or is_counted_mark(line)

@@ -3,6 +3,7 @@ import ./block { Block }
 import ./layout { Spot }
 import ./line { begins_item, depth, is_margin, lead_size, margin_size, quote }
 import ./sentences { looks_blank }
+import ./trim_mark { is_trim_mark }
 
 // All that lies between two spots goes. `from` is at the start of its block unless something of
 // that stays, and `to` is likewise at the end of its own. `marks` are the quote marks of the
@@ -32,8 +33,40 @@ pub fn cuts_between(blocks: [Block], from: Spot, to: Spot) -> List<Cut> {
   }
 
   if open is some(cut) { cuts.push(cut) }
-  cuts
+
+  // A mark by itself has no word to take.
+  if cuts.all(cut => cut.from.block == cut.to.block and is_trim_mark(blocks[cut.to.block].text)) {
+    return []
+  }
+
+  cuts.map(cut => with_marks_beside(blocks, cut))
 }
+
+// Takes in the marks that would be directly above and below a cut's own, at its depth. One may be
+// all that's left of a paragraph.
+fn with_marks_beside(blocks: [Block], take cut: Cut) -> Cut {
+  if cut.is_inline() { return cut }
+  level = depth(cut.marks)
+  (first, last) = (blocks[cut.from.block].text, blocks[cut.to.block].text)
+  if is_mark_at(first[..cut.from.offset], level) { cut.from.offset = 0 }
+  if is_mark_at(quote(last) + last[cut.to.offset..], level) { cut.to.offset = last.size }
+
+  while cut.from.offset == 0
+      and cut.from.block > 0
+      and is_mark_at(blocks[cut.from.block - 1].text, level) {
+    cut.from.block -= 1
+  }
+
+  while cut.to.offset == blocks[cut.to.block].text.size
+      and blocks.get(cut.to.block + 1) is some(below)
+      and is_mark_at(below.text, level) {
+    cut.to = Spot { block: cut.to.block + 1, offset: below.text.size }
+  }
+
+  cut
+}
+
+fn is_mark_at(line: Str, level: Int) -> Bool { is_trim_mark(line) and depth(line) == level }
 
 // Where a block's words begin, apart from the marker of an item that has others.
 fn words_start(block: Block) -> Size {
@@ -46,7 +79,7 @@ fn words_start(block: Block) -> Size {
 fn grown(block: Block, start: Size, end: Size) -> (Size, Size)? {
   (line, lead) = (block.text, words_start(block))
   if line[max(start, lead)..max(end, lead)].is_blank() { return none }
-  if not block.kind.wraps { return (0, line.size) }
+  if not block.kind.wraps or is_trim_mark(line) { return (0, line.size) }
 
   (first, last) = (word_start(line, start), word_end(line, end))
   if not line[last..].is_blank() { return (max(first, lead), last) }

@@ -4,7 +4,7 @@ import ./cuts { Cut }
 import ./draft { Draft }
 import ./layout { Spot }
 import ./sentences { looks_blank }
-import ./trim_mark { counted_mark, plain_mark }
+import ./trim_mark { count_in, counted_mark, is_trim_mark, plain_mark }
 import ./wrap { hang }
 
 // The cursor ends after the last mark.
@@ -52,11 +52,16 @@ fn mark_for(taken: [Block], marks: Str) -> Block {
   Block.pasted_as(margin + counted_mark(count), kind, false)
 }
 
-// It's none unless all their words are in logs or tables.
+// How many lines some blocks stand for. It's none unless all their words are in logs or tables, or
+// in marks that have counts.
 fn line_count(taken: [Block]) -> Int? {
-  if taken.all(block => block.is_log_or_table() or looks_blank(block.text)) {
-    taken.size
-  } else {
-    none
-  }
+  var total = 0
+  for block in taken { total = try total.checked_add(try lines_in(block)) }
+
+  total
+}
+
+fn lines_in(block: Block) -> Int? {
+  if is_trim_mark(block.text) { return count_in(block.text) }
+  if block.is_log_or_table() or looks_blank(block.text) { 1 } else { none }
 }

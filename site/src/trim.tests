@@ -78,3 +78,35 @@ test "there's no cut where no quoted word is selected" {
   )
   expect cuts_between(draft.blocks, draft.anchor, draft.caret).is_empty()
 }
+
+test "marks inside a cut, or directly beside it at its depth, merge with its own" {
+  (marked, expected) = each(
+    ("> $ a\n> [... 2 lines]\n> $ ‸b‸\n> $ c", "> $ a\n> [... 3 lines]‸\n> $ c"),
+    ("> [... 1 line]\n> [... 2 lines]\n> $ ‸a‸\n> [... 10 lines]", "> [... 14 lines]‸"),
+    ("> $ ‸a\n>\n> > [... 5 lines]\n> $ b‸", "> [... 8 lines]‸"),
+    ("> > $ ‸a\n> [... 5 lines]\n> > $ b‸", "> [... 7 lines]‸"),
+    ("> [... 2 ‸lines]\n> [.‸.. 3 lines]", "> [... 5 lines]‸"),
+    ("> [...]\n> $ ‸a‸", "> [...]‸"),
+    ("> ‸Why?‸\n> [... 2 lines]", "> [...]‸"),
+    ("> [...] ‸a\n>\n> b‸ [...]", "> [...]‸"),
+    ("> [... 9223372036854775807 lines]\n> $ ‸a‸", "> [...]‸"),
+    ("> [... 99999999999999999999 lines]\n> $ ‸a‸", "> [...]‸"),
+  )
+  expect trim(marked) == expected
+}
+
+test "no other mark merges" {
+  (marked, expected) = each(
+    ("> > [... 2 lines]\n> $ ‸a‸\n[...]", "> > [... 2 lines]\n> [... 1 line]‸\n[...]"),
+    ("> [...]\n>\n> $ ‸a‸", "> [...]\n>\n> [... 1 line]‸"),
+    ("> [...]\n> ‸a‸ b", "> [...]\n> [...]‸ b"),
+    ("> [...]\n> a ‸b\n>\n> c‸ d\n> [...]", "> [...]\n> a\n> [...]‸\n> d\n> [...]"),
+    ("> ‸a\n[...]\n> b‸", "> [...]\n[...]\n> [...]‸"),
+  )
+  expect trim(marked) == expected
+}
+
+test "a mark by itself has no word to take" {
+  draft = draft_of("‸> [...]\nMine.\n> [... 2 lines]‸")
+  expect cuts_between(draft.blocks, draft.anchor, draft.caret).is_empty()
+}

@@ -14,6 +14,9 @@ pub fn is_trim_mark(line: Str) -> Bool {
 
 pub fn is_counted_mark(line: Str) -> Bool { digits_in(line) is not none }
 
+// It's none if the mark has no count, or one that's too large to add to.
+pub fn count_in(line: Str) -> Int? { (try digits_in(line)).parse_digits(10) }
+
 fn digits_in(line: Str) -> Str? {
   (digits, noun) = (try body(line).trim_end().strip_prefix("[... ")).cut(' ')
   is_number = not digits.is_empty() and digits.bytes.all(byte => byte.is_digit())

@@ -101,10 +101,16 @@ dialog.comparison { width: min(84rem, 96vw); max-width: none }
   .guide, .masthead p { display: none }
 }
 
+@media (max-width: 860px) {
+  .toolbar .wide-only { display: none }
+}
+
 @media (max-width: 700px) {
   .app { padding: 0 }
   .masthead { padding: .5rem .6rem }
   .paper { border-width: 1px 0 0; border-radius: 0 }
   .toolbar { gap: 0; padding-inline: .25rem }
+  .toolbar button { flex: 0 1 2.75rem; min-width: 0; padding-inline: 0 }
+  .toolbar label { flex: none }
   .divider, .status-bar .depth { display: none }
 }

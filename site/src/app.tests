@@ -59,6 +59,17 @@ test "on a phone the page fits, and starts at a width that does" {
   expect not tab.overflows_horizontally(css("html, .masthead, .toolbar, .status-bar"))
 }
 
+test "the toolbar fits at any width" {
+  tab = open_blank_tab()
+  if each(false, true) { tab.add_touch_screen() }
+  tab.visit("/")
+  for width in [320, 360, 390, 701, 769, 861, 1101] {
+    tab.resize(width, 800)
+    expect not tab.overflows_horizontally(css(".toolbar"))
+    expect tab.bounding_box("Trim quotation").width >= 24.0
+  }
+}
+
 test "nothing that's done at random breaks the page" {
   set_time_limit(120s)
   open_tab("/").run_random_steps(80)

@@ -13,6 +13,7 @@ pub table Deed | label: Str                | keys: Keys {
   quote        | "Quote"                   | "mod+]"
   unquote      | "Unquote"                 | "mod+["
   reply        | "Quote all to reply"      | ""
+  trim         | "Trim quotation"          | "mod+/"
   clear        | "New message"             | ""
   download     | "Download as a text file" | "mod+s"
   copy_all     | "Copy the message"        | "mod+enter"
@@ -38,6 +39,7 @@ pub fn is_possible(deed: Deed) -> Bool {
     :reply | :clear | :download | :copy_all | :compare => not editor.is_empty
     :quote | :palette => true
     :unquote => has_quoted_selection()
+    :trim => not editor.selected_cuts.is_empty()
   }
 }
 
@@ -54,6 +56,7 @@ pub fn run(deed: Deed) {
     :quote => editor.requote(:deeper)
     :unquote => editor.requote(:shallower)
     :reply => editor.reply()
+    :trim => editor.trim_quotation()
     :clear => transfer.start_with("")
     :download => transfer.download()
     :copy_all => transfer.copy_all()

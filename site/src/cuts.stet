@@ -1,7 +1,9 @@
 // Works out which quoted words a trim takes.
 import ./block { Block }
+import ./draft { Draft }
 import ./layout { Spot }
 import ./line { begins_item, depth, is_margin, lead_size, margin_size, quote }
+import ./sections { Span }
 import ./sentences { looks_blank }
 import ./trim_mark { is_trim_mark }
 
@@ -12,6 +14,13 @@ pub data Cut { from: Spot, to: Spot, marks: Text }
 
 // Whether it's inside one paragraph or item, and leaves some of that.
 pub fn Cut.is_inline(self) -> Bool { @from.block == @to.block and @from.offset > 0 }
+
+// What's to be trimmed: the selection, or if there's none, the passage that the cursor is in.
+pub fn reach_of(draft: Draft, passage: Span) -> (Spot, Spot) {
+  if draft.anchor != draft.caret { return draft.selection() }
+  last = passage.end - 1
+  (Spot { block: passage.first, offset: 0 }, Spot { block: last, offset: draft.blocks[last].text.size })
+}
 
 // The cuts that a selection makes, from the top.
 pub fn cuts_between(blocks: [Block], from: Spot, to: Spot) -> List<Cut> {

@@ -4,6 +4,7 @@ import extra/undo
 import widgets/toasts
 import ./change { apply, change_between }
 import ./clip { Clip, clip_selection }
+import ./cuts { cuts_between, reach_of }
 import ./draft { Draft }
 import ./layout { Spot, lay_out }
 import ./overrule { Ruling, overrule }
@@ -13,6 +14,7 @@ import ./reply { reply_to }
 import ./samples
 import ./saved { Saved, Width }
 import ./sections { Span, spans }
+import ./trim { trimmed }
 
 live saved = storage.slot<Saved?>("message", none, on.outside_change: adopt_saved())
 
@@ -43,6 +45,10 @@ pub live section_spans = spans(@blocks)
 
 pub live cursor_span = @section_spans.first_where(span => span.has(@draft.caret.block))
   else panic("every block is in a section")
+
+// The reach is apart from the cuts, so that moving the cursor in a long log doesn't read it again.
+live reach = reach_of(@draft, @cursor_span)
+pub live selected_cuts = cuts_between(@blocks, @reach.0, @reach.1)
 
 pub live is_empty = @laid_out.text.is_blank()
 pub live cursor_place = @laid_out.place(@draft.caret)
@@ -121,6 +127,10 @@ pub fn reply() {
   made = reply_to(@draft.blocks)
   if made.notice() is some(notice) { toasts.show(notice) }
   commit(made.draft)
+}
+
+pub fn trim_quotation() {
+  if not @selected_cuts.is_empty() { commit(trimmed(@draft.blocks, @selected_cuts)) }
 }
 
 pub fn set_answers(is_on: Bool) { @answers = is_on }

@@ -13,6 +13,9 @@ pub view Guide() {
     <h2>"Try this"</h2>
     <ol>
       <li><strong>"Type in the middle of a quotation."</strong>" It opens up for your answer."</li>
+      <li>
+        <strong>"Trim a quotation."</strong>" Select what you aren’t answering, and press the scissors."
+      </li>
       <li><strong>"Drag the stop on the ruler."</strong>" Prose flows, and logs hold still."</li>
       <li>
         <strong>"Click a mark in the margin"</strong>" to see why, and to overrule the guess."

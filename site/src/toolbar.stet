@@ -16,6 +16,9 @@ pub view Toolbar() {
     <DeedButton deed={:reply} class="ghost small">
       <Icon name={icons.reply}/><span class="wide-only">{Deed.reply.label}</span>
     </DeedButton>
+    <DeedButton deed={:trim} class="ghost small">
+      <Icon name={icons.scissors}/><span class="wide-only">{Deed.trim.label}</span>
+    </DeedButton>
     <DeedButton deed={:compare} class="ghost small">
       <Icon name={icons.columns_2}/>
       <span class="wide-only">{Deed.compare.label}</span>

@@ -1,5 +1,7 @@
+import test_tabs { BrowserTab, css, open_blank_tab, open_tab }
 import ./cuts { cuts_between }
 import ./helpers { draft_of, shown }
+import ./page_helpers { open_with, press_times, write }
 
 fn after_trim(draft: Draft) -> Draft {
   (from, to) = draft.selection()
@@ -109,4 +111,73 @@ test "no other mark merges" {
 test "a mark by itself has no word to take" {
   draft = draft_of("‸> [...]\nMine.\n> [... 2 lines]‸")
   expect cuts_between(draft.blocks, draft.anchor, draft.caret).is_empty()
+}
+
+// Selects by keys, from the start of the first `opening` through the next `closing`.
+fn select(tab: BrowserTab, opening: Str, closing: Str) {
+  (before, some(rest)) = tab.value("Message").cut_text(opening) else panic("no opening")
+  size = (opening + rest).cut_text(closing).0.size + closing.size
+  tab.press_in("Message", "ctrl+home")
+  press_times(tab, "down", before.count("\n"))
+  press_times(tab, "right", before.split_text("\n").last()?.size else 0)
+  press_times(tab, "shift+right", size)
+}
+
+test "the button trims the selection, and typing then goes on after the mark" with test_tabs {
+  set_time_limit(120s)
+  tab = open_with("""
+    > The nightly has been red since Tuesday. It only fails on the arm64
+    > builders, and always while linking. Could someone take a look?
+    """)
+  tab.click("Split quotes")
+  select(tab, "t only", "link")
+  tab.click("Trim quotation")
+  expect tab.value("Message")
+    == "> The nightly has been red since Tuesday. [...] Could someone take a\n> look?"
+  write(tab, "!")
+  expect tab.value("Message").contains("Tuesday. [...]! Could")
+}
+
+const build_log = """
+  > $ make
+  > [1/4] Compiling a.c
+  > [2/4] Compiling b.c
+  > [3/4] Compiling c.c
+  > ninja: build stopped: subcommand failed.
+  """
+
+test "the key trims too, and a mark still merges after a reload" with test_tabs {
+  set_time_limit(120s)
+  tab = open_with(build_log)
+  select(tab, "a.c", "[2/4]")
+  tab.press("ctrl+/")
+  expect tab.value("Message").lines()[..3]
+    == ["> $ make", "> [... 2 lines]", "> [3/4] Compiling c.c"]
+  tab.reload()
+  select(tab, "c.c", "c.c")
+  tab.press("ctrl+/")
+  expect tab.value("Message")
+    == "> $ make\n> [... 3 lines]\n> ninja: build stopped: subcommand failed."
+}
+
+test "with no selection, the command takes the cursor's passage" with test_tabs {
+  tab = open_with("{build_log}\n>\n> Why?")
+  tab.press("ctrl+home")
+  press_times(tab, "right", 6)
+  tab.press("ctrl+k")
+  write(tab, "trim\n")
+  expect tab.value("Message") == "> [... 5 lines]\n>\n> Why?" and tab.is_disabled("Trim quotation")
+}
+
+test "one Undo takes back several cuts, and the writer's own words can't be trimmed"
+    with test_tabs {
+  text = "> > Is it the linker?\n>\n> I think so.\n\nIt is.\n\n> Shall we cap the jobs?"
+  tab = open_with(text)
+  press_times(tab, "up", 2)
+  expect tab.is_disabled("Trim quotation")
+  tab.press("ctrl+a")
+  tab.click("Trim quotation")
+  expect tab.value("Message") == "> [...]\n\nIt is.\n\n> [...]"
+  tab.click("Undo")
+  expect tab.value("Message") == text
 }

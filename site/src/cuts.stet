@@ -1,6 +1,7 @@
 // Works out which quoted words a trim takes.
 import ./block { Block }
 import ./draft { Draft }
+import ./hunks { hunk_margins }
 import ./layout { Spot }
 import ./line { begins_item, depth, is_margin, lead_size, margin_size, quote }
 import ./sections { Span }
@@ -24,11 +25,12 @@ pub fn reach_of(draft: Draft, passage: Span) -> (Spot, Spot) {
 
 // The cuts that a selection makes, from the top.
 pub fn cuts_between(blocks: [Block], from: Spot, to: Spot) -> List<Cut> {
+  quotes = quote_marks(blocks)
   var cuts = List<Cut>(), open: Cut? = none
   for index in from.block..=to.block {
     block = blocks[index]
     if looks_blank(block.text) { continue }
-    marks = quote(block.text)
+    marks = quotes[index]
     if marks.is_empty() {
       if open.take() is some(cut) { cuts.push(cut) }
       continue
@@ -48,12 +50,21 @@ pub fn cuts_between(blocks: [Block], from: Spot, to: Spot) -> List<Cut> {
     return []
   }
 
-  cuts.map(cut => with_marks_beside(blocks, cut))
+  cuts.map(cut => with_marks_beside(blocks, quotes, cut))
+}
+
+// Each block's quote marks. In a patch's line, any ">" after those of its hunk is code.
+fn quote_marks(blocks: [Block]) -> List<Text> {
+  margins = hunk_margins(blocks.map(block => block.text))
+  List.filled_by(blocks.size, index => match margins[index] {
+    some(margin) if blocks[index].kind == :log and depth(margin) < blocks[index].depth() => margin
+    else => Text(quote(blocks[index].text))
+  })
 }
 
 // Takes in the marks that would be directly above and below a cut's own, at its depth. One may be
 // all that's left of a paragraph.
-fn with_marks_beside(blocks: [Block], take cut: Cut) -> Cut {
+fn with_marks_beside(blocks: [Block], quotes: [Text], take cut: Cut) -> Cut {
   if cut.is_inline() { return cut }
   level = depth(cut.marks)
   (first, last) = (blocks[cut.from.block].text, blocks[cut.to.block].text)
@@ -62,13 +73,15 @@ fn with_marks_beside(blocks: [Block], take cut: Cut) -> Cut {
 
   while cut.from.offset == 0
       and cut.from.block > 0
-      and is_mark_at(blocks[cut.from.block - 1].text, level) {
+      and is_trim_mark(blocks[cut.from.block - 1].text)
+      and depth(quotes[cut.from.block - 1]) == level {
     cut.from.block -= 1
   }
 
   while cut.to.offset == blocks[cut.to.block].text.size
       and blocks.get(cut.to.block + 1) is some(below)
-      and is_mark_at(below.text, level) {
+      and is_trim_mark(below.text)
+      and depth(quotes[cut.to.block + 1]) == level {
     cut.to = Spot { block: cut.to.block + 1, offset: below.text.size }
   }
 

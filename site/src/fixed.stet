@@ -2,7 +2,7 @@
 // paragraph that stays ragged does less harm than a log that's scrambled.
 import ./block { Kind }
 import ./clues { clue_in, is_wordy, shape }
-import ./hunks { hunk_lines }
+import ./hunks { hunk_margins }
 import ./line { begins_item, body, columns, depth, indent, lead_size, margin_size }
 import ./sentences { ends_sentence, is_full, looks_blank, reads_as_prose, starts_lower }
 import ./trim_mark { is_counted_mark }
@@ -69,8 +69,8 @@ fn mark_fences(lines: [Text], edit kinds: List<Kind?>) {
 
 // A patch's lines would otherwise pass for list items.
 fn mark_hunks(lines: [Text], edit kinds: List<Kind?>) {
-  for index, is_in_hunk in hunk_lines(lines) {
-    if is_in_hunk { kinds[index] = :log }
+  for index, margin in hunk_margins(lines) {
+    if margin is not none { kinds[index] = :log }
   }
 }
 

@@ -14,17 +14,17 @@ data Hunk {
   is_over: Bool = false,
 }
 
-// Whether each line is one of those below an "@@" line.
-pub fn hunk_lines(lines: [Text]) -> List<Bool> {
+// For each line that's one of those below an "@@" line, the quote marks of that "@@" line.
+pub fn hunk_margins(lines: [Text]) -> List<Text?> {
   // A remark may suggest a hunk of its own, so one can be open at each depth.
-  var open = List<Hunk>(), found = List<Bool>()
+  var open = List<Hunk>(), found = List<Text?>()
   for index, line in lines {
     (level, text) = depth_and_text(line, open)
 
     // What follows the last line break is where the writer goes on typing.
     is_end = line.is_empty() and index == lines.size - 1
     open.retain(hunk => not is_end and hunk.survives(level, text))
-    found.push(open.any(hunk => hunk.depth == level))
+    found.push(open.last_where(hunk => hunk.depth == level)?.margin)
     for edit hunk in open { hunk.pass(level, text) }
 
     if text.starts_with("@@ -") { open.push(Hunk(line)) }

@@ -74,6 +74,12 @@ test "the writer's own lines stay, and divide the cuts" {
   expect trim("> a ‸b\n$ make\n> c‸ d") == "> a [...]\n$ make\n> [...]‸ d"
 }
 
+test "a > that's code in a patch is no quote mark" {
+  patch = "@@ -8,2 +8,2 @@\n     >>> renew_at(lease)\n > [...]"
+  expect trim("‸> Why?\n{patch}\n> $ ls‸") == "> [...]\n{patch}\n> [... 1 line]‸"
+  expect trim("> @@ -8 +8 @@\n>      >>> ‸renew‸_at(lease)") == "> @@ -8 +8 @@\n> [... 1 line]‸"
+}
+
 test "there's no cut where no quoted word is selected" {
   draft = draft_of(
     each("‸Mine.\n>\n> ‸Yours.", "> One‸ ‸two.", "‸> 1. ‸Cap it.", "> $‸ ‸make", "‸> \u{a0}‸", "‸‸")

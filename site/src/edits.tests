@@ -365,7 +365,7 @@ fn small_message() -> List<Block> {
   blocks
 }
 
-fn at_each_spot(blocks: [Block]) -> List<Spot> {
+pub fn at_each_spot(blocks: [Block]) -> List<Spot> {
   var spots = List<Spot>()
   for index, block in blocks {
     for offset in 0..=block.text.size {

@@ -12,6 +12,7 @@ import ./quoting { Direction, requote_selection }
 import ./reader { read_text }
 import ./samples
 import ./sections { Span, section, spans }
+import ./trims { checked_trim }
 
 // A column below 0 counts from the end of its row.
 data Click { row: u8, column: i8 }
@@ -30,6 +31,7 @@ type Step =
   | resize(u8)
   | rule(Ruling, is_one_line: Bool)
   | requote(Direction)
+  | trim
 
 // Most steps come after a click or a drag, or they'd all be at the end of the message.
 data Move { click: Click?, drag: Drag?, step: Step }
@@ -189,6 +191,7 @@ fn play(blocks: [Block], moves: [Move]) {
       :toggle_answers => field.answers = not field.answers
       :resize(columns) => field.width = Int(columns) % 67 + 30
       :requote(direction) => draft = checked_requote(draft, direction)
+      :trim => draft = checked_trim(draft)
       :rule(ruling, is_one_line) => draft = ruled(draft, ruling, is_one_line, field.width)
     }
 

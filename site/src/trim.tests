@@ -115,7 +115,7 @@ test "no other mark merges" {
 }
 
 test "a mark by itself has no word to take" {
-  draft = draft_of("‸> [...]\nMine.\n> [... 2 lines]‸")
+  draft = draft_of(each("‸> [...]\nMine.\n> [... 2 lines]‸", "‸> [...]\n> the‸ b."))
   expect cuts_between(draft.blocks, draft.anchor, draft.caret).is_empty()
 }
 

@@ -39,7 +39,7 @@ pub fn is_possible(deed: Deed) -> Bool {
     :reply | :clear | :download | :copy_all | :compare => not editor.is_empty
     :quote | :palette => true
     :unquote => has_quoted_selection()
-    :trim => not editor.selected_cuts.is_empty()
+    :trim => editor.can_trim
   }
 }
 

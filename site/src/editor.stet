@@ -14,7 +14,7 @@ import ./reply { reply_to }
 import ./samples
 import ./saved { Saved, Width }
 import ./sections { Span, spans }
-import ./trim { trimmed }
+import ./trim { trim_between }
 
 live saved = storage.slot<Saved?>("message", none, on.outside_change: adopt_saved())
 
@@ -46,9 +46,9 @@ pub live section_spans = spans(@blocks)
 pub live cursor_span = @section_spans.first_where(span => span.has(@draft.caret.block))
   else panic("every block is in a section")
 
-// The reach is apart from the cuts, so that moving the cursor in a long log doesn't read it again.
+// The reach is a value of its own, so that moving the cursor in a long log doesn't read it again.
 live reach = reach_of(@draft, @cursor_span)
-pub live selected_cuts = cuts_between(@blocks, @reach.0, @reach.1)
+pub live can_trim = not cuts_between(@blocks, @reach.0, @reach.1).is_empty()
 
 pub live is_empty = @laid_out.text.is_blank()
 pub live cursor_place = @laid_out.place(@draft.caret)
@@ -130,7 +130,9 @@ pub fn reply() {
 }
 
 pub fn trim_quotation() {
-  if not @selected_cuts.is_empty() { commit(trimmed(@draft.blocks, @selected_cuts)) }
+  var next = @draft
+  trim_between(edit next, @reach.0, @reach.1)
+  commit(next)
 }
 
 pub fn set_answers(is_on: Bool) { @answers = is_on }

@@ -14,7 +14,8 @@ pub view Guide() {
     <ol>
       <li><strong>"Type in the middle of a quotation."</strong>" It opens up for your answer."</li>
       <li>
-        <strong>"Trim a quotation."</strong>" Select what you aren’t answering, and press the scissors."
+        <strong>"Trim a quotation."</strong>
+        " Select what you aren’t answering, and press the scissors."
       </li>
       <li><strong>"Drag the stop on the ruler."</strong>" Prose flows, and logs hold still."</li>
       <li>

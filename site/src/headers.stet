@@ -9,8 +9,12 @@ data Header { name: Text, value: Text }
 pub data Heading { end: Size, attribution: Text }
 
 pub fn heading_of(blocks: [Block]) -> Heading? {
+  claim if result is some(found) { found.end <= blocks.size and not found.attribution.has('\n') }
+
   var headers = List<Header>(), end = blocks.size, is_past = false
   for index, block in blocks {
+    invariant end == blocks.size and every header in headers { not header.value.has('\n') }
+
     if looks_blank(block.text) {
       is_past = true
     } else if is_past {
@@ -29,6 +33,9 @@ pub fn heading_of(blocks: [Block]) -> Heading? {
 // Headers that no clue gave away were joined into a paragraph, so this reads the lines that were
 // pasted. It returns false if one of them is no header.
 fn read_headers(edit headers: List<Header>, block: Block) -> Bool {
+  proved require every header in headers { not header.value.has('\n') }
+  claim every header in headers { not header.value.has('\n') }
+
   for line in if block.pasted.is_empty() { [block.text] } else { block.pasted } {
     if depth(line) > 0 { return false }
     if header_in(line) is some(header) {
@@ -61,6 +68,8 @@ fn value_of(headers: [Header], name: Str) -> Text? {
 
 // A name mustn't begin with ">", which would make a quotation of the line.
 fn sender(from: Str) -> Text {
+  claim from.has('\n') or not result.has('\n')
+
   (name, bracketed) = from.cut('<')
   for choice in [name.replace("\"", ""), Text((bracketed else "").cut('>').0)] {
     if not looks_blank(choice) { return body(choice).trim_end() }

@@ -33,6 +33,9 @@ pub fn depth(line: [u8]) -> Int {
 
 // The quote marks of a line, with the one space that usually follows them.
 pub fn quote(line: Str) -> Str {
+  claim result.is_empty() or result.has('>') and quote_depth(line) > 0
+  claim line.starts_with(result) and every byte in result.bytes { is_margin(byte) }
+
   last = margin(line).find_last('>') else return ""
   line[..if line.get(last + 1) == ' ' { last + 2 } else { last + 1 }]
 }

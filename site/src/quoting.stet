@@ -56,7 +56,7 @@ pub fn quote_all(blocks: [Block]) -> Draft {
   Draft(quoted + [Block(""), Block("")])
 }
 
-spec fn is_requoted(block: Block, was: Block, direction: Direction) -> Bool {
+pub spec fn is_requoted(block: Block, was: Block, direction: Direction) -> Bool {
   words(block.text) == words(was.text)
     and quote_depth(block.text) == requoted_depth(quote_depth(was.text), direction)
     and (block.kind == was.kind or was.text == "")

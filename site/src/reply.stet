@@ -2,13 +2,21 @@
 import ./block { Block }
 import ./draft { Draft }
 import ./headers { heading_of }
-import ./quoting { quote_all }
+import ./quoting { is_requoted, quote_all }
 import ./sentences { looks_blank }
 
 // The flags say what was left out.
 pub data Reply { draft: Draft, had_headers: Bool, had_signature: Bool }
 
 pub fn reply_to(blocks: [Block]) -> Reply {
+  // All that's below the headers is quoted, in order, apart from blank lines and a signature.
+  spec kept = without_signature(blocks[heading_of(blocks)?.end else 0..])
+  claim every index, was in kept {
+    at = index + Int(result.had_headers)
+    was.text.is_blank()
+      or at < result.draft.blocks.size and is_requoted(result.draft.blocks[at], was, :deeper)
+  }
+
   heading = heading_of(blocks)
   var above = List<Block>()
   if heading is some(found) { above.push(Block(found.attribution, is_typed: true)) }
@@ -27,10 +35,17 @@ fn is_senders_signature(block: Block) -> Bool {
 
 // Leaves out the last unquoted signature, and the blank lines directly above it.
 fn without_signature(blocks: [Block]) -> List<Block> {
+  claim result.filter(must_stay) == blocks.filter(must_stay)
+
   last = blocks.find_last_where(is_senders_signature) else return blocks.list()
   first = (blocks[..last].find_last_where(block => not is_senders_signature(block)) else -1) + 1
   end = (blocks[..first].find_last_where(block => not looks_blank(block.text)) else -1) + 1
+  prove blocks == blocks[..end] + blocks[end..last + 1] + blocks[last + 1..]
   blocks[..end] + blocks[last + 1..]
+}
+
+spec fn must_stay(block: Block) -> Bool {
+  not looks_blank(block.text) and (block.kind != :signature or block.depth() > 0)
 }
 
 pub fn Reply.notice(self) -> Str? {

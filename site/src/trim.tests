@@ -1,12 +1,11 @@
 import test_tabs { BrowserTab, css, open_blank_tab, open_tab }
-import ./cuts { cuts_between }
 import ./helpers { draft_of, shown }
 import ./page_helpers { open_with, press_times, write }
 
-fn after_trim(draft: Draft) -> Draft {
+fn after_trim(take draft: Draft) -> Draft {
   (from, to) = draft.selection()
-  cuts = cuts_between(draft.blocks, from, to)
-  if cuts.is_empty() { draft } else { trimmed(draft.blocks, cuts) }
+  trim_between(edit draft, from, to)
+  draft
 }
 
 // Trims what lies between the two "‸".

@@ -10,7 +10,7 @@ import ./layout { Spot, lay_out }
 import ./quoting { quote_all }
 import ./reader { read_text }
 import ./sections { Span }
-import ./trim { trimmed }
+import ./trim { trim_between }
 
 data Word { text: Text, is_cut: Bool }
 
@@ -170,11 +170,15 @@ fn has_words_to_take(draft: Draft) -> Bool {
 pub fn checked_trim(before: Draft) -> Draft {
   (from, to) = before.selection()
   if from == to { return before }
-  cuts = cuts_between(before.blocks, from, to)
-  if cuts.is_empty() and not has_words_to_take(before) { return before }
-  expect not cuts.is_empty() and has_words_to_take(before)
+  var after = before
+  trim_between(edit after, from, to)
+  expect cuts_between(before.blocks, from, to).is_empty() != has_words_to_take(before)
+  if not has_words_to_take(before) {
+    expect after == before
+    return after
+  }
 
-  (after, lines) = (trimmed(before.blocks, cuts), modeled(before))
+  lines = modeled(before)
   expect after.blocks.map(block => (level_of(block.text), just_words(block.text)))
     == lines.map(line => (line.level, line.words))
   for index, line in lines {

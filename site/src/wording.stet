@@ -147,3 +147,35 @@ pub proof fn join_keeps_words(line: [u8], text: [u8]) {
   // The space keeps the last word apart from the first new one.
   words_part_at_space(line[start..end], ' ', text)
 }
+
+// A line that's cut between two words has the words of its two parts.
+pub proof fn parts_between_words(line: [u8], at: Int) {
+  require margin_end(line) <= at <= line.size
+  require at == margin_end(line)
+    or at == line.size
+    or line[at - 1].is_space()
+    or line[at].is_space()
+  claim words(line) == words(line[..at]) + line[at..].word_list()
+  claim quote_depth(line[..at]) == quote_depth(line)
+
+  start = margin_end(line)
+  prove margin_end(line[..at]) == start
+  if at == start or at == line.size { return }
+  if line[at].is_space() {
+    words_part_at_space(line[start..at], line[at], line[at + 1..])
+    words_part_at_space([], line[at], line[at + 1..])
+  } else {
+    words_part_at_space(line[start..at - 1], line[at - 1], line[at..])
+    words_part_at_space(line[start..at - 1], line[at - 1], [])
+  }
+}
+
+pub proof fn end_spaces_say_nothing(line: [u8]) {
+  require margin_end(line) < line.size
+  claim words(line.trim_end()) == words(line) and quote_depth(line.trim_end()) == quote_depth(line)
+  claim looks_like_item(line.trim_end()) == looks_like_item(line)
+
+  (start, end) = (margin_end(line), line.trim_end().size)
+  prove margin_end(line.trim_end()) == start
+  spaces_add_no_words(line[start..], end - start)
+}

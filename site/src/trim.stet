@@ -139,8 +139,6 @@ proof fn mark_is_a_word(line: [u8], start: Int, end: Int) {
   prove margin_end(marked) == margin_end(line)
   parts_between_words(marked, start + 5)
   parts_between_words(marked[..start + 5], start)
-  prove marked[..start + 5][..start] == line[..start] and marked[..start + 5][start..] == "[...]"
-  prove marked[start + 5..] == line[end..]
 }
 
 fn head_of(block: Block, end: Size) -> List<Block> {
@@ -188,11 +186,7 @@ fn line_count(taken: [Block]) -> Int? {
   claim if result is some(count) { count == taken.sum(block => count_in(block.text) else 1) }
 
   var total = 0
-  for at, block in taken {
-    invariant total == taken[..at].sum(earlier => count_in(earlier.text) else 1)
-
-    total = try total.checked_add(try lines_in(block))
-  }
+  for block in taken { total = try total.checked_add(try lines_in(block)) }
 
   total
 }

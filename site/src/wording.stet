@@ -163,10 +163,8 @@ pub proof fn parts_between_words(line: [u8], at: Int) {
   if at == start or at == line.size { return }
   if line[at].is_space() {
     words_part_at_space(line[start..at], line[at], line[at + 1..])
-    words_part_at_space([], line[at], line[at + 1..])
   } else {
     words_part_at_space(line[start..at - 1], line[at - 1], line[at..])
-    words_part_at_space(line[start..at - 1], line[at - 1], [])
   }
 }
 

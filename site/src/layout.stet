@@ -1,5 +1,5 @@
-// Lays a message out at some width, as the text that's shown and sent, and maps places in the
-// message to positions in that text and back.
+// Lays a message out at some width, as the text that's shown, and maps places in the message to
+// positions in that text and back.
 import ./block { Block, message_wording }
 import ./line { columns }
 import ./wording { looks_like_item, wording }
@@ -51,7 +51,7 @@ pub fn lay_out(blocks: [Block], width: Int) -> Layout {
     result.blocks[index].line == block.text and is_laid_out(result.blocks[index].rows, block, width)
   }
 
-  // Read line by line, the text that's shown and sent says just what the message does.
+  // Read line by line, the text that's shown says just what the message does.
   claim blocks.is_empty() or result.text.bytes.parts('\n') == row_texts(result.blocks)
   claim row_texts(result.blocks).flat_map(line => wording(line)) == message_wording(blocks)
 

@@ -3,6 +3,7 @@ import browser
 import widgets/toasts
 import ./editor
 import ./field
+import ./sent { sent_text }
 
 // Mail is seldom larger, and the browser has room to keep only a few times as much.
 const largest_file = 1_000_000
@@ -26,12 +27,14 @@ pub action open(files: List<File>) {
   }
 }
 
-pub fn download() { Files.download(File([editor.laid_out.text], "message.txt")) }
+fn text_to_send() -> Text { sent_text(editor.blocks, editor.laid_out) }
+
+pub fn download() { Files.download(File([text_to_send()], "message.txt")) }
 
 pub action copy_all() {
   skip if running
 
-  if await Clipboard.write(editor.laid_out.text) {
+  if await Clipboard.write(text_to_send()) {
     toasts.show("Copied, and ready to paste into your mail.", kind: :success)
   } else {
     toasts.show("The browser wouldn’t copy it. Select the text and copy that.", kind: :error)

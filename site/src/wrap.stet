@@ -45,7 +45,7 @@ pub fn wrap(line: Str, is_item: Bool, width: Int) -> List<Row> {
   // Each row fits unless it can't be broken, and holds all the words that it has room for.
   claim every row in result { is_well_filled(row, line, is_item, width) }
 
-  // A row is one line of the text that's sent.
+  // A row is one line of the text that's shown.
   claim line.has('\n') or every row in result { not row.text.has('\n') }
 
   later_margin = hang(line, is_item)

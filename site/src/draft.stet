@@ -132,7 +132,7 @@ spec fn are_unlike(first: Block, last: Block) -> Bool {
 
 spec fn has_words(text: [u8]) -> Bool { margin_end(text) < text.size }
 
-spec fn is_pasted_output(block: Block) -> Bool {
+pub spec fn is_pasted_output(block: Block) -> Bool {
   block.kind is :log | :tabular and block.pasted == [block.text]
 }
 

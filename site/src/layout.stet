@@ -21,7 +21,7 @@ spec fn row_bytes(rows: [Row]) -> [u8] { rows.flat_map(row => row.text.bytes + [
 
 spec fn all_bytes(blocks: [Wrapped]) -> [u8] { blocks.flat_map(block => row_bytes(block.rows)) }
 
-spec fn row_texts(blocks: [Wrapped]) -> List<Text> {
+pub spec fn row_texts(blocks: [Wrapped]) -> List<Text> {
   blocks.flat_map(block => block.rows.map(row => row.text))
 }
 

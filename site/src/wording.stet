@@ -124,7 +124,7 @@ pub proof fn break_keeps_wording(line: [u8], at: Int, margin: [u8], second: [u8]
   margin_adds_depth(second, margin, line[at + 1..])
 }
 
-proof fn spaces_add_no_words(text: [u8], end: Int) {
+pub proof fn spaces_add_no_words(text: [u8], end: Int) {
   require 0 <= end <= text.size, every at in end..text.size { text[at].is_space() }
   claim text.word_list() == text[..end].word_list()
 

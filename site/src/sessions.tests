@@ -1,4 +1,5 @@
-// Generated sessions. Each step is checked for what it does, and then so is the whole screen.
+// Generated sessions. Each step is checked for what it does, and then so are the whole screen and
+// what would be sent.
 import ./block { Block }
 import ./clip { clip_selection }
 import ./draft { Draft }
@@ -12,6 +13,7 @@ import ./quoting { Direction, requote_selection }
 import ./reader { read_text }
 import ./samples
 import ./sections { Span, section, spans }
+import ./sent { sent_text }
 import ./trims { checked_trim }
 
 // A column below 0 counts from the end of its row.
@@ -162,6 +164,31 @@ fn expect_shown(draft: Draft, width: Int) {
     == lines.map(line => Text(line))
 }
 
+// A slow model of how one of a block's rows is sent.
+fn as_sent(row: Str, block: Block) -> Text {
+  if block.kind is :log | :tabular and not block.pasted.is_empty() { return row }
+  is_sign_off = just_words(block.text) == ["--"]
+    and row.contains("-- ")
+    and (block.kind == :signature or not block.is_chosen)
+  var line = Text(row)
+  while line.ends_with(" ") or line.ends_with("\t") { line.truncate(line.size - 1) }
+
+  if is_sign_off { "{line} " } else { line }
+}
+
+fn expect_sent(draft: Draft, width: Int) {
+  layout = lay_out(draft.blocks, width)
+  var lines = List<Text>()
+  for index, block in draft.blocks {
+    for row in layout.blocks[index].rows { lines.push(as_sent(row.text, block)) }
+  }
+
+  sent = sent_text(draft.blocks, layout)
+  expect sent == lines.join("\n")
+  expect sent.split_text("\n").map(line => said(line))
+    == layout.text.split_text("\n").map(line => said(line))
+}
+
 fn play(blocks: [Block], moves: [Move]) {
   var draft = Draft(blocks), field = Field { width: 72, answers: true }
   for Move { click, drag, step } in moves {
@@ -196,6 +223,7 @@ fn play(blocks: [Block], moves: [Move]) {
     }
 
     expect_shown(draft, field.width)
+    expect_sent(draft, field.width)
   }
 }
 

@@ -125,12 +125,8 @@ proof fn shortening_says_the_same(line: [u8], row: [u8]) {
   claim says_the_same(line, row)
 
   start = margin_end(row)
-  if start == row.size {
-    prove row == line + row[line.size..]
-    return
-  }
+  if start == row.size { return }
 
-  prove margin_end(line) == start
   spaces_add_no_words(row[start..], line.size - start)
 }
 

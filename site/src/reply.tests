@@ -125,3 +125,34 @@ test "a signature that's marked as a log is quoted, with no notice" with test_ta
   expect tab.value("Message") == "> Agreed.\n>\n> --\n> Priya\n>\n{quoted_question}\n\n"
   expect not tab.has_text(css("body"), "left out")
 }
+
+const matches = "$ grep -A1 ERROR build.log\n03:12:44 ERROR ld killed\n03:12:45 INFO retrying\n--\n03:40:02 ERROR no space left \n03:40:03 INFO giving up"
+
+fn quoted(text: Str) -> Text {
+  text.split('\n').map(line => if line == "" { Text(">") } else { "> {line}" }).join("\n")
+}
+
+test "a log that has -- between its matches is quoted whole, and sent as it came" with test_tabs {
+  tab = open_with("{matches}\n\nAny ideas?")
+  tab.click("Quote all to reply")
+  expect tab.value("Message") == "{quoted(matches)}\n>\n> Any ideas?\n\n"
+  expect tab.count(css(".sheet [data-kind=log]")) == 1
+  expect tab.texts(css("[data-kind=log] .line")).size == 6
+  expect not tab.has_text(css("body"), "left out")
+  tab.click("Copy the message")
+  expect tab.copied() == tab.value("Message")
+}
+
+test "so is SQL under a comment, and a name under a -- that doesn't begin its run" {
+  text = each(
+    "It fails here:\n\n--\n-- Name: jobs\n--\nCREATE TABLE jobs (id int);",
+    "Agreed.\n--\nPriya",
+  )
+  expect replied(text) == "{quoted(text)}\n\n‸" and reply_to(read_text(text)).notice() is none
+}
+
+test "a -- that begins its run, or has its space, still opens a signature" {
+  text = each("Agreed.\n\n--\nPriya", "Agreed.\n-- \nPriya")
+  expect replied(text) == "> Agreed.\n\n‸"
+  expect reply_to(read_text(text)).notice() == "The signature was left out."
+}

@@ -3,7 +3,7 @@
 import ./block { Kind }
 import ./clues { clue_in, is_wordy, shape }
 import ./hunks { hunk_margins }
-import ./line { begins_item, body, columns, depth, indent, lead_size, margin_size }
+import ./line { begins_item, body, columns, depth, first_word, indent, lead_size, margin_size }
 import ./sentences { ends_sentence, is_full, looks_blank, reads_as_prose, starts_lower }
 import ./trim_mark { is_counted_mark }
 
@@ -12,6 +12,7 @@ pub fn fixed_kinds(lines: [Text]) -> List<Kind?> {
   claim result.size == lines.size and every kind in result { kind?.wraps != true }
 
   var kinds = lines.map(line => clue_in(line)?.kind)
+  mark_dividers(lines, edit kinds)
   excuse_prose(lines, edit kinds)
   mark_fences(lines, edit kinds)
   mark_hunks(lines, edit kinds)
@@ -28,6 +29,25 @@ fn is_attached(lines: [Text], index: Int) -> Bool {
   if not 0 < index < lines.size { return false }
   (above, line) = (lines[index - 1], lines[index])
   not looks_blank(above) and not looks_blank(line) and depth(above) == depth(line)
+}
+
+// Programs print "--" between their results, and SQL begins a comment with it. A signature is left
+// out of a reply, so without its space that opens one only where it can hardly be anything else.
+fn mark_dividers(lines: [Text], edit kinds: List<Kind?>) {
+  for index, line in lines {
+    if kinds[index] != :signature or body(line).starts_with("-- ") { continue }
+    if is_attached(lines, index) or has_dashes_below(lines, index) { kinds[index] = :log }
+  }
+}
+
+// Whether a later line of the same run has "--" as its first word.
+fn has_dashes_below(lines: [Text], index: Size) -> Bool {
+  for later in index + 1..lines.size {
+    if not is_attached(lines, later) { break }
+    if first_word(body(lines[later])) == "--" { return true }
+  }
+
+  false
 }
 
 // Earlier wrapping can put a word such as "03:12:44" or "--" at the start of a line in

@@ -2,12 +2,22 @@
 // and pasted back doesn't bring those along, the editor remembers the blocks behind what was
 // copied.
 import ./block { Block }
+import ./clues { clue_in }
 import ./draft { Draft }
+import ./gather { Guess }
 import ./line { depth, is_bare, quote }
+import ./reader { guess_roles }
 
 // It `has_marks` if the selection took in the quote marks before its first word. If not, a ">" at
-// its start is a word. It `is_partial` if it left out some words of the lines that it touched.
-pub data Clip { text: Text, blocks: List<Block>, has_marks: Bool, is_partial: Bool }
+// its start is a word. It `is_partial` if it left out some words of the lines that it touched. It
+// `is_excerpt` if its words are some, but not all, of those on one line of a log or a table.
+pub data Clip {
+  text: Text,
+  blocks: List<Block>,
+  has_marks: Bool,
+  is_partial: Bool,
+  is_excerpt: Bool,
+}
 
 // `text` is what the browser copies, which is the selected part of the wrapped text.
 pub fn clip_selection(draft: Draft, text: Str) -> Clip {
@@ -18,7 +28,7 @@ pub fn clip_selection(draft: Draft, text: Str) -> Clip {
   is_partial =
     not is_bare(first[..from.offset]) or not draft.blocks[to.block].text[to.offset..].is_blank()
 
-  var blocks = List<Block>()
+  var blocks = List<Block>(), cuts_output = false
   for index in from.block..=to.block {
     line = draft.blocks[index].text
     start = if index == from.block { from.offset } else { 0 }
@@ -28,7 +38,85 @@ pub fn clip_selection(draft: Draft, text: Str) -> Clip {
     is_quoted = has_marks or from.block < to.block
     marks = if is_quoted and start >= quote(line).size { quote(line) } else { "" }
     blocks.push(draft.rewritten(index, marks + line[start..end]))
+
+    is_whole = is_bare(line[..start]) and line[end..].is_blank()
+    if draft.blocks[index].is_log_or_table() and not is_whole and not is_bare(line[start..end]) {
+      cuts_output = true
+    }
   }
 
-  Clip { text, blocks, has_marks, is_partial }
+  is_excerpt = cuts_output and blocks.count(block => not block.is_blank()) == 1
+  Clip { text, blocks, has_marks, is_partial, is_excerpt }
 }
+
+// What's pasted at the draft's cursor. Words that owed their kind to something that wasn't copied
+// are guessed afresh.
+pub fn Clip.blocks_for(self, draft: Draft) -> List<Block> {
+  // Only kinds change, so a copy keeps its lines, its words and their depth.
+  claim result.size == @blocks.size
+  claim every index, block in @blocks { result[index].text == block.text }
+
+  is_stray = if @is_excerpt and draft.block().is_blank() {
+    @blocks.map(block => not block.is_blank())
+  } else {
+    signature_strays(@blocks, draft)
+  }
+
+  if not is_stray.has(true) { return @blocks }
+  guesses = guess_roles(@blocks.map(block => block.text))
+  List.filled_by(@blocks.size, index => if is_stray[index] {
+    guessed_as(@blocks[index], guesses[index])
+  } else {
+    @blocks[index]
+  })
+}
+
+fn guessed_as(take block: Block, guess: Guess) -> Block {
+  block.kind = if guess.role is :begins(kind) { kind } else { :prose }
+  block.is_chosen = false
+  block.is_dense = guess.is_dense
+
+  // One character from another program goes in as a key does.
+  block.is_guessed_alone = block.text.char_count() == 1
+  block
+}
+
+// Whether each block is a line of a signature that has no "--" above it, among `blocks` or where
+// they're pasted.
+fn signature_strays(blocks: [Block], draft: Draft) -> List<Bool> {
+  // After some words, a line break at the start leaves no blank line.
+  is_after_words = not is_bare(draft.block().text[..draft.caret.offset])
+  first = Int(is_after_words and blocks.first()?.text == "")
+
+  var found = List<Bool>()
+  for index, block in blocks {
+    found.push(
+      if block.kind != :signature {
+        false
+      } else if index > 0 and is_signature_at(blocks[index - 1], block.depth()) {
+        found[index - 1]
+      } else {
+        not is_sign_off(block) and not (index == first and is_in_signature(draft, block.depth()))
+      }
+    )
+  }
+
+  found
+}
+
+// The empty line below a whole signature isn't in it, since that's where the writer goes on.
+fn is_in_signature(draft: Draft, level: Int) -> Bool {
+  (index, block) = (draft.caret.block, draft.block())
+  if not is_bare(block.text[..draft.caret.offset]) { return is_signature_at(block, level) }
+  above = draft.blocks.get(index - 1) else return false
+  goes_on = draft.blocks.get(index + Int(block.is_blank())) is some(below)
+    and is_signature_at(below, level)
+    and not is_sign_off(below)
+  is_signature_at(above, level) and (goes_on or is_sign_off(above))
+}
+
+fn is_signature_at(block: Block, level: Int) -> Bool {
+  block.kind == :signature and block.depth() == level
+}
+
+fn is_sign_off(block: Block) -> Bool { clue_in(block.text) == :sign_off }

@@ -90,11 +90,13 @@ test "words from a signature are one only with its -- line, or when they're past
     enter_clip(edit after, clip, true)
 
     // Only the signature's words have an "a", and a blank line would end the target's.
-    goes_into_one = target.is_in_signature
-      and (not clip.text.starts_with("\n") or target is :line_middle | :line_end)
+    leaves_blank = clip.text.starts_with(" \n")
+      or clip.text.starts_with("\n") and target is not :line_middle | :line_end
+    goes_into_one = target.is_in_signature and not leaves_blank
     has_dashes = clip.text.contains("--")
     for block in after.blocks {
-      if not block.text.has('a') or block.text.has('~') { continue }
+      is_targets_line = block.text.has('~') or block.text.contains("--")
+      if is_targets_line or not block.text.has('a') { continue }
       expect (block.kind == :signature) == (has_dashes or goes_into_one)
     }
   }

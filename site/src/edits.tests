@@ -275,10 +275,11 @@ fn behind_marks(draft: Draft, text: Str) -> Text {
   text.split('\n').map(each => lead + each).join("\n")
 }
 
+// copies.tests checks the kinds that `blocks_for` gives.
 fn expect_pasted_back(before: Draft, clip: Clip, after: Draft) {
-  (line, blocks) = (before.block().text, clip.blocks)
+  (line, blocks) = (before.block().text, clip.blocks_for(before))
   is_among_words = not said(line).is_empty() and not said_in(blocks).is_empty()
-  is_apart = gets_own_line(before, blocks)
+  is_apart = gets_own_line(before, clip.blocks)
     and (not clip.is_partial or gets_own_line(before, read_text(clip.text)))
     and (clip.has_marks or level_of(clip.text) == 0)
   if is_among_words and is_apart {

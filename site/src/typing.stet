@@ -39,14 +39,14 @@ pub fn enter_text(edit draft: Draft, text: Str, answers: Bool) {
   }
 }
 
-// The same for blocks that were copied from the editor itself, and so needn't be guessed at again.
+// The same for blocks that were copied from the editor itself, and so seldom need guessing at.
 pub fn enter_clip(edit draft: Draft, clip: Clip, answers: Bool) {
   require not clip.blocks.is_empty()
   claim spares_the_rest(draft, old draft)
 
-  blocks = clip.blocks
   draft.delete_selection()
   if answers and draft.block().is_quotation() { open_answer(edit draft) }
+  blocks = clip.blocks_for(draft)
   if blocks is [only]
       and (only.is_blank() or not draft.block().is_blank())
       and not clip_needs_own_line(draft, clip) {

@@ -127,3 +127,29 @@ test "while the ruler has the focus, the cursor is still drawn beside its charac
   word = tab.bounding_box(css(".line span", text: "again"))
   expect (cursor.x - word.x).abs() <= 2.0 and (cursor.y - word.y).abs() <= 4.0
 }
+
+test "Backspace takes back an Enter in a quotation, even if the cursor has been away" {
+  set_time_limit(120s)
+  (head, tail) =
+    each(("> It is red. ", "Could someone look?"), ("> $ make", " all"), (">$ make", " all"))
+  tab = open_with(head + tail)
+  tab.click("Split quotes")
+  tab.focus("Message")
+  press_times(tab, "left", tail.size)
+  tab.press("enter")
+  if each(false, true) {
+    for key in ["right", "left"] { tab.press(key) }
+  }
+
+  tab.press("backspace")
+  expect tab.value("Message") == head + tail and tab.is_visible("Line 1, column {head.size + 1}")
+}
+
+test "it joins no lines of different depths, and a selected space is only deleted" {
+  (above, is_selected) = each(("> > Why?", false), ("> Why?", true))
+  tab = open_with("{above}\n> Because.")
+  press_times(tab, "left", 8)
+  if is_selected { tab.press("shift+left") }
+  tab.press("backspace")
+  expect tab.value("Message") == "{above}\n>Because."
+}

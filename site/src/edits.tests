@@ -1,6 +1,6 @@
 // What each edit has to do, and all that it has to leave alone. An edit is made as the browser
 // would make it, in the wrapped text, and is judged by a plain reading of the lines.
-import ./block { Block }
+import ./block { Block, Kind }
 import ./change { apply, change_between }
 import ./clip { Clip, clip_selection }
 import ./draft { Draft }
@@ -82,6 +82,7 @@ pub fn checked_delete(draft: Draft, field: Field, is_backspace: Bool) -> Draft {
   line = draft.block().text
   if from == to and is_backspace {
     if from == 0 { return draft }
+    if is_at_rejoining_spot(draft) { return checked_rejoin(draft, field, from) }
     from = text.first_bytes(from - 1).size
     start = if end.offset > 0 {
       Spot { ..end, offset: line.first_bytes(end.offset - 1).size }
@@ -104,6 +105,42 @@ pub fn checked_delete(draft: Draft, field: Field, is_backspace: Bool) -> Draft {
   after
 }
 
+fn is_at_rejoining_spot(draft: Draft) -> Bool {
+  (Spot { block: index, offset }, line) = (draft.caret, draft.block().text)
+  (head, level) = (line[..offset], level_of(line))
+  index > 0
+    and level_of(draft.blocks[index - 1].text) == level
+    and not said(line).is_empty()
+    and offset <= marks_end(line)
+    and level_of(head) == level
+    and level > 0
+}
+
+// Backspace behind a line's quote marks takes those and the line break, if it takes anything.
+fn checked_rejoin(before: Draft, field: Field, position: Int) -> Draft {
+  after = edited(before, field, position - 1, position, "", is_backspace: true)
+  Spot { block: index, offset } = before.caret
+  (first, last) = (before.blocks[index - 1], before.block())
+  left = replacement(before.blocks, index - 1, index + 1, after.blocks)
+  expect letters(after.blocks) == letters(before.blocks)
+  expect_cursor_after(after, index - 1, said(first.text))
+  if said(first.text).is_empty() {
+    expect left == [last] and after.caret.offset == offset
+  } else if would_spoil_log(first, last) {
+    expect left == [first, last]
+  } else {
+    expect left.map(block => block.text) == [first.text + last.text[offset..]]
+    expect_same_standing(first, left)
+  }
+
+  after
+}
+
+fn would_spoil_log(first: Block, last: Block) -> Bool {
+  first.kind.wraps and not last.kind.wraps and not last.pasted.is_empty()
+    or last.kind.wraps and first.kind is :log | :tabular and first.pasted == [first.text]
+}
+
 fn expect_deleted(before: Draft, from: Spot, to: Spot, after: Draft) {
   (first, last) = (before.blocks[from.block], before.blocks[to.block])
   (head, tail) = (first.text[..from.offset], last.text[to.offset..])
@@ -111,8 +148,6 @@ fn expect_deleted(before: Draft, from: Spot, to: Spot, after: Draft) {
   rest = rest_of(last.text, to.offset)
   is_other_speaker =
     level_of(first.text) != level_of(last.text) and (is_quoted(first) or is_quoted(last))
-  is_pasted_log = first.kind.wraps and not last.kind.wraps and not last.pasted.is_empty()
-    or last.kind.wraps and first.kind is :log | :tabular and first.pasted == [first.text]
   expect_cursor_after(after, from.block, said(head))
   if from.block == to.block { expect_same_standing(first, left) }
 
@@ -122,7 +157,7 @@ fn expect_deleted(before: Draft, from: Spot, to: Spot, after: Draft) {
     // Quote marks stay for as long as any of their words do.
     expect said_in(left) == said(rest)
     if to.offset == 0 and not tail.is_empty() { expect left == [last] }
-  } else if (is_other_speaker or is_pasted_log) and not said(rest).is_empty() {
+  } else if (is_other_speaker or would_spoil_log(first, last)) and not said(rest).is_empty() {
     expect said_in(left) == said(head) + said(rest)
     if to.offset == 0 { expect left[1] == last }
     if head == first.text { expect left[0] == first }
@@ -463,6 +498,40 @@ test "Enter inside a line of a log or a table, and then Backspace, gives that li
     expect checked_delete(parted, field, true).blocks.map(block => (block.text, block.kind))
       == blocks.map(block => (block.text, block.kind))
   }
+}
+
+const quote_marks: List<Text> = ["> ", ">", "> > ", ">>"]
+
+test "Enter inside a quoted line, and then Backspace, gives that line back" {
+  marks = each(quote_marks)
+  line = marks + each("It is réd.  Could you look?", "$ make  all", "| arm-03 | down |")
+  blocks = read_text("{each("", "> Hi.", "{marks}$ ls\n{marks}")}\n{line}\n\n> Bye.")
+  index = blocks.size - 3
+
+  field = Field { width: each(12, 72), answers: false }
+  for caret in at_each_spot(blocks) {
+    if caret.block != index or not marks.size < caret.offset < line.size { continue }
+    parted = checked_input(Draft { blocks, anchor: caret, caret }, field, "\n")
+    expect checked_delete(parted, field, true).blocks.map(block => (block.text, block.kind))
+      == blocks.map(block => (block.text, block.kind))
+  }
+}
+
+// The lines and their kinds, and the cursor, after Backspace at the start of the second's words.
+fn backspaced(marks: Str, above: Str, line: Str) -> (List<(Text, Kind)>, Spot) {
+  caret = Spot { block: 1, offset: marks.size }
+  before = Draft { blocks: read_text("{marks}{above}\n{marks}{line}"), anchor: caret, caret }
+  after = checked_delete(before, Field { width: 72, answers: true }, true)
+  (
+    after.blocks.map(block => (Text(block.text[marks.size..]), block.kind)),
+    Spot { ..after.caret, offset: after.caret.offset - marks.size },
+  )
+}
+
+test "Backspace joins two quoted lines just as it would if neither were quoted" {
+  lines: List<Text> = ["One.", "Two. ", "- a", "$ make", "| a | b |", "-- "]
+  (above, line) = (each(lines + [""]), each(lines))
+  expect backspaced(each(quote_marks), above, line) == backspaced("", above, line)
 }
 
 test "whole rows keep their words and depths when they're cut, and pasted back or elsewhere" {

@@ -28,9 +28,14 @@ pub fn apply(
   is_backspace: Bool,
   answers: Bool,
   clip: Clip? = none,
+  had_selection: Bool = false,
 ) {
   draft.anchor = layout.spot_at(change.from)
   draft.caret = layout.spot_at(change.to)
+
+  // A quote mark that was selected is deleted on purpose.
+  takes_one_byte = is_backspace and not had_selection and change.to == change.from + 1
+  if takes_one_byte and draft.can_rejoin() { return draft.rejoin() }
 
   // A later row's margin isn't part of the paragraph, so Backspace there deletes the space that the
   // row was broken at.

@@ -3,8 +3,8 @@ import ./block { Block, Kind, flowing_kind, solid }
 import ./clues { clue_in }
 import ./fixed { has_columns }
 import ./layout { Spot }
-import ./line { body, columns, is_bare, margin_size, quote }
-import ./wording { margin_end }
+import ./line { body, columns, depth, is_bare, margin_size, quote }
+import ./wording { lettering, margin_end, rejoin_keeps_letters }
 
 // Once a paragraph is wider than this, no edit makes it spring out into one line.
 const widest_to_unwrap = 72
@@ -75,8 +75,8 @@ pub fn Draft.insert(edit self, text: Str) {
 }
 
 // Deletes what's selected. The words that are left keep their quote depth, unless all that was
-// selected is part of a margin.
-pub fn Draft.delete_selection(edit self) {
+// selected is part of a margin. If `is_rejoining`, no space takes the place of quote marks.
+pub fn Draft.delete_selection(edit self, is_rejoining: Bool = false) {
   claim spares_the_rest(self, old self)
   claim keeps_output_apart(self, old self)
 
@@ -101,12 +101,56 @@ pub fn Draft.delete_selection(edit self) {
     // The writer's extra marks may be words that Enter put at the start of a line, as in ">= 8".
     own = last.text.trim_prefix(quote(first.text))
     left = [@rewritten(from.block, head + own.last_bytes(tail.size))]
+  } else if is_rejoining {
+    left = [@rewritten(from.block, head + tail)]
   } else {
     left = [@rewritten(from.block, joined(head, last.text, to.offset))]
   }
 
   @splice(from.block, to.block + 1, left)
   @move_to(from.block, offset)
+}
+
+// Whether the cursor is directly after a line's last quote mark, or the one space after that, with
+// words after it and a line of the same depth above.
+pub fn Draft.can_rejoin(self) -> Bool {
+  (index, line) = (@caret.block, @block().text)
+  index > 0
+    and not is_bare(line)
+    and depth(line) > 0
+    and @blocks[index - 1].depth() == depth(line)
+    and @caret.offset <= quote(line).size
+    and depth(line[..@caret.offset]) == depth(line)
+}
+
+// What Backspace does there. It takes the marks with the line break, as if neither line had any.
+pub fn Draft.rejoin(edit self) {
+  require @can_rejoin()
+
+  // Every letter of the message stays, in order and at its depth.
+  claim message_lettering(@blocks) == message_lettering(old @blocks)
+
+  above = @caret.block - 1
+  spec (were, offset) = (@blocks, @caret.offset)
+  spec (first, last) = (were[above], were[above + 1])
+  @anchor = Spot { block: above, offset: @blocks[above].text.size }
+  @delete_selection(is_rejoining: true)
+
+  spec left = @blocks[above..above + 2 + @blocks.size - were.size]
+  prove were == were[..above] + [first, last] + were[above + 2..]
+  prove @blocks == were[..above] + left + were[above + 2..]
+  proof rejoin_keeps_letters(first.text, last.text, offset)
+  prove message_lettering(left) == message_lettering([first, last])
+  proof same_letters_between(were[..above], left, [first, last], were[above + 2..])
+}
+
+proof fn same_letters_between(above: [Block], these: [Block], others: [Block], below: [Block]) {
+  require message_lettering(these) == message_lettering(others)
+  claim message_lettering(above + these + below) == message_lettering(above + others + below)
+}
+
+spec fn message_lettering(blocks: [Block]) -> List<(Int, u8)> {
+  blocks.flat_map(block => lettering(block.text))
 }
 
 // If a selection ran between a paragraph and a pasted line of a log or a table, in either order,

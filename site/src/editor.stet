@@ -93,6 +93,7 @@ pub fn take_input(text: Str, selection: (Int, Int), cursor: Size, input_type: St
     input_type.ends_with("Backward"),
     @answers,
     clip: if input_type == "insertFromPaste" { @last_copied } else { none },
+    had_selection: selection.0 < selection.1,
   )
   is_changed = next.blocks != @draft.blocks
   commit(next, is_new_step: not goes_on)

@@ -28,7 +28,15 @@ fn edited(
   new_text = layout.text[..from] + text + layout.text[to..]
   change = change_between(layout.text, new_text, selected(draft, field), from + text.size)
   var after = draft
-  apply(edit after, layout, change, is_backspace, field.answers, clip: clip)
+  apply(
+    edit after,
+    layout,
+    change,
+    is_backspace,
+    field.answers,
+    clip: clip,
+    had_selection: draft.anchor != draft.caret,
+  )
   after
 }
 

@@ -54,6 +54,13 @@ pub spec fn at_depth(level: Int, some_words: [List<u8>]) -> List<(Int, List<u8>)
   some_words.map(word => (level, word))
 }
 
+// The bytes of a line's words in order, each with its quote depth.
+pub spec fn lettering(line: [u8]) -> List<(Int, u8)> {
+  line[margin_end(line)..]
+    .filter(byte => not byte.is_space())
+    .map(byte => (quote_depth(line), byte))
+}
+
 // Lines that say what `whole` does have its words.
 pub proof fn wording_has_words(lines: [Text], whole: [u8]) {
   require lines.flat_map(line => wording(line)) == wording(whole)
@@ -176,4 +183,23 @@ pub proof fn end_spaces_say_nothing(line: [u8]) {
   (start, end) = (margin_end(line), line.trim_end().size)
   prove margin_end(line.trim_end()) == start
   spaces_add_no_words(line[start..], end - start)
+}
+
+// A line that has words can take in the rest of another at its depth, from behind that one's marks.
+pub proof fn rejoin_keeps_letters(above: [u8], line: [u8], at: Int) {
+  require 0 <= at <= margin_end(line), quote_depth(line[..at]) == quote_depth(line)
+  require quote_depth(above) == quote_depth(line)
+  claim if margin_end(above) < above.size {
+    lettering(above + line[at..]) == lettering(above) + lettering(line)
+  }
+
+  if margin_end(above) == above.size { return }
+  (start, end) = (margin_end(above), margin_end(line))
+  prove margin_end(line[..at]) == at
+  prove line[..end] == line[..at] + line[at..end]
+  prove line[at..end].count(byte => byte == '>') == 0
+  prove line[at..end].filter(byte => not byte.is_space()) == []
+  prove margin_end(above + line[at..]) == start
+  prove (above + line[at..])[..start] == above[..start]
+  prove (above + line[at..])[start..] == above[start..] + line[at..end] + line[end..]
 }

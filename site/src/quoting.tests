@@ -26,3 +26,19 @@ test "quoting adds one level, and unquoting takes it away" (line: Text) {
   expect depth(deeper) == depth(line) + 1 and body(deeper) == body(line)
   expect requoted_line(deeper, :shallower) == line
 }
+
+fn all_unquoted(text: Str) -> Text {
+  var draft = draft_of("‸{text}‸")
+  requote_selection(edit draft, :shallower)
+  shown(draft).replace("‸", "")
+}
+
+test "a patch or a table that was quoted with a bare > loses just that" {
+  text = each(
+    "@@ -1,2 +1,2 @@\n def f():\n-    return 1\n+    return 2",
+    "jobs   host     state\n  12   arm-03   failed\n   4   arm-04   passed",
+  )
+  expect all_unquoted(">" + text.replace("\n", "\n>")) == text
+}
+
+expect all_unquoted("> $ make\n> $ ls") == "$ make\n$ ls"

@@ -1,7 +1,9 @@
 import ./block { Kind }
 import ./draft { Draft }
 import ./helpers { marks_of, rewrapped, shown }
+import ./layout { Spot }
 import ./overrule { overrule }
+import ./quoting { requote_selection }
 import ./reader { read_text }
 import ./sections { Span }
 import ./typing { enter_text }
@@ -194,12 +196,8 @@ fn range_of(count: Int) -> Text {
   if count == 1 { "41" } else { "41,{count}" }
 }
 
-test "every line of a hunk stays as pasted, and what's around it is read as usual" (
-  patch: DrawnPatch,
-  level: Depth,
-  style: Quoting,
-  width: u8,
-) {
+// Each line of a patch and of the remarks on it, with the kind that it should get.
+fn patch_lines(patch: DrawnPatch, level: Depth, style: Quoting) -> List<(Text, Kind)> {
   var lines = List<(Text, Kind)>()
   for hunk in patch {
     before = range_of(hunk.sum(line => line.change.old_lines))
@@ -217,9 +215,38 @@ test "every line of a hunk stays as pasted, and what's around it is read as usua
     }
   }
 
+  lines
+}
+
+test "every line of a hunk stays as pasted, and what's around it is read as usual" (
+  patch: DrawnPatch,
+  level: Depth,
+  style: Quoting,
+  width: u8,
+) {
+  var lines = patch_lines(patch, level, style)
   lines.push((quoted("", level, style), :prose))
   lines.push((quoted("- An item.", level, style), :item))
   text = lines.map(((line, _)) => line).join("\n")
   expect read_text(text).map(block => (block.text, block.kind)) == lines
   expect rewrapped(text, width: Int(width) % 67 + 30) == text
+}
+
+test "unquoting a hunk that was quoted once gives it back exactly, from any line on" (
+  patch: DrawnPatch,
+  style: Quoting,
+  start: u8,
+) {
+  lines = patch_lines(patch, 1, style).map(((line, _)) => line)
+  var draft = Draft(read_text(lines.join("\n")))
+  first = each(0, start % lines.size)
+  draft.anchor = Spot { block: first, offset: 0 }
+  requote_selection(edit draft, :shallower)
+
+  // The remarks are unquoted already, and the patch's own lines are those that it has without any.
+  var originals = patch_lines(patch, 0, style).map(((line, _)) => line)
+  for index, line in lines {
+    original = if line.starts_with(">") { originals.remove(0) } else { line }
+    expect draft.blocks[index].text == if index < first { line } else { original }
+  }
 }

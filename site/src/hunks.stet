@@ -27,11 +27,14 @@ pub fn hunk_margins(lines: [Text]) -> List<Text?> {
     found.push(open.last_where(hunk => hunk.depth == level)?.margin)
     for edit hunk in open { hunk.pass(level, text) }
 
-    if text.starts_with("@@ -") { open.push(Hunk(line)) }
+    if opens_hunk(text) { open.push(Hunk(line)) }
   }
 
   found
 }
+
+// `text` is what follows a line's quote marks.
+pub fn opens_hunk(text: Str) -> Bool { text.starts_with("@@ -") }
 
 // A line's depth, and what follows its quote marks. In an unchanged line of a hunk, any further ">"
 // is code.

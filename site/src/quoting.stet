@@ -1,9 +1,10 @@
 // Adds and removes a level of quotation, when the writer asks for that.
 import ./block { Block }
 import ./draft { Draft }
+import ./hunks { hunk_margins, opens_hunk }
 import ./layout { Spot }
-import ./line { depth }
-import ./sections { Span }
+import ./line { depth, quote, unquoted }
+import ./sections { Span, spans }
 import ./wording { margin_adds_marks, quote_depth, words }
 
 pub type Direction = deeper | shallower
@@ -35,14 +36,39 @@ pub fn requote_selection(edit draft: Draft, direction: Direction) {
   }
 
   span = selected_span(draft)
+  is_gapless = gapless_lines(draft.blocks)
   for index in span.first..span.end {
-    block = requoted(draft.blocks[index], direction)
+    block = requoted(draft.blocks[index], direction, keeps_space: is_gapless[index])
     growth = block.text.size - draft.blocks[index].text.size
     draft.anchor = shifted(draft.anchor, index, growth)
     draft.caret = shifted(draft.caret, index, growth)
     draft.blocks[index] = block
   }
 }
+
+// Whether each block is a line of a log or a table that was quoted just once, with a bare ">". A
+// space after that mark is then the line's own.
+fn gapless_lines(blocks: [Block]) -> List<Bool> {
+  margins = hunk_margins(blocks.map(block => block.text))
+  var found = List<Bool>()
+  for span in spans(blocks) {
+    has_gapless = blocks[span.first..span.end].any(block => is_one_bare_mark(quote(block.text)))
+    for index in span.first..span.end {
+      line = blocks[index].text
+      found.push(
+        blocks[index].is_log_or_table() and match margins[index] {
+          some(margin) => is_one_bare_mark(margin)
+          none if opens_hunk(unquoted(line)) => is_one_bare_mark(quote(line))
+          none => has_gapless and depth(line) == 1
+        }
+      )
+    }
+  }
+
+  found
+}
+
+fn is_one_bare_mark(marks: Str) -> Bool { depth(marks) == 1 and marks.ends_with(">") }
 
 // The whole message as a quotation, with the cursor below it.
 pub fn quote_all(blocks: [Block]) -> Draft {
@@ -62,18 +88,18 @@ pub spec fn is_requoted(block: Block, was: Block, direction: Direction) -> Bool 
     and (block.kind == was.kind or was.text == "")
 }
 
-fn requoted(block: Block, direction: Direction) -> Block {
+fn requoted(block: Block, direction: Direction, keeps_space: Bool = false) -> Block {
   claim is_requoted(result, block, direction)
 
   var moved = block.with_text(
-    requoted_line(block.text, direction),
-    pasted: block.pasted.map(line => requoted_line(line, direction)),
+    requoted_line(block.text, direction, keeps_space: keeps_space),
+    pasted: block.pasted.map(line => requoted_line(line, direction, keeps_space: keeps_space)),
   )
   moved.is_typed = block.is_typed and block.depth() > 0
   moved
 }
 
-fn requoted_line(line: Str, direction: Direction) -> Text {
+fn requoted_line(line: Str, direction: Direction, keeps_space: Bool = false) -> Text {
   claim words(result) == words(line) and (line.has('\n') or not result.has('\n'))
   claim quote_depth(result) == requoted_depth(quote_depth(line), direction)
 
@@ -82,12 +108,10 @@ fn requoted_line(line: Str, direction: Direction) -> Text {
   }
 
   if depth(line) == 0 { return line }
-  rest = line.cut('>').1 else panic("a line with some depth has a quote mark")
-  proof margin_adds_marks(
-    line.bytes[..line.size - rest.trim_prefix(" ").size],
-    rest.trim_prefix(" "),
-  )
-  rest.trim_prefix(" ")
+  after_mark = line.cut('>').1 else panic("a line with some depth has a quote mark")
+  rest = if keeps_space { after_mark } else { after_mark.trim_prefix(" ") }
+  proof margin_adds_marks(line.bytes[..line.size - rest.size], rest)
+  rest
 }
 
 spec fn requoted_depth(level: Int, direction: Direction) -> Int {

@@ -1,4 +1,4 @@
-import test_tabs { css, open_tab }
+import test_tabs { BrowserTab, css, open_tab }
 import ./page_helpers { open_with, write }
 
 with test_tabs
@@ -70,4 +70,55 @@ test "overruling a guess far from the cursor doesn't scroll the sheet away" {
   tab.click("Table mark")
   tab.click("Prose")
   expect tab.bounding_box(css(".line", text: "| a | b |")).y == top and tab.is_focused("Message")
+}
+
+const nightly = "The nightly is red again. Could someone look at the arm64 builders? I think that Tomas changed the linker flags on Tuesday."
+
+fn open_and_write(text: Str, width: Int) -> BrowserTab {
+  tab = open_tab("/")
+  tab.click("New message")
+  tab.type("Width in columns", "{width}")
+  tab.focus("Message")
+  write(tab, text)
+  tab
+}
+
+fn choose(tab: BrowserTab, choice: Str) {
+  tab.press("ctrl+.")
+  tab.click(choice)
+}
+
+test "a typed paragraph is one paragraph when it's guessed again, even after a reload" {
+  set_time_limit(120s)
+  tab = open_and_write(nightly, 38)
+  choose(tab, each("Prose", "List item", "Log or code"))
+  tab.reload()
+  tab.focus("Message")
+  choose(tab, "Guess again")
+  tab.type("Width in columns", "72")
+  expect tab.texts(css("[data-kind=prose] .line")) == [
+    "The nightly is red again. Could someone look at the arm64 builders? I",
+    "think that Tomas changed the linker flags on Tuesday.",
+  ]
+  expect tab.count(css(".passage")) == 1
+}
+
+test "a typed line of a log is sent without its end space when it's been guessed again" {
+  tab = open_and_write("$ ls ", 72)
+  for choice in ["Prose", "Guess again"] { choose(tab, choice) }
+
+  tab.click("Copy the message")
+  expect tab.copied() == "$ ls" and tab.count(css(".passage[data-kind=log]")) == 1
+}
+
+test "only the line breaks that were typed are put back" {
+  set_time_limit(120s)
+  tab = open_and_write("{nightly}\nThanks.", 72)
+  for choice in ["Join it to the paragraph above", "Put the line breaks back"] {
+    choose(tab, choice)
+  }
+
+  tab.type("Width in columns", "96")
+  expect tab.value("Message") == "{nightly.replace("changed ", "changed\n")}\nThanks."
+  expect tab.count(css(".passage[data-kind=prose]")) == 2
 }

@@ -54,6 +54,22 @@ spec fn obeys(are: [Block], were: [Block], ruling: Ruling) -> Bool {
     and if is_kept_as_is and were.all(block => not block.pasted.is_empty()) {
       fixed_lines(are) == were.flat_map(block => block.pasted)
     }
+    // No other choice makes a line break, either to show or to put back later.
+    and if not is_kept_as_is { adds_no_break(are, were) }
+    // A typed or edited paragraph is guessed again whole, and doesn't come to count as pasted.
+    and if ruling == :guess_again and were is [only] and only.pasted.is_empty() {
+      are.size == 1 and are[0].text == only.text and are[0].pasted.is_empty()
+    }
+}
+
+spec fn adds_no_break(are: [Block], were: [Block]) -> Bool {
+  real_lines(are).size <= real_lines(were).size
+    and if were.all(block => block.kind.wraps) { real_lines(are) == real_lines(were) }
+}
+
+// The lines that some blocks would be if each join were taken back, and nothing were wrapped.
+spec fn real_lines(blocks: [Block]) -> List<Text> {
+  blocks.flat_map(block => if block.pasted.is_empty() { [block.text] } else { block.pasted })
 }
 
 spec fn mends_upward(blocks: [Block]) -> Bool {

@@ -1,6 +1,10 @@
-import ./drawn { Lines, text_of }
-import ./helpers { draft_of, shown }
+import ./drawn { Line, Lines, text_of }
+import ./helpers { draft_of, kernel_line, shown }
+import ./layout { lay_out }
 import ./reader { read_text }
+import ./sections { spans }
+import ./sent { sent_text }
+import ./typing { enter_text }
 
 const full = "The linker ran out of memory on all of the arm64 builders last"
 
@@ -103,3 +107,127 @@ test "a ruling on several paragraphs keeps them all" {
 }
 
 expect not can_join_above(read_text(each("a\n> b", "$ a\nb", "\nb")), 1)
+
+fn type_into(edit draft: Draft, keys: Str) {
+  for key in keys.chars { enter_text(edit draft, "{key}", false) }
+}
+
+fn typed(keys: Str) -> Draft {
+  var draft = Draft([])
+  type_into(edit draft, keys)
+  draft
+}
+
+// What the margin's menu does for the passage that a block is in, if it offers that.
+fn choose(edit draft: Draft, index: Size, ruling: Ruling, width: Int) {
+  span = spans(draft.blocks).first_where(each => each.has(index)) else panic("no span")
+  is_offered = match ruling {
+    :join_above => can_join_above(draft.blocks, index)
+    :unjoin => draft.blocks[index].pasted.size > 1
+    else => not draft.blocks[index].is_blank()
+  }
+
+  if is_offered { overrule(edit draft, span, ruling, width) }
+}
+
+// The lines, their kinds, and what would be sent.
+fn outcome(draft: Draft) -> (List<(Text, Kind)>, Text) {
+  (
+    draft.blocks.map(block => (block.text, block.kind)),
+    sent_text(draft.blocks, lay_out(draft.blocks, 72)),
+  )
+}
+
+data Choice { block: u8, ruling: Ruling, width: u8 }
+
+type Choices = List<Choice> where it.size <= 5
+type Paragraphs = List<Line> where it.size <= 3
+
+test "whatever was chosen, at whatever widths, guessing again gives back what was typed" (
+  paragraphs: Paragraphs,
+  choices: Choices,
+  width: u8,
+) {
+  set_time_limit(120s)
+  original = typed(text_of(paragraphs))
+  var draft = copy original
+  for choice in choices {
+    choose(edit draft, choice.block % draft.blocks.size, choice.ruling, Int(choice.width) % 67 + 30)
+  }
+
+  for span in reverse spans(draft.blocks) {
+    choose(edit draft, span.first, :guess_again, Int(width) % 67 + 30)
+  }
+
+  expect outcome(draft) == outcome(original)
+}
+
+test "a long paragraph gets the kind that typing it gave, and not that of a paste" {
+  original = typed(
+    each(
+      "{full} night, and so did the linker ... ok",
+      "{full} night.  error: is all that it said.  {full} week ",
+      "cc -O2 -flto -o a/b a/b.c a/c.c a/d.c a/e.c a/f.c a/g.c a/h.c a/i.c a/j.c {full} {full} \{",
+      "    retry = 3",
+      "> - {full} night",
+      "{kernel_line} ",
+    )
+  )
+  var draft = copy original
+  width = each(30, 38, 72, 96)
+  for ruling in [Ruling.treat_as(each(Kind.all)), :treat_as(each(Kind.all)), :guess_again] {
+    choose(edit draft, 0, ruling, width)
+  }
+
+  expect outcome(draft) == outcome(original)
+}
+
+test "an edited paragraph is guessed again as if it had been typed" {
+  var draft = Draft(read_text("> {full}\n> night, and that was that"))
+  type_into(edit draft, " ")
+  for ruling in [Ruling.treat_as(each(Kind.all)), :guess_again] {
+    choose(edit draft, 0, ruling, 30)
+  }
+
+  expect outcome(draft) == outcome(typed("> {full} night, and that was that "))
+}
+
+test "in a pasted log, guessing again leaves each line as pasted, as edited or as typed" {
+  var draft = draft_of("$ make \nall is‸\nKilled ")
+  type_into(edit draft, " well ")
+  draft.move_to(2, 7)
+  type_into(edit draft, "\n$ ls ")
+  original = copy draft
+  for ruling in [Ruling.treat_as(each(Kind.all)), :guess_again] {
+    overrule(edit draft, Span { first: 0, end: draft.blocks.size }, ruling, 72)
+  }
+
+  expect outcome(draft) == outcome(original)
+  expect outcome(draft).1 == "$ make \nall is well\nKilled \n$ ls"
+}
+
+test "a paragraph that was typed below a log leaves it again" {
+  var draft = draft_of("$ make\nKilled‸")
+  type_into(edit draft, "\nso {full} night")
+  original = copy draft
+  for ruling in [Ruling.treat_as(:log), :guess_again] { choose(edit draft, 2, ruling, 30) }
+
+  expect outcome(draft) == outcome(original)
+}
+
+test "among the rows that were marked as a log, only Enter makes a real break" {
+  var draft = typed("one two three four five six")
+  choose(edit draft, 0, :treat_as(:log), 10)
+  draft.move_to(1, 5)
+  type_into(edit draft, "s,\nand")
+  choose(edit draft, 0, :guess_again, 10)
+  expect shown(draft) == "one two threes,\nand‸ four five six"
+}
+
+test "typed paragraphs that were joined are still marked as a log in rows" {
+  var draft = typed("one two three\nfour")
+  choose(edit draft, 1, :join_above, 8)
+  if each(false, true) { choose(edit draft, 0, :unjoin, 8) }
+  choose(edit draft, 0, :treat_as(:log), 8)
+  expect shown(draft) == "one two\nthree\nfour‸"
+}

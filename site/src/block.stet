@@ -14,6 +14,12 @@ pub table Kind | label: Str    | wraps: Bool | treatment: Str {
 
 Kind is Json
 
+// Where a line came from. One that's `edited` was pasted in a log or the like, and may owe its kind
+// to that. A paragraph counts as `typed` once it has been edited.
+pub type Origin = pasted | edited | typed
+
+Origin is Json
+
 pub type Block {
   pub readonly text: Text,
   pub kind: Kind = :prose,
@@ -25,8 +31,12 @@ pub type Block {
   pub is_dense: Bool = false,
   // It got its kind from an edit, and so owes it to none of the lines around it.
   pub is_guessed_alone: Bool = false,
+  // It's a row of a paragraph that was marked as a log or the like, and only wrapping began it.
+  pub is_later_row: Bool = false,
   // The lines that it was made from, which it forgets once it's edited.
   pub readonly pasted: List<Text> = [],
+  // Where each of those came from. It's empty unless overruling has met a typed or edited line.
+  pub origins: List<Origin> = [],
 }
   claim is_sound(@text, @pasted)
 
@@ -43,7 +53,8 @@ pub spec fn is_sound(text: [u8], pasted: [Text]) -> Bool {
         })
 }
 
-// A block as the browser keeps it, where anyone could have changed it.
+// A block as the browser keeps it, where anyone could have changed it. Room there is short, so the
+// fields that few blocks need are optional.
 pub data Stored {
   text: Text,
   kind: Kind = :prose,
@@ -51,7 +62,9 @@ pub data Stored {
   is_typed: Bool = false,
   is_dense: Bool = false,
   is_guessed_alone: Bool = false,
+  is_later_row: Bool? = none,
   pasted: List<Text> = [],
+  origins: List<Origin>? = none,
 }
 
 pub Stored is Json
@@ -65,18 +78,38 @@ pub Block is StandIn {
       is_typed: @is_typed,
       is_dense: @is_dense,
       is_guessed_alone: @is_guessed_alone,
+      is_later_row: if @is_later_row { true } else { none },
       pasted: @pasted,
+      origins: if @origins.is_empty() { none } else { @origins },
     }
   }
 
   // One that isn't sound is made so, since refusing it would lose the whole message.
   fn from_stand_in(take stored: Stored) -> Block? {
-    Stored { text, kind, is_chosen, is_typed, is_dense, is_guessed_alone, pasted } = take stored
-    if not text.has('\n') and is_made_from(text, pasted) {
-      return Block { text, kind, is_chosen, is_typed, is_dense, is_guessed_alone, pasted }
-    }
+    Stored {
+      text,
+      kind,
+      is_chosen,
+      is_typed,
+      is_dense,
+      is_guessed_alone,
+      is_later_row,
+      pasted,
+      origins,
+    } = take stored
 
-    Block { text: text.replace("\n", " "), kind, is_chosen, is_typed, is_dense, is_guessed_alone }
+    is_whole = not text.has('\n') and is_made_from(text, pasted)
+    Block {
+      text: if is_whole { text } else { text.replace("\n", " ") },
+      kind,
+      is_chosen,
+      is_typed,
+      is_dense,
+      is_guessed_alone,
+      is_later_row: is_later_row == true,
+      pasted: if is_whole { pasted } else { [] },
+      origins: origins else [],
+    }
   }
 }
 
@@ -127,6 +160,18 @@ pub fn Block.depth(self) -> Int { depth(@text) }
 pub fn Block.is_log_or_table(self) -> Bool { @kind is :log | :tabular }
 
 pub fn Block.is_unedited_output(self) -> Bool { @is_log_or_table() and not @pasted.is_empty() }
+
+// Where one of its pasted lines came from, or its text if it has none.
+pub fn Block.origin(self, index: Size) -> Origin {
+  if @pasted.is_empty() {
+    return if @kind.wraps or @is_guessed_alone { :typed } else { :edited }
+  }
+
+  if @origins.get(index) is some(origin) { return origin }
+
+  // Earlier versions saved no origins.
+  if @is_typed { :edited } else { :pasted }
+}
 
 // Whether these are someone else's words.
 pub fn Block.is_quotation(self) -> Bool { @depth() > 0 and not @is_typed }

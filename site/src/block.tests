@@ -17,6 +17,18 @@ test "any message reads back as it was saved" (lines: Lines) {
   }
 }
 
+test "so do the rows of a paragraph, and where its lines came from" {
+  var block = Block.pasted_as("a b", :log, false)
+  block.is_later_row = true
+  block.origins = [each(Origin.all)]
+  expect json.decode<Block>(json.encode(block)) == block
+}
+
+test "the lines of a typed block that an earlier version saved don't count as pasted" {
+  block = json.decode<Block>(`{"text":"a b","is_typed":true,"pasted":["a","b"]}`)
+  expect block.origin(each(0, 1)) == :edited
+}
+
 test "saved lines that don't match a block's words or depth are forgotten" {
   pasted = each(`["> a"]`, `["> b","a"]`, `["a","b"]`, `["> a",">> b"]`, `["> a\nb"]`)
   expect json.decode<Block>("\{\"text\":\"> a b\",\"pasted\":{pasted}}") == Block("> a b")

@@ -3,10 +3,10 @@ import icons { Icon }
 import extra/code_view { Code }
 import widgets/dialog { Dialog }
 import ./editor
-import ./overrule { source_lines }
+import ./sources { shown_sources }
 
 pub view Comparison(on.close) {
-  live pasted = editor.blocks.flat_map(block => source_lines(block, editor.width)).join("\n")
+  live pasted = shown_sources(editor.blocks, editor.width).map(source => source.line).join("\n")
 
   <Dialog class="comparison" aria-label="Before and after" on.close={on.close()}>
     <header>

@@ -9,6 +9,9 @@ import ./wording { lettering, margin_end, rejoin_keeps_letters }
 // Once a paragraph is wider than this, no edit makes it spring out into one line.
 const widest_to_unwrap = 72
 
+// Each key has the whole line looked at again, so a huge one would take hours to go through by key.
+const longest_replay = 1000
+
 // What's selected lies between `anchor` and `caret`. There's always at least one block.
 pub data Draft { blocks: List<Block>, anchor: Spot, caret: Spot }
 
@@ -204,6 +207,7 @@ pub fn Draft.rewritten(self, index: Size, text: Str) -> Block {
   if is_bare(text) { return Block(text, is_typed: is_typed) }
   var edited = Block(text, kind: @kind_after_edit(index, text), is_typed: is_typed)
   edited.is_chosen = block.is_chosen
+  edited.is_later_row = block.is_later_row
   edited.is_dense = block.is_dense and edited.kind == :log
   edited.is_guessed_alone = block.is_guessed_alone or edited.kind != block.kind
   edited
@@ -219,6 +223,16 @@ fn Draft.kind_after_edit(self, index: Size, text: Str) -> Kind {
   is_in_run = [index - 1, index + 1].any(near => @blocks.get(near)?.kind == block.kind)
   if not block.kind.wraps and is_in_run and not block.is_guessed_alone { return block.kind }
   if own_kind(text) == own_kind(block.text) { block.kind } else { own_kind(text) }
+}
+
+// The kind that typing a line from its start would give it.
+pub fn typed_kind(line: Str) -> Kind {
+  for end in 0..min(line.size, longest_replay) {
+    start = line.first_bytes(end)
+    if columns(start) > widest_to_unwrap and own_kind(start).wraps { return flowing_kind(line) }
+  }
+
+  own_kind(line)
 }
 
 fn own_kind(line: Str) -> Kind {

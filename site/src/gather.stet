@@ -70,9 +70,9 @@ fn add(edit blocks: List<Block>, guess: Guess) {
   }
 }
 
-// It has pasted lines, and so by Block's own claim it has their words.
+// It's one pasted line or a paragraph of several, and so by Block's own claim it has their words.
 spec fn is_faithful(block: Block) -> Bool {
-  block.pasted.size > 0 and (block.kind.wraps or block.pasted == [block.text])
+  block.pasted == [block.text] or block.kind.wraps and block.pasted.size > 1
 }
 
 // Each pasted line, after the depth at which its words are now shown.

@@ -1,17 +1,18 @@
 // What the margin marks do. Each of these makes some blocks again from the lines that they came
 // from, and keeps the cursor beside its character.
 import ./block {
-  Block, Kind, first_wording, first_wording_of, fixed_lines, message_wording, message_words,
+  Block, Kind, first_wording, fixed_lines, flowing_kind, message_wording, message_words,
 }
-import ./draft { Draft }
+import ./draft { Draft, typed_kind }
 import ./gather { Guess, Role, gather, is_fixed, shown_lines, shown_wording }
-import ./layout { Spot, rows_of }
+import ./layout { Spot }
 import ./line { begins_item, indent, margin_size }
 import ./reader { first_guesses, guess_roles, mends_only_scraps }
 import ./scraps { could_be_scrap }
 import ./sections { Span }
+import ./sources { Source, goes_back, real_lines, shown_sources, whole_sources }
 import ./trim_mark { is_trim_mark }
-import ./wording { quote_depth, wording, wording_has_words, words }
+import ./wording { quote_depth, wording, words }
 
 pub type Ruling = treat_as(Kind) | guess_again | unjoin | join_above
 
@@ -46,12 +47,12 @@ spec fn obeys(are: [Block], were: [Block], ruling: Ruling) -> Bool {
         message_wording(are) == message_wording(were)
       // Any other choice of a kind, or taking a mend back, shows each word at the depth it came at.
       :treat_as(_) | :unjoin => message_wording(are) == first_wording(were)
-      :guess_again => mends_only_scraps(are)
+      :guess_again => are.all(has_only_scraps_mended)
       // A line keeps its depth, or else is mended into the line above.
       :join_above => mends_upward(are)
     }
     // What's marked as a log or a table goes back to the very lines that were pasted.
-    and if is_kept_as_is and were.all(block => not block.pasted.is_empty()) {
+    and if is_kept_as_is and were.all(goes_back) {
       fixed_lines(are) == were.flat_map(block => block.pasted)
     }
     // No other choice makes a line break, either to show or to put back later.
@@ -67,9 +68,12 @@ spec fn adds_no_break(are: [Block], were: [Block]) -> Bool {
     and if were.all(block => block.kind.wraps) { real_lines(are) == real_lines(were) }
 }
 
-// The lines that some blocks would be if each join were taken back, and nothing were wrapped.
-spec fn real_lines(blocks: [Block]) -> List<Text> {
-  blocks.flat_map(block => if block.pasted.is_empty() { [block.text] } else { block.pasted })
+// A line keeps its depth, unless it's a scrap that has been mended.
+spec fn has_only_scraps_mended(block: Block) -> Bool {
+  every line in block.pasted {
+    quote_depth(line) == quote_depth(block.text)
+      or quote_depth(line) < quote_depth(block.text) and could_be_scrap(line)
+  }
 }
 
 spec fn mends_upward(blocks: [Block]) -> Bool {
@@ -87,21 +91,6 @@ pub fn can_join_above(blocks: [Block], index: Size) -> Bool {
     and blocks[index].depth() <= blocks[index - 1].depth()
 }
 
-// A block's lines as they were pasted, or as they're shown if it has been edited since.
-pub fn source_lines(block: Block, width: Int) -> List<Text> {
-  claim every line in result { not line.has('\n') }
-  claim result.flat_map(line => wording(line)) == first_wording_of(block)
-  claim result.flat_map(line => words(line)) == words(block.text)
-  claim block.pasted.is_empty() or result == block.pasted
-
-  if not block.pasted.is_empty() { return block.pasted }
-  rows = rows_of(block, width)
-  lines = rows.map(row => row.text)
-  proof flat_map_same(rows, row => wording(row.text), lines, line => wording(line))
-  proof wording_has_words(lines, block.text)
-  lines
-}
-
 fn remade(message: [Block], span: Span, ruling: Ruling, width: Int) -> List<Block> {
   claim obeys(result, message[span.first..span.end], ruling)
 
@@ -112,42 +101,75 @@ fn remade(message: [Block], span: Span, ruling: Ruling, width: Int) -> List<Bloc
     return chosen
   }
 
-  lines = all_source_lines(old_blocks, width)
-  guesses = guesses_for(message, span, ruling, lines)
+  is_kept_as_is = ruling is :treat_as(kind) and not kind.wraps
+  sources = if is_kept_as_is { shown_sources(old_blocks, width) } else { whole_sources(old_blocks) }
+  guesses = guesses_for(message, span, ruling, sources)
   var blocks = gather(guesses)
   spec gathered = blocks
-  label(edit blocks, old_blocks, ruling, width)
+  spec lines = sources.map(source => source.line)
+  label(edit blocks, sources, ruling)
   proof labels_say_nothing(blocks, gathered)
   proof says_its_pasted_lines(gathered)
+  proof one_line_makes_one_block(gathered)
   proof flat_map_same(guesses, guess => wording(guess.line), lines, line => wording(line))
+  proof flat_map_same(sources, source => wording(source.line), lines, line => wording(line))
+  proof flat_map_same(sources, source => words(source.line), lines, line => words(line))
+  prove message_words(blocks) == message_words(old_blocks)
+  prove first_wording(blocks) == first_wording(old_blocks)
+  prove real_lines(blocks) == lines
+  prove if not is_kept_as_is { adds_no_break(blocks, old_blocks) }
+  proof scraps_block_by_block(gathered)
+  prove if ruling == :guess_again { mends_only_scraps(gathered) }
+  prove if is_kept_as_is { fixed_lines(gathered) == lines }
+  prove if ruling == :guess_again { blocks.all(has_only_scraps_mended) }
+  prove if ruling == :join_above { mends_upward(blocks) }
+  prove if is_kept_as_is and old_blocks.all(goes_back) {
+    fixed_lines(blocks) == old_blocks.flat_map(block => block.pasted)
+  }
+
+  prove if ruling == :guess_again and old_blocks is [only] and only.pasted.is_empty() {
+    blocks.size == 1 and blocks[0].text == only.text and blocks[0].pasted.is_empty()
+  }
+
   blocks
 }
 
-fn all_source_lines(blocks: [Block], width: Int) -> List<Text> {
-  claim every line in result { not line.has('\n') }
-  claim result.flat_map(line => wording(line)) == first_wording(blocks)
-  claim result.flat_map(line => words(line)) == message_words(blocks)
-  claim if blocks.all(block => not block.pasted.is_empty()) {
-    result == blocks.flat_map(block => block.pasted)
+// A run of log lines may be partly the writer's own, and partly a quotation.
+fn label(edit blocks: List<Block>, sources: [Source], ruling: Ruling) {
+  claim have_same_lines(blocks, old blocks) and fixed_lines(blocks) == fixed_lines(old blocks)
+  claim if ruling is :treat_as(_) | :join_above {
+    every index, block in blocks { block.pasted == (old blocks)[index].pasted }
   }
 
-  var lines = List<Text>()
-  for block in blocks { lines.append(source_lines(block, width)) }
+  claim if ruling == :guess_again and (old blocks) is [only] and only.pasted == [only.text] {
+    blocks[0].pasted.is_empty() or sources.first()?.origin == :pasted
+  }
 
-  lines
-}
-
-fn label(edit blocks: List<Block>, old_blocks: [Block], ruling: Ruling, width: Int) {
-  claim have_same_lines(blocks, old blocks) and fixed_lines(blocks) == fixed_lines(old blocks)
-
-  // A run of log lines may be partly the writer's own, and partly a quotation.
-  was_typed = old_blocks.flat_map(block => source_lines(block, width).map(_ => block.is_typed))
   var line = 0
   for edit block in blocks {
-    block.is_typed = was_typed[line]
-    block.is_chosen = ruling is :treat_as(_)
-    line += block.pasted.size
+    own = sources[line..line + block.pasted.size]
+    line += own.size
+    block = labeled(block, own, ruling)
   }
+}
+
+fn labeled(take block: Block, sources: [Source], ruling: Ruling) -> Block {
+  first = sources[0]
+  block.is_typed = first.is_typed
+  block.is_chosen = ruling is :treat_as(_)
+  block.is_guessed_alone = first.origin == :typed
+  block.is_later_row = first.is_later_row and block.is_chosen and not block.kind.wraps
+
+  // A line of the writer's that's given back is as it was before any choice.
+  if ruling is :guess_again | :unjoin and first.origin != :pasted and block.pasted == [block.text] {
+    return block.with_text(block.text)
+  }
+
+  if sources.any(source => source.origin != :pasted or source.is_typed) {
+    block.origins = sources.map(source => source.origin)
+  }
+
+  block
 }
 
 fn relabeled(take block: Block, kind: Kind) -> Block {
@@ -156,8 +178,8 @@ fn relabeled(take block: Block, kind: Kind) -> Block {
   block
 }
 
-fn guesses_for(message: [Block], span: Span, ruling: Ruling, lines: [Text]) -> List<Guess> {
-  claim result.map(guess => guess.line) == lines
+fn guesses_for(message: [Block], span: Span, ruling: Ruling, sources: [Source]) -> List<Guess> {
+  claim result.map(guess => guess.line) == sources.map(source => source.line)
   claim if ruling is :treat_as(_) | :unjoin { result.all(guess => guess.role != :mends) }
   claim if ruling == :guess_again {
     every guess in result { guess.role != :mends or could_be_scrap(guess.line) }
@@ -165,11 +187,11 @@ fn guesses_for(message: [Block], span: Span, ruling: Ruling, lines: [Text]) -> L
 
   claim if ruling is :treat_as(kind) and not kind.wraps { result.all(is_fixed) }
 
-  first = message[span.first]
+  (first, lines) = (message[span.first], sources.map(source => source.line))
   var guesses = List<Guess>()
   for index, line in lines {
     role: Role = match ruling {
-      :guess_again => return guessed_again(message, span, lines)
+      :guess_again => return guessed_again(message, span, sources)
       :treat_as(kind) => role_as(kind, lines[..index], line)
       :unjoin => :begins(if index == 0 { first.kind } else { :prose })
       :join_above => if index == 0 { :begins(first.kind) } else { :mends }
@@ -181,19 +203,49 @@ fn guesses_for(message: [Block], span: Span, ruling: Ruling, lines: [Text]) -> L
   guesses
 }
 
-// A span may be just part of a log, so it's guessed among the lines that were pasted around it.
-// What was typed or edited is guessed alone.
-fn guessed_again(message: [Block], span: Span, lines: [Text]) -> List<Guess> {
-  claim result.map(guess => guess.line) == lines
+// A span may be just part of a log, so it's guessed among the lines that were pasted around it,
+// unless some of it was typed or edited.
+fn guessed_again(message: [Block], span: Span, sources: [Source]) -> List<Guess> {
+  claim result.map(guess => guess.line) == sources.map(source => source.line)
   claim every guess in result { guess.role != :mends or could_be_scrap(guess.line) }
 
-  if not message[span.first..span.end].all(is_as_pasted) { return first_guesses(lines) }
+  lines = sources.map(source => source.line)
+  if sources.any(source => source.origin != :pasted) {
+    is_paragraph = sources.size == 1 and message[span.first].kind.wraps
+    return with_typed_kinds(
+      first_guesses(lines),
+      sources.map(source => is_paragraph or source.origin == :typed),
+    )
+  }
+
   above = pasted_lines(message[..span.first])
   guesses = guess_roles(above + lines + pasted_lines(message[span.end..]))
   guesses[above.size..above.size + lines.size].list()
 }
 
-fn is_as_pasted(block: Block) -> Bool { not block.is_typed and not block.pasted.is_empty() }
+// A line that was typed gets the kind that typing gives it, and is joined to no other.
+fn with_typed_kinds(take guesses: List<Guess>, is_typed: [Bool]) -> List<Guess> {
+  claim result.size == (old guesses).size
+  claim every index, guess in old guesses {
+    result[index].line == guess.line
+      and (result[index].role == guess.role or result[index].role is :begins(_))
+  }
+
+  for index in 0..guesses.size {
+    edit guess = guesses[index]
+    if is_typed[index] {
+      guess.role = :begins(typed_kind(guess.line))
+    } else if index > 0 and is_typed[index - 1] and guess.role is not :begins(_) {
+      guess.role = :begins(flowing_kind(guess.line))
+    }
+  }
+
+  guesses
+}
+
+fn is_as_pasted(block: Block) -> Bool {
+  block.origin(0) == :pasted and block.origins.all(origin => origin == :pasted)
+}
 
 // An empty line stands in for each block that's no longer as it was pasted.
 fn pasted_lines(blocks: [Block]) -> List<Text> {
@@ -246,7 +298,9 @@ fn ink(blocks: [Block]) -> List<Spot> {
 
 spec fn have_same_lines(blocks: [Block], others: [Block]) -> Bool {
   blocks.size == others.size and every index, block in blocks {
-    block.text == others[index].text and block.pasted == others[index].pasted
+    block.text == others[index].text
+      and (block.pasted == others[index].pasted
+        or block.pasted.is_empty() and others[index].pasted == [block.text])
   }
 }
 
@@ -255,7 +309,10 @@ proof fn labels_say_nothing(blocks: [Block], others: [Block]) {
   claim message_words(blocks) == message_words(others)
   claim message_wording(blocks) == message_wording(others)
   claim first_wording(blocks) == first_wording(others)
-  claim shown_lines(blocks) == shown_lines(others)
+  claim real_lines(blocks) == real_lines(others)
+  claim if every index, block in blocks { block.pasted == others[index].pasted } {
+    shown_lines(blocks) == shown_lines(others)
+  }
 }
 
 proof fn says_its_pasted_lines(blocks: [Block]) {
@@ -264,4 +321,22 @@ proof fn says_its_pasted_lines(blocks: [Block]) {
   spec lines = blocks.flat_map(block => block.pasted)
   claim message_words(blocks) == lines.flat_map(line => words(line))
   claim first_wording(blocks) == lines.flat_map(line => wording(line))
+  claim real_lines(blocks) == lines
+}
+
+proof fn one_line_makes_one_block(blocks: [Block]) {
+  require every block in blocks { block.pasted.size > 0 }
+
+  spec lines = blocks.flat_map(block => block.pasted)
+  claim if lines.size == 1 { blocks.size == 1 and blocks[0].pasted == lines }
+
+  if blocks.size >= 2 { prove blocks == [blocks[0], blocks[1]] + blocks[2..] }
+}
+
+proof fn scraps_block_by_block(blocks: [Block]) {
+  claim if mends_only_scraps(blocks) { blocks.all(has_only_scraps_mended) }
+
+  prove every block in blocks {
+    every line in block.pasted { shown_lines(blocks).has((quote_depth(block.text), line)) }
+  }
 }

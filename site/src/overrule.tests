@@ -219,9 +219,10 @@ test "among the rows that were marked as a log, only Enter makes a real break" {
   var draft = typed("one two three four five six")
   choose(edit draft, 0, :treat_as(:log), 10)
   draft.move_to(1, 5)
-  type_into(edit draft, "s,\nand")
+  (keys, left) = each(("s,\nand", "s,\nand‸ "), ("\n", "\n ‸"))
+  type_into(edit draft, keys)
   choose(edit draft, 0, :guess_again, 10)
-  expect shown(draft) == "one two threes,\nand‸ four five six"
+  expect shown(draft) == "one two three{left}four five six"
 }
 
 test "typed paragraphs that were joined are still marked as a log in rows" {

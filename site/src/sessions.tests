@@ -123,7 +123,9 @@ fn checked_ruling(before: Draft, span: Span, ruling: Ruling, width: Int) -> Draf
 
   if ruling is :treat_as(kind) and not kind.wraps {
     expect are.all(block => block.kind == kind)
-    if were.all(block => not block.pasted.is_empty() or not block.kind.wraps) {
+    if not were.any(
+      block => block.kind.wraps and (block.pasted.is_empty() or block.origins.has(:typed))
+    ) {
       expect are.map(block => block.text).join("\n") == came
     }
   }

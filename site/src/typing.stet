@@ -134,7 +134,8 @@ fn split_block(edit draft: Draft, lead: Str) {
   (index, line) = (draft.caret.block, copy draft.block().text)
   rest = line[draft.caret.offset..]
   tail = if draft.block().kind.wraps { rest.trim_start() } else { rest }
-  halves = [half_of(draft, line[..line.size - tail.size]), half_of(draft, lead + tail)]
+  var halves = [half_of(draft, line[..line.size - tail.size]), half_of(draft, lead + tail)]
+  halves[1].is_later_row = false
   draft.splice(index, index + 1, halves)
   draft.move_to(index + 1, lead.size)
 }
@@ -147,7 +148,7 @@ fn half_of(draft: Draft, text: Str) -> Block {
   var half = draft.rewritten(draft.caret.block, text)
   if draft.block().is_unedited_output() and not half.is_blank() {
     half.kind = draft.block().kind
-    half.is_guessed_alone = false
+    half.is_guessed_alone = draft.block().is_guessed_alone
   }
 
   half

@@ -203,3 +203,19 @@ pub proof fn rejoin_keeps_letters(above: [u8], line: [u8], at: Int) {
   prove (above + line[at..])[..start] == above[..start]
   prove (above + line[at..])[start..] == above[start..] + line[at..end] + line[end..]
 }
+
+// A row's words go back on the end of the row above it, after the space that they were parted at.
+pub proof fn rows_rejoin(above: [u8], row: [u8]) {
+  require margin_end(above) < above.size, margin_end(row) < row.size
+  require quote_depth(above) == quote_depth(row)
+
+  spec whole = above + [' '] + row[margin_end(row)..]
+  claim words(whole) == words(above) + words(row)
+  claim wording(whole) == wording(above) + wording(row)
+
+  start = margin_end(above)
+  prove margin_end(whole) == start
+  prove whole[..start] == above[..start]
+  prove whole[start..] == above[start..] + [' '] + row[margin_end(row)..]
+  words_part_at_space(above[start..], ' ', row[margin_end(row)..])
+}

@@ -114,23 +114,8 @@ fn remade(message: [Block], span: Span, ruling: Ruling, width: Int) -> List<Bloc
   proof flat_map_same(guesses, guess => wording(guess.line), lines, line => wording(line))
   proof flat_map_same(sources, source => wording(source.line), lines, line => wording(line))
   proof flat_map_same(sources, source => words(source.line), lines, line => words(line))
-  prove message_words(blocks) == message_words(old_blocks)
-  prove first_wording(blocks) == first_wording(old_blocks)
-  prove real_lines(blocks) == lines
-  prove if not is_kept_as_is { adds_no_break(blocks, old_blocks) }
   proof scraps_block_by_block(gathered)
-  prove if ruling == :guess_again { mends_only_scraps(gathered) }
   prove if is_kept_as_is { fixed_lines(gathered) == lines }
-  prove if ruling == :guess_again { blocks.all(has_only_scraps_mended) }
-  prove if ruling == :join_above { mends_upward(blocks) }
-  prove if is_kept_as_is and old_blocks.all(goes_back) {
-    fixed_lines(blocks) == old_blocks.flat_map(block => block.pasted)
-  }
-
-  prove if ruling == :guess_again and old_blocks is [only] and only.pasted.is_empty() {
-    blocks.size == 1 and blocks[0].text == only.text and blocks[0].pasted.is_empty()
-  }
-
   blocks
 }
 
@@ -329,8 +314,6 @@ proof fn one_line_makes_one_block(blocks: [Block]) {
 
   spec lines = blocks.flat_map(block => block.pasted)
   claim if lines.size == 1 { blocks.size == 1 and blocks[0].pasted == lines }
-
-  if blocks.size >= 2 { prove blocks == [blocks[0], blocks[1]] + blocks[2..] }
 }
 
 proof fn scraps_block_by_block(blocks: [Block]) {

@@ -56,10 +56,6 @@ pub fn whole_sources(blocks: [Block]) -> List<Source> {
       sources.map(source => source.line) == real_lines(blocks[..at])
     }
 
-    invariant if blocks is [only] and only.pasted.is_empty() {
-      sources.all(source => source.origin != :pasted)
-    }
-
     add_whole(edit sources, block)
   }
 
@@ -150,7 +146,6 @@ fn rows_from(source: Source, is_item: Bool, width: Int) -> List<Source> {
   proof flat_map_same(rows, row => wording(row.text), lines, line => wording(line))
   proof wording_has_words(lines, source.line)
   proof flat_map_same(sources, row => wording(row.line), lines, line => wording(line))
-  proof flat_map_same(sources, row => words(row.line), lines, line => words(line))
   sources
 }
 

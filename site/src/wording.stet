@@ -195,12 +195,7 @@ pub proof fn rejoin_keeps_letters(above: [u8], line: [u8], at: Int) {
 
   if margin_end(above) == above.size { return }
   (start, end) = (margin_end(above), margin_end(line))
-  prove margin_end(line[..at]) == at
-  prove line[..end] == line[..at] + line[at..end]
-  prove line[at..end].count(byte => byte == '>') == 0
   prove line[at..end].filter(byte => not byte.is_space()) == []
-  prove margin_end(above + line[at..]) == start
-  prove (above + line[at..])[..start] == above[..start]
   prove (above + line[at..])[start..] == above[start..] + line[at..end] + line[end..]
 }
 
@@ -214,8 +209,5 @@ pub proof fn rows_rejoin(above: [u8], row: [u8]) {
   claim wording(whole) == wording(above) + wording(row)
 
   start = margin_end(above)
-  prove margin_end(whole) == start
-  prove whole[..start] == above[..start]
   prove whole[start..] == above[start..] + [' '] + row[margin_end(row)..]
-  words_part_at_space(above[start..], ' ', row[margin_end(row)..])
 }

@@ -1,5 +1,5 @@
 import test_tabs { BrowserTab, css, open_tab }
-import ./page_helpers { open_with, write }
+import ./page_helpers { choose, open_empty, open_with, write }
 
 with test_tabs
 
@@ -75,17 +75,11 @@ test "overruling a guess far from the cursor doesn't scroll the sheet away" {
 const nightly = "The nightly is red again. Could someone look at the arm64 builders? I think that Tomas changed the linker flags on Tuesday."
 
 fn open_and_write(text: Str, width: Int) -> BrowserTab {
-  tab = open_tab("/")
-  tab.click("New message")
+  tab = open_empty()
   tab.type("Width in columns", "{width}")
   tab.focus("Message")
   write(tab, text)
   tab
-}
-
-fn choose(tab: BrowserTab, choice: Str) {
-  tab.press("ctrl+.")
-  tab.click(choice)
 }
 
 test "a typed paragraph is one paragraph when it's guessed again, even after a reload" {

@@ -1,5 +1,5 @@
 import test_tabs { BrowserTab, open_tab }
-import ./page_helpers { open_with, press_times, write }
+import ./page_helpers { open_empty, open_with, press_times, write }
 
 with test_tabs
 
@@ -23,12 +23,6 @@ fn sent_by(tab: BrowserTab) -> Text {
   expect tab.downloads()[earlier..].map(file => file.text()) == [sent, sent]
   expect tab.copied() == sent and tab.value("Message") == shown
   sent
-}
-
-fn open_empty() -> BrowserTab {
-  tab = open_tab("/")
-  tab.click("New message")
-  tab
 }
 
 test "typed spaces at the ends of lines aren't sent, but are still there to type after" {

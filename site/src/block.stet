@@ -2,6 +2,7 @@
 // and wrapped only to be shown, or else a single line that's never wrapped.
 import json { Json }
 import ./line { begins_item, body, depth, is_bare }
+import ./past { Origin, Past, Source, edited_past, lines_in }
 import ./wording { quote_depth, wording, words }
 
 pub table Kind | label: Str    | wraps: Bool | treatment: Str {
@@ -14,47 +15,40 @@ pub table Kind | label: Str    | wraps: Bool | treatment: Str {
 
 Kind is Json
 
-// Where a line came from. One that's `edited` was pasted in a log or the like, and may owe its kind
-// to that. A paragraph counts as `typed` once it has been edited.
-pub type Origin = pasted | edited | typed
-
-Origin is Json
-
 pub type Block {
   pub readonly text: Text,
-  pub kind: Kind = :prose,
+  pub readonly kind: Kind = :prose,
+  pub readonly past: Past = :written,
   // The writer chose the kind in the margin, so it's never guessed again.
   pub is_chosen: Bool = false,
-  // It was begun at the keyboard, so even with quote marks it's the writer's own.
-  pub is_typed: Bool = false,
   // It's a log only because it was pasted in a stretch that had too few plain words.
   pub is_dense: Bool = false,
-  // It got its kind from an edit, and so owes it to none of the lines around it.
-  pub is_guessed_alone: Bool = false,
   // It's a row of a paragraph that was marked as a log or the like, and only wrapping began it.
   pub is_later_row: Bool = false,
-  // The lines that it was made from, which it forgets once it's edited.
-  pub readonly pasted: List<Text> = [],
-  // Where each of those came from. It's empty unless overruling has met a typed or edited line.
-  pub origins: List<Origin> = [],
+  // Its words are the writer's own, so any quote marks that it has don't make it a quotation.
+  pub is_by_writer: Bool = false,
 }
-  claim is_sound(@text, @pasted)
+  claim is_sound(@text, lines_in(@past.sources()))
+  // A block that's intact has some sources, and a paragraph that isn't has been `written`.
+  claim (@past is :intact(_, _)) == not @past.sources().is_empty()
+  claim @past != :retouched or not @kind.wraps
 
 // A block is one line, and so is each that it was made from. It has just their words, so going back
 // to them can't undo an edit. It's at the depth of the first, and none of them was deeper, so
 // nobody's words are ever passed off as those of someone who replied to them.
-pub spec fn is_sound(text: [u8], pasted: [Text]) -> Bool {
+pub spec fn is_sound(text: [u8], lines: [Text]) -> Bool {
   not text.has('\n')
-    and (pasted.is_empty()
-      or words(text) == pasted.flat_map(line => words(line))
-        and quote_depth(text) == quote_depth(pasted[0])
-        and every line in pasted {
+    and (lines.is_empty()
+      or words(text) == lines.flat_map(line => words(line))
+        and quote_depth(text) == quote_depth(lines[0])
+        and every line in lines {
           not line.has('\n') and quote_depth(line) <= quote_depth(text)
         })
 }
 
 // A block as the browser keeps it, where anyone could have changed it. Room there is short, so the
-// fields that few blocks need are optional.
+// fields that few blocks need are optional. The names are those that it has always been saved with:
+// `is_typed` is `is_by_writer`, and `pasted` has the lines of its sources, whatever their origins.
 pub data Stored {
   text: Text,
   kind: Kind = :prose,
@@ -71,56 +65,62 @@ pub Stored is Json
 
 pub Block is StandIn {
   fn stand_in(self) -> Stored {
+    is_usual = @sources()
+      .all(source => source.origin == :unrecorded or source.origin == usual_origin(@is_by_writer))
     Stored {
       text: @text,
       kind: @kind,
       is_chosen: @is_chosen,
-      is_typed: @is_typed,
+      is_typed: @is_by_writer,
       is_dense: @is_dense,
-      is_guessed_alone: @is_guessed_alone,
+      is_guessed_alone: @past.is_guessed_alone(),
       is_later_row: if @is_later_row { true } else { none },
-      pasted: @pasted,
-      origins: if @origins.is_empty() { none } else { @origins },
+      pasted: @source_lines(),
+      origins: if is_usual { none } else { @sources().map(source => source.origin) },
     }
   }
 
   // One that isn't sound is made so, since refusing it would lose the whole message.
   fn from_stand_in(take stored: Stored) -> Block? {
-    Stored {
-      text,
-      kind,
-      is_chosen,
-      is_typed,
-      is_dense,
-      is_guessed_alone,
-      is_later_row,
-      pasted,
-      origins,
-    } = take stored
-
-    is_whole = not text.has('\n') and is_made_from(text, pasted)
+    is_whole = not stored.text.has('\n') and is_made_from(stored.text, stored.pasted)
     Block {
-      text: if is_whole { text } else { text.replace("\n", " ") },
-      kind,
-      is_chosen,
-      is_typed,
-      is_dense,
-      is_guessed_alone,
-      is_later_row: is_later_row == true,
-      pasted: if is_whole { pasted } else { [] },
-      origins: origins else [],
+      text: if is_whole { stored.text } else { stored.text.replace("\n", " ") },
+      kind: stored.kind,
+      past: if is_whole {
+        :intact(sources_in(stored), stored.is_guessed_alone)
+      } else {
+        edited_past(stored.kind, stored.is_guessed_alone)
+      },
+      is_chosen: stored.is_chosen,
+      is_dense: stored.is_dense,
+      is_later_row: stored.is_later_row == true,
+      is_by_writer: stored.is_typed,
     }
   }
 }
 
-fn is_made_from(text: Str, pasted: [Text]) -> Bool {
-  claim if result and not text.has('\n') { is_sound(text, pasted) }
+fn sources_in(stored: Stored) -> List<Source> {
+  claim lines_in(result) == stored.pasted
 
-  if pasted is [only] and only == text { return true }
-  first = pasted.first() else return false
+  List.filled_by(stored.pasted.size, index => Source {
+    line: stored.pasted[index],
+    origin: stored.origins?.get(index) else usual_origin(stored.is_typed),
+  })
+}
+
+// The origin of a line that's saved without one.
+fn usual_origin(is_by_writer: Bool) -> Origin {
+  if is_by_writer { :unrecorded } else { :pasted }
+}
+
+fn is_made_from(text: Str, lines: [Text]) -> Bool {
+  claim if result and not text.has('\n') { is_sound(text, lines) }
+
+  if lines is [only] and only == text { return true }
+  first = lines.first() else return false
   var found = List<Text>()
-  for at, line in pasted {
-    invariant found == pasted[..at].flat_map(earlier => words(earlier))
+  for at, line in lines {
+    invariant found == lines[..at].flat_map(earlier => words(earlier))
 
     if line.has('\n') or depth(line) > depth(text) { return false }
     found.append(words_of(line))
@@ -135,22 +135,82 @@ fn words_of(line: Str) -> List<Text> {
   body(line).words().map(word => Text(word))
 }
 
-pub fn Block.new(text: Str, kind: Kind = :prose, is_typed: Bool = false) -> Block {
+pub fn Block.new(text: Str, is_by_writer: Bool = false) -> Block {
   proved require not text.has('\n')
 
-  Block { text, kind, is_typed }
+  Block { text, is_by_writer }
 }
 
-pub fn Block.pasted_as(line: Str, kind: Kind, is_dense: Bool) -> Block {
+pub fn Block.pasted_as(line: Str, kind: Kind = :prose) -> Block {
   proved require not line.has('\n')
 
-  Block { text: line, kind, is_dense, pasted: [line] }
+  Block { text: line, kind, past: :intact([Source { line, origin: :pasted }], false) }
 }
 
-pub fn Block.with_text(self, take text: Text, take pasted: List<Text> = []) -> Block {
-  proved require is_sound(text, pasted)
+// One of a block's lines, as a block of its own that has no kind but prose yet.
+pub fn Block.part(self, source: Source) -> Block {
+  proved require not source.line.has('\n')
 
-  Block { ..self, text, pasted }
+  origin = @origin_of(source)
+  Block {
+    text: source.line,
+    past: :intact([Source { ..source, origin }], origin == :written),
+    is_by_writer: @is_by_writer,
+  }
+}
+
+pub spec fn is_part(block: Block) -> Bool { block.source_lines() == [block.text] }
+
+// It counts as edited, unless it's given `sources`.
+pub fn Block.with_text(self, take text: Text, take sources: List<Source> = []) -> Block {
+  proved require is_sound(text, lines_in(sources))
+
+  is_guessed_alone = @past.is_guessed_alone()
+  past = if sources.is_empty() {
+    edited_past(@kind, is_guessed_alone)
+  } else {
+    Past.intact(sources, is_guessed_alone)
+  }
+
+  Block { ..self, text, past }
+}
+
+// It owes the new kind to the lines around it just if it did the old, unless it's told otherwise.
+pub fn Block.with_kind(self, kind: Kind, is_guessed_alone: Bool? = none) -> Block {
+  is_alone = is_guessed_alone else @past.is_guessed_alone()
+  past = if @past is :intact(sources, _) {
+    Past.intact(sources, is_alone)
+  } else {
+    edited_past(kind, is_alone)
+  }
+
+  Block { ..self, kind, past }
+}
+
+pub fn Block.is_intact(self) -> Bool { @past is :intact(_, _) }
+
+// The lines that it was made from. It has none once it's been edited.
+pub fn Block.sources(self) -> [Source] { @past.sources() }
+
+pub fn Block.source_lines(self) -> List<Text> { lines_in(@sources()) }
+
+// Where its first line came from.
+pub fn Block.origin(self) -> Origin {
+  match @past {
+    :intact(sources, _) => @origin_of(sources[0])
+    :retouched => :retouched
+    :written => :written
+  }
+}
+
+pub fn Block.is_as_pasted(self) -> Bool {
+  @is_intact() and @sources().all(source => @origin_of(source) == :pasted)
+}
+
+// Before origins were saved, a line counted as edited for as long as its words were the writer's.
+fn Block.origin_of(self, source: Source) -> Origin {
+  if source.origin != :unrecorded { return source.origin }
+  if @is_by_writer { :retouched } else { :pasted }
 }
 
 pub fn Block.is_blank(self) -> Bool { is_bare(@text) }
@@ -159,25 +219,15 @@ pub fn Block.depth(self) -> Int { depth(@text) }
 
 pub fn Block.is_log_or_table(self) -> Bool { @kind is :log | :tabular }
 
-pub fn Block.is_unedited_output(self) -> Bool { @is_log_or_table() and not @pasted.is_empty() }
-
-// Where one of its pasted lines came from, or its text if it has none.
-pub fn Block.origin(self, index: Size) -> Origin {
-  if @pasted.is_empty() {
-    return if @kind.wraps or @is_guessed_alone { :typed } else { :edited }
-  }
-
-  if @origins.get(index) is some(origin) { return origin }
-
-  // Earlier versions saved no origins.
-  if @is_typed { :edited } else { :pasted }
-}
+pub fn Block.is_intact_output(self) -> Bool { @is_log_or_table() and @is_intact() }
 
 // Whether these are someone else's words.
-pub fn Block.is_quotation(self) -> Bool { @depth() > 0 and not @is_typed }
+pub fn Block.is_quotation(self) -> Bool { @depth() > 0 and not @is_by_writer }
 
 // Whether it has taken in a scrap that had lost some of its quote marks.
-pub fn Block.is_mended(self) -> Bool { @pasted.any(line => depth(line) != depth(@text)) }
+pub fn Block.is_mended(self) -> Bool {
+  @sources().any(source => depth(source.line) != depth(@text))
+}
 
 // The kind of a line that wraps.
 pub fn flowing_kind(line: Str) -> Kind {
@@ -198,10 +248,10 @@ pub spec fn first_wording(blocks: [Block]) -> List<(Int, List<u8>)> {
 }
 
 pub spec fn first_wording_of(block: Block) -> List<(Int, List<u8>)> {
-  if block.pasted.is_empty() {
-    wording(block.text)
+  if block.is_intact() {
+    block.source_lines().flat_map(line => wording(line))
   } else {
-    block.pasted.flat_map(line => wording(line))
+    wording(block.text)
   }
 }
 

@@ -1,7 +1,7 @@
 // The clipboard holds rows, with their line breaks and quote marks. So that a phrase which is cut
 // and pasted back doesn't bring those along, the editor remembers the blocks behind what was
 // copied.
-import ./block { Block }
+import ./block { Block, Kind }
 import ./clues { clue_in }
 import ./draft { Draft }
 import ./gather { Guess }
@@ -71,14 +71,14 @@ pub fn Clip.blocks_for(self, draft: Draft) -> List<Block> {
   })
 }
 
-fn guessed_as(take block: Block, guess: Guess) -> Block {
-  block.kind = if guess.role is :begins(kind) { kind } else { :prose }
-  block.is_chosen = false
-  block.is_dense = guess.is_dense
+fn guessed_as(block: Block, guess: Guess) -> Block {
+  kind: Kind = if guess.role is :begins(begun) { begun } else { :prose }
 
   // One character from another program goes in as a key does.
-  block.is_guessed_alone = block.text.char_count() == 1
-  block
+  var guessed = block.with_kind(kind, is_guessed_alone: block.text.char_count() == 1)
+  guessed.is_chosen = false
+  guessed.is_dense = guess.is_dense
+  guessed
 }
 
 // Whether each block is a line of a signature that has no "--" above it, among `blocks` or where

@@ -3,10 +3,10 @@ import icons { Icon }
 import extra/code_view { Code }
 import widgets/dialog { Dialog }
 import ./editor
-import ./sources { shown_sources }
+import ./parts { shown_parts }
 
 pub view Comparison(on.close) {
-  live pasted = shown_sources(editor.blocks, editor.width).map(source => source.line).join("\n")
+  live pasted = shown_parts(editor.blocks, editor.width).map(part => part.text).join("\n")
 
   <Dialog class="comparison" aria-label="Before and after" on.close={on.close()}>
     <header>

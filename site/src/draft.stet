@@ -100,7 +100,7 @@ pub fn Draft.delete_selection(edit self, is_rejoining: Bool = false) {
     offset = if to.offset < marks.size { to.offset } else { marks.size }
   } else if not is_bare(rest) and not can_join(first, last) {
     left = [@rewritten(from.block, head), @rewritten(to.block, rest)]
-  } else if last.depth() > first.depth() and not first.is_quotation() and last.is_typed {
+  } else if last.depth() > first.depth() and not first.is_quotation() and last.is_by_writer {
     // The writer's extra marks may be words that Enter put at the start of a line, as in ">= 8".
     own = last.text.trim_prefix(quote(first.text))
     left = [@rewritten(from.block, head + own.last_bytes(tail.size))]
@@ -180,14 +180,14 @@ spec fn are_unlike(first: Block, last: Block) -> Bool {
 spec fn has_words(text: [u8]) -> Bool { margin_end(text) < text.size }
 
 pub spec fn is_pasted_output(block: Block) -> Bool {
-  block.kind is :log | :tabular and block.pasted == [block.text]
+  block.kind is :log | :tabular and block.source_lines() == [block.text]
 }
 
 // One person's words never run on into another's, and a pasted log never runs into a paragraph.
 fn can_join(first: Block, last: Block) -> Bool {
   mixes_speakers = first.depth() != last.depth() and (first.is_quotation() or last.is_quotation())
-  spoils_log = first.kind.wraps and not last.kind.wraps and not last.pasted.is_empty()
-    or first.is_unedited_output() and last.kind.wraps
+  spoils_log = first.kind.wraps and not last.kind.wraps and last.is_intact()
+    or first.is_intact_output() and last.kind.wraps
   not mixes_speakers and not spoils_log
 }
 
@@ -203,13 +203,15 @@ pub fn Draft.rewritten(self, index: Size, text: Str) -> Block {
 
   block = @blocks[index]
   if text == block.text { return block }
-  is_typed = block.is_typed or block.depth() == 0
-  if is_bare(text) { return Block(text, is_typed: is_typed) }
-  var edited = Block(text, kind: @kind_after_edit(index, text), is_typed: is_typed)
-  edited.is_chosen = block.is_chosen
-  edited.is_later_row = block.is_later_row
-  edited.is_dense = block.is_dense and edited.kind == :log
-  edited.is_guessed_alone = block.is_guessed_alone or edited.kind != block.kind
+  is_by_writer = block.is_by_writer or block.depth() == 0
+  if is_bare(text) { return Block(text, is_by_writer: is_by_writer) }
+
+  // A line that an edit has given its kind owes that to none of the lines around it.
+  kind = @kind_after_edit(index, text)
+  is_guessed_alone = block.past.is_guessed_alone() or kind != block.kind
+  var edited = block.with_text(text).with_kind(kind, is_guessed_alone: is_guessed_alone)
+  edited.is_by_writer = is_by_writer
+  edited.is_dense = block.is_dense and kind == :log
   edited
 }
 
@@ -221,7 +223,7 @@ fn Draft.kind_after_edit(self, index: Size, text: Str) -> Kind {
   if block.kind.wraps and columns(block.text) > widest_to_unwrap { return flowing_kind(text) }
 
   is_in_run = [index - 1, index + 1].any(near => @blocks.get(near)?.kind == block.kind)
-  if not block.kind.wraps and is_in_run and not block.is_guessed_alone { return block.kind }
+  if not block.kind.wraps and is_in_run and not block.past.is_guessed_alone() { return block.kind }
   if own_kind(text) == own_kind(block.text) { block.kind } else { own_kind(text) }
 }
 

@@ -66,7 +66,7 @@ fn expect_cursor_after(draft: Draft, first: Int, passed: [Said]) {
   expect ink_up_to(draft.blocks, first, draft.caret) == ink(passed)
 }
 
-fn is_quoted(block: Block) -> Bool { level_of(block.text) > 0 and not block.is_typed }
+fn is_quoted(block: Block) -> Bool { level_of(block.text) > 0 and not block.is_by_writer }
 
 // Editing a line doesn't change whose words they are, or undo a choice that was made in the margin.
 fn expect_same_standing(was: Block, left: [Block]) {
@@ -145,8 +145,8 @@ fn checked_rejoin(before: Draft, field: Field, position: Int) -> Draft {
 }
 
 fn would_spoil_log(first: Block, last: Block) -> Bool {
-  first.kind.wraps and not last.kind.wraps and not last.pasted.is_empty()
-    or last.kind.wraps and first.kind is :log | :tabular and first.pasted == [first.text]
+  first.kind.wraps and not last.kind.wraps and last.is_intact()
+    or last.kind.wraps and first.kind is :log | :tabular and first.source_lines() == [first.text]
 }
 
 fn expect_deleted(before: Draft, from: Spot, to: Spot, after: Draft) {
@@ -478,7 +478,7 @@ fn letters(blocks: [Block]) -> List<(Int, Char)> {
 
 test "in the writer's own lines, deleting what Enter put in loses nothing that was there" {
   var blocks = small_message()
-  for edit block in blocks { block.is_typed = true }
+  for edit block in blocks { block.is_by_writer = true }
 
   field = Field { width: 8, answers: true }
   for caret in at_each_spot(blocks) {

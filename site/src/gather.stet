@@ -1,6 +1,6 @@
-// Makes blocks of pasted lines. The guesses come from elsewhere and may be wrong, so what's claimed
+// Makes blocks of single lines. The guesses come from elsewhere and may be wrong, so what's claimed
 // here holds whatever they are.
-import ./block { Block, Kind, fixed_lines, message_wording }
+import ./block { Block, Kind, fixed_lines, is_part, message_wording }
 import ./line { body, depth, is_bare }
 import ./wording { at_depth, join_keeps_words, quote_depth, wording, words }
 
@@ -9,11 +9,13 @@ pub type Role = begins(Kind) | continues | mends
 
 pub data Guess { line: Text, role: Role, is_dense: Bool = false }
 
-pub fn gather(guesses: [Guess]) -> List<Block> {
-  proved require every guess in guesses { not guess.line.has('\n') }
+// Each of `parts` is one line, which brings its origin with it, and has one of `guesses`.
+pub fn gather(parts: [Block], guesses: [Guess]) -> List<Block> {
+  proved require every part in parts { is_part(part) }
+  proved require parts.map(part => part.text) == guesses.map(guess => guess.line)
 
   // Every line goes into one block, in order, and no word is lost, added or moved.
-  claim result.flat_map(block => block.pasted) == guesses.map(guess => guess.line)
+  claim result.flat_map(block => block.source_lines()) == guesses.map(guess => guess.line)
   claim every block in result { is_faithful(block) }
 
   // Only mending changes a word's depth.
@@ -33,17 +35,18 @@ pub fn gather(guesses: [Guess]) -> List<Block> {
     invariant keeps_depths(shown_lines(blocks), guesses[..at])
     invariant message_wording(blocks) == shown_lines(blocks).flat_map(shown_wording)
 
-    add(edit blocks, guess)
+    add(edit blocks, parts[at], guess)
   }
 
   blocks
 }
 
-fn add(edit blocks: List<Block>, guess: Guess) {
-  proved require not guess.line.has('\n') and every block in blocks { is_faithful(block) }
+fn add(edit blocks: List<Block>, part: Block, guess: Guess) {
+  proved require is_part(part) and part.text == guess.line
+  proved require every block in blocks { is_faithful(block) }
   claim every block in blocks { is_faithful(block) }
-  claim blocks.flat_map(block => block.pasted)
-    == (old blocks).flat_map(block => block.pasted) + [guess.line]
+  claim blocks.flat_map(block => block.source_lines())
+    == (old blocks).flat_map(block => block.source_lines()) + [guess.line]
   claim if guess.role != :mends {
     message_wording(blocks) == message_wording(old blocks) + wording(guess.line)
   }
@@ -61,23 +64,25 @@ fn add(edit blocks: List<Block>, guess: Guess) {
     == fixed_lines(old blocks) + if is_fixed(guess) { [guess.line] } else { [] }
 
   if blocks.last() is some(last) and can_join(last, guess) {
-    longer = joined(last, guess.line)
+    longer = joined(last, part)
     prove blocks == blocks[..blocks.size - 1] + [last]
     blocks.truncate(blocks.size - 1)
     blocks.push(longer)
   } else {
-    blocks.push(Block.pasted_as(guess.line, kind_alone(guess), guess.is_dense))
+    var begun = part.with_kind(kind_alone(guess))
+    begun.is_dense = guess.is_dense
+    blocks.push(begun)
   }
 }
 
-// It's one pasted line or a paragraph of several, and so by Block's own claim it has their words.
+// It's one line or a paragraph of several, and so by Block's own claim it has their words.
 spec fn is_faithful(block: Block) -> Bool {
-  block.pasted == [block.text] or block.kind.wraps and block.pasted.size > 1
+  block.source_lines() == [block.text] or block.kind.wraps and block.sources().size > 1
 }
 
-// Each pasted line, after the depth at which its words are now shown.
+// Each source's line, after the depth at which its words are now shown.
 pub spec fn shown_lines(blocks: [Block]) -> List<(Int, Text)> {
-  blocks.flat_map(block => block.pasted.map(line => (quote_depth(block.text), line)))
+  blocks.flat_map(block => block.source_lines().map(line => (quote_depth(block.text), line)))
 }
 
 pub spec fn shown_wording(shown: (Int, Text)) -> List<(Int, List<u8>)> {
@@ -117,13 +122,16 @@ fn can_join(block: Block, guess: Guess) -> Bool {
   }
 }
 
-fn joined(block: Block, line: Str) -> Block {
-  proved require not block.is_blank() and not is_bare(line)
-  proved require not block.pasted.is_empty() and not line.has('\n') and depth(line) <= block.depth()
-  claim words(result.text) == words(block.text) + words(line)
+fn joined(block: Block, part: Block) -> Block {
+  proved require not block.is_blank() and not part.is_blank()
+  proved require block.is_intact() and is_part(part) and part.depth() <= block.depth()
+  claim words(result.text) == words(block.text) + words(part.text)
   claim quote_depth(result.text) == quote_depth(block.text)
-  claim result.pasted == block.pasted + [line] and result.kind == block.kind
+  claim result.source_lines() == block.source_lines() + [part.text] and result.kind == block.kind
 
-  proof join_keeps_words(block.text, body(line))
-  block.with_text("{block.text.trim_end()} {body(line)}", pasted: block.pasted + [line])
+  proof join_keeps_words(block.text, body(part.text))
+  block.with_text(
+    "{block.text.trim_end()} {body(part.text)}",
+    sources: block.sources() + part.sources(),
+  )
 }

@@ -1,5 +1,6 @@
 fn texts(guesses: [(Str, Role)]) -> List<Text> {
-  gather(guesses.map(((line, role)) => Guess { line, role })).map(block => block.text)
+  parts = guesses.map(((line, _)) => Block.pasted_as(line))
+  gather(parts, guesses.map(((line, role)) => Guess { line, role })).map(block => block.text)
 }
 
 test "the lines of a paragraph are joined by one space" {

@@ -36,7 +36,7 @@ fn read_headers(edit headers: List<Header>, block: Block) -> Bool {
   proved require every header in headers { not header.value.has('\n') }
   claim every header in headers { not header.value.has('\n') }
 
-  for line in if block.pasted.is_empty() { [block.text] } else { block.pasted } {
+  for line in if block.is_intact() { block.source_lines() } else { [block.text] } {
     if depth(line) > 0 { return false }
     if header_in(line) is some(header) {
       headers.push(header)

@@ -89,7 +89,7 @@ view Choices(span: Span, index: Size) {
       <Kinds span={Span { first: index, end: index + 1 }} current={block.kind}/>
     </Submenu>
   }
-  if block.pasted.size > 1 {
+  if block.sources().size > 1 {
     <MenuItem on.click={rule(span, :unjoin)}>
       if block.is_mended() { "Don’t mend it" } else { "Put the line breaks back" }
     </MenuItem>

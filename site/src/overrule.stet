@@ -7,10 +7,10 @@ import ./draft { Draft, typed_kind }
 import ./gather { Guess, Role, gather, is_fixed, shown_lines, shown_wording }
 import ./layout { Spot }
 import ./line { begins_item, indent, margin_size }
+import ./parts { goes_back, real_lines, shown_parts, whole_parts }
 import ./reader { first_guesses, guess_roles, mends_only_scraps }
 import ./scraps { could_be_scrap }
 import ./sections { Span }
-import ./sources { Source, goes_back, real_lines, shown_sources, whole_sources }
 import ./trim_mark { is_trim_mark }
 import ./wording { quote_depth, wording, words }
 
@@ -53,13 +53,13 @@ spec fn obeys(are: [Block], were: [Block], ruling: Ruling) -> Bool {
     }
     // What's marked as a log or a table goes back to the very lines that were pasted.
     and if is_kept_as_is and were.all(goes_back) {
-      fixed_lines(are) == were.flat_map(block => block.pasted)
+      fixed_lines(are) == were.flat_map(block => block.source_lines())
     }
     // No other choice makes a line break, either to show or to put back later.
     and if not is_kept_as_is { adds_no_break(are, were) }
     // A typed or edited paragraph is guessed again whole, and doesn't come to count as pasted.
-    and if ruling == :guess_again and were is [only] and only.pasted.is_empty() {
-      are.size == 1 and are[0].text == only.text and are[0].pasted.is_empty()
+    and if ruling == :guess_again and were is [only] and not only.is_intact() {
+      are.size == 1 and are[0].text == only.text and not are[0].is_intact()
     }
 }
 
@@ -70,7 +70,7 @@ spec fn adds_no_break(are: [Block], were: [Block]) -> Bool {
 
 // A line keeps its depth, unless it's a scrap that has been mended.
 spec fn has_only_scraps_mended(block: Block) -> Bool {
-  every line in block.pasted {
+  every line in block.source_lines() {
     quote_depth(line) == quote_depth(block.text)
       or quote_depth(line) < quote_depth(block.text) and could_be_scrap(line)
   }
@@ -102,69 +102,41 @@ fn remade(message: [Block], span: Span, ruling: Ruling, width: Int) -> List<Bloc
   }
 
   is_kept_as_is = ruling is :treat_as(kind) and not kind.wraps
-  sources = if is_kept_as_is { shown_sources(old_blocks, width) } else { whole_sources(old_blocks) }
-  guesses = guesses_for(message, span, ruling, sources)
-  var blocks = gather(guesses)
-  spec gathered = blocks
-  spec lines = sources.map(source => source.line)
-  label(edit blocks, sources, ruling)
+  parts = if is_kept_as_is { shown_parts(old_blocks, width) } else { whole_parts(old_blocks) }
+  guesses = guesses_for(message, span, ruling, parts)
+  gathered = gather(parts, guesses)
+  spec lines = parts.map(part => part.text)
+  blocks = gathered.map(block => labeled(block, ruling))
   proof labels_say_nothing(blocks, gathered)
   proof says_its_pasted_lines(gathered)
   proof one_line_makes_one_block(gathered)
   proof flat_map_same(guesses, guess => wording(guess.line), lines, line => wording(line))
-  proof flat_map_same(sources, source => wording(source.line), lines, line => wording(line))
-  proof flat_map_same(sources, source => words(source.line), lines, line => words(line))
+  proof flat_map_same(parts, part => wording(part.text), lines, line => wording(line))
+  proof flat_map_same(parts, part => words(part.text), lines, line => words(line))
   proof scraps_block_by_block(gathered)
   prove if is_kept_as_is { fixed_lines(gathered) == lines }
   blocks
 }
 
-// A run of log lines may be partly the writer's own, and partly a quotation.
-fn label(edit blocks: List<Block>, sources: [Source], ruling: Ruling) {
-  claim have_same_lines(blocks, old blocks) and fixed_lines(blocks) == fixed_lines(old blocks)
-  claim if ruling is :treat_as(_) | :join_above {
-    every index, block in blocks { block.pasted == (old blocks)[index].pasted }
-  }
-
-  claim if ruling == :guess_again and (old blocks) is [only] and only.pasted == [only.text] {
-    blocks[0].pasted.is_empty() or sources.first()?.origin == :pasted
-  }
-
-  var line = 0
-  for edit block in blocks {
-    own = sources[line..line + block.pasted.size]
-    line += own.size
-    block = labeled(block, own, ruling)
-  }
-}
-
-fn labeled(take block: Block, sources: [Source], ruling: Ruling) -> Block {
-  first = sources[0]
-  block.is_typed = first.is_typed
+fn labeled(take block: Block, ruling: Ruling) -> Block {
   block.is_chosen = ruling is :treat_as(_)
-  block.is_guessed_alone = first.origin == :typed
-  block.is_later_row = first.is_later_row and block.is_chosen and not block.kind.wraps
 
   // A line of the writer's that's given back is as it was before any choice.
-  if ruling is :guess_again | :unjoin and first.origin != :pasted and block.pasted == [block.text] {
+  if ruling is :guess_again | :unjoin and block.origin() != :pasted and block.sources().size == 1 {
     return block.with_text(block.text)
   }
 
-  if sources.any(source => source.origin != :pasted or source.is_typed) {
-    block.origins = sources.map(source => source.origin)
-  }
-
   block
 }
 
-fn relabeled(take block: Block, kind: Kind) -> Block {
-  block.kind = kind
-  block.is_chosen = true
-  block
+fn relabeled(block: Block, kind: Kind) -> Block {
+  var chosen = block.with_kind(kind)
+  chosen.is_chosen = true
+  chosen
 }
 
-fn guesses_for(message: [Block], span: Span, ruling: Ruling, sources: [Source]) -> List<Guess> {
-  claim result.map(guess => guess.line) == sources.map(source => source.line)
+fn guesses_for(message: [Block], span: Span, ruling: Ruling, parts: [Block]) -> List<Guess> {
+  claim result.map(guess => guess.line) == parts.map(part => part.text)
   claim if ruling is :treat_as(_) | :unjoin { result.all(guess => guess.role != :mends) }
   claim if ruling == :guess_again {
     every guess in result { guess.role != :mends or could_be_scrap(guess.line) }
@@ -172,11 +144,11 @@ fn guesses_for(message: [Block], span: Span, ruling: Ruling, sources: [Source]) 
 
   claim if ruling is :treat_as(kind) and not kind.wraps { result.all(is_fixed) }
 
-  (first, lines) = (message[span.first], sources.map(source => source.line))
+  (first, lines) = (message[span.first], parts.map(part => part.text))
   var guesses = List<Guess>()
   for index, line in lines {
     role: Role = match ruling {
-      :guess_again => return guessed_again(message, span, sources)
+      :guess_again => return guessed_again(message, span, parts)
       :treat_as(kind) => role_as(kind, lines[..index], line)
       :unjoin => :begins(if index == 0 { first.kind } else { :prose })
       :join_above => if index == 0 { :begins(first.kind) } else { :mends }
@@ -190,16 +162,16 @@ fn guesses_for(message: [Block], span: Span, ruling: Ruling, sources: [Source]) 
 
 // A span may be just part of a log, so it's guessed among the lines that were pasted around it,
 // unless some of it was typed or edited.
-fn guessed_again(message: [Block], span: Span, sources: [Source]) -> List<Guess> {
-  claim result.map(guess => guess.line) == sources.map(source => source.line)
+fn guessed_again(message: [Block], span: Span, parts: [Block]) -> List<Guess> {
+  claim result.map(guess => guess.line) == parts.map(part => part.text)
   claim every guess in result { guess.role != :mends or could_be_scrap(guess.line) }
 
-  lines = sources.map(source => source.line)
-  if sources.any(source => source.origin != :pasted) {
-    is_paragraph = sources.size == 1 and message[span.first].kind.wraps
+  lines = parts.map(part => part.text)
+  if parts.any(part => part.origin() != :pasted) {
+    is_paragraph = parts.size == 1 and message[span.first].kind.wraps
     return with_typed_kinds(
       first_guesses(lines),
-      sources.map(source => is_paragraph or source.origin == :typed),
+      parts.map(part => is_paragraph or part.origin() == :written),
     )
   }
 
@@ -209,7 +181,7 @@ fn guessed_again(message: [Block], span: Span, sources: [Source]) -> List<Guess>
 }
 
 // A line that was typed gets the kind that typing gives it, and is joined to no other.
-fn with_typed_kinds(take guesses: List<Guess>, is_typed: [Bool]) -> List<Guess> {
+fn with_typed_kinds(take guesses: List<Guess>, is_written: [Bool]) -> List<Guess> {
   claim result.size == (old guesses).size
   claim every index, guess in old guesses {
     result[index].line == guess.line
@@ -218,9 +190,9 @@ fn with_typed_kinds(take guesses: List<Guess>, is_typed: [Bool]) -> List<Guess> 
 
   for index in 0..guesses.size {
     edit guess = guesses[index]
-    if is_typed[index] {
+    if is_written[index] {
       guess.role = :begins(typed_kind(guess.line))
-    } else if index > 0 and is_typed[index - 1] and guess.role is not :begins(_) {
+    } else if index > 0 and is_written[index - 1] and guess.role is not :begins(_) {
       guess.role = :begins(flowing_kind(guess.line))
     }
   }
@@ -228,13 +200,9 @@ fn with_typed_kinds(take guesses: List<Guess>, is_typed: [Bool]) -> List<Guess> 
   guesses
 }
 
-fn is_as_pasted(block: Block) -> Bool {
-  block.origin(0) == :pasted and block.origins.all(origin => origin == :pasted)
-}
-
 // An empty line stands in for each block that's no longer as it was pasted.
 fn pasted_lines(blocks: [Block]) -> List<Text> {
-  blocks.flat_map(block => if is_as_pasted(block) { block.pasted } else { [""] })
+  blocks.flat_map(block => if block.is_as_pasted() { block.source_lines() } else { [""] })
 }
 
 fn role_as(kind: Kind, above: [Text], line: Str) -> Role {
@@ -284,8 +252,8 @@ fn ink(blocks: [Block]) -> List<Spot> {
 spec fn have_same_lines(blocks: [Block], others: [Block]) -> Bool {
   blocks.size == others.size and every index, block in blocks {
     block.text == others[index].text
-      and (block.pasted == others[index].pasted
-        or block.pasted.is_empty() and others[index].pasted == [block.text])
+      and (block.source_lines() == others[index].source_lines()
+        or not block.is_intact() and others[index].source_lines() == [block.text])
   }
 }
 
@@ -295,31 +263,31 @@ proof fn labels_say_nothing(blocks: [Block], others: [Block]) {
   claim message_wording(blocks) == message_wording(others)
   claim first_wording(blocks) == first_wording(others)
   claim real_lines(blocks) == real_lines(others)
-  claim if every index, block in blocks { block.pasted == others[index].pasted } {
+  claim if every index, block in blocks { block.source_lines() == others[index].source_lines() } {
     shown_lines(blocks) == shown_lines(others)
   }
 }
 
 proof fn says_its_pasted_lines(blocks: [Block]) {
-  require every block in blocks { block.pasted.size > 0 }
+  require every block in blocks { block.sources().size > 0 }
 
-  spec lines = blocks.flat_map(block => block.pasted)
+  spec lines = blocks.flat_map(block => block.source_lines())
   claim message_words(blocks) == lines.flat_map(line => words(line))
   claim first_wording(blocks) == lines.flat_map(line => wording(line))
   claim real_lines(blocks) == lines
 }
 
 proof fn one_line_makes_one_block(blocks: [Block]) {
-  require every block in blocks { block.pasted.size > 0 }
+  require every block in blocks { block.sources().size > 0 }
 
-  spec lines = blocks.flat_map(block => block.pasted)
-  claim if lines.size == 1 { blocks.size == 1 and blocks[0].pasted == lines }
+  spec lines = blocks.flat_map(block => block.source_lines())
+  claim if lines.size == 1 { blocks.size == 1 and blocks[0].source_lines() == lines }
 }
 
 proof fn scraps_block_by_block(blocks: [Block]) {
   claim if mends_only_scraps(blocks) { blocks.all(has_only_scraps_mended) }
 
   prove every block in blocks {
-    every line in block.pasted { shown_lines(blocks).has((quote_depth(block.text), line)) }
+    every line in block.source_lines() { shown_lines(blocks).has((quote_depth(block.text), line)) }
   }
 }

@@ -94,7 +94,7 @@ test "a quoted log is still a quotation after a ruling that it shared with a typ
   var draft = draft_of("$ make‸\n> $ ls")
   draft.insert(" all")
   overrule(edit draft, Span { first: 0, end: 2 }, :treat_as(:tabular), 72)
-  expect draft.blocks.map(block => block.is_typed) == [true, false]
+  expect draft.blocks.map(block => block.is_by_writer) == [true, false]
   draft.caret = Spot { block: 1, offset: 0 }
   draft.delete_selection()
   expect shown(draft) == "$ make all‸\n> $ ls"
@@ -123,7 +123,7 @@ fn choose(edit draft: Draft, index: Size, ruling: Ruling, width: Int) {
   span = spans(draft.blocks).first_where(each => each.has(index)) else panic("no span")
   is_offered = match ruling {
     :join_above => can_join_above(draft.blocks, index)
-    :unjoin => draft.blocks[index].pasted.size > 1
+    :unjoin => draft.blocks[index].sources().size > 1
     else => not draft.blocks[index].is_blank()
   }
 

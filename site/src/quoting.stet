@@ -4,6 +4,7 @@ import ./draft { Draft }
 import ./hunks { hunk_margins, opens_hunk }
 import ./layout { Spot }
 import ./line { depth, quote, unquoted }
+import ./past { Source }
 import ./sections { Span, spans }
 import ./wording { margin_adds_marks, quote_depth, words }
 
@@ -93,9 +94,12 @@ fn requoted(block: Block, direction: Direction, keeps_space: Bool = false) -> Bl
 
   var moved = block.with_text(
     requoted_line(block.text, direction, keeps_space: keeps_space),
-    pasted: block.pasted.map(line => requoted_line(line, direction, keeps_space: keeps_space)),
+    sources: block.sources().map(source => Source {
+      ..source,
+      line: requoted_line(source.line, direction, keeps_space: keeps_space),
+    }),
   )
-  moved.is_typed = block.is_typed and block.depth() > 0
+  moved.is_by_writer = block.is_by_writer and block.depth() > 0
   moved
 }
 

@@ -58,7 +58,7 @@ test "a passage's lines lose the space after their marks only if they all have o
   (marks, kind) = (each(">", "> "), each(Kind.tabular, Kind.log))
   lines = picks.map(pick => rows[pick % rows.size])
   var draft = Draft(read_text(lines.map(line => marks + line).join("\n")))
-  for edit block in draft.blocks { block.kind = kind }
+  for edit block in draft.blocks { block = block.with_kind(kind) }
 
   first = from % lines.size
   last = min(first + count, lines.size - 1)

@@ -37,7 +37,7 @@ pub fn read_lines(lines: [Text]) -> List<Block> {
     kind is none or fixed_lines(result).has(lines[index])
   }
 
-  gather(guess_roles(lines))
+  gather(lines.map(line => Block.pasted_as(line)), guess_roles(lines))
 }
 
 // The rules of pasting. The blocks are made from just those lines, in order, and a log's or a
@@ -45,7 +45,7 @@ pub fn read_lines(lines: [Text]) -> List<Block> {
 pub spec fn is_read_from(blocks: [Block], lines: [List<u8>]) -> Bool {
   shown_lines(blocks).map(((_, line)) => line.bytes) == lines
     and mends_only_scraps(blocks)
-    and every block in blocks { block.kind.wraps or block.pasted == [block.text] }
+    and every block in blocks { block.kind.wraps or block.source_lines() == [block.text] }
 }
 
 // The blocks have the words of their pasted lines, each at its own depth. A line can only have got

@@ -19,7 +19,7 @@ pub fn reply_to(blocks: [Block]) -> Reply {
 
   heading = heading_of(blocks)
   var above = List<Block>()
-  if heading is some(found) { above.push(Block(found.attribution, is_typed: true)) }
+  if heading is some(found) { above.push(Block(found.attribution, is_by_writer: true)) }
 
   message = blocks[heading?.end else 0..]
   Reply {

@@ -44,7 +44,7 @@ test first_line {
 test "headers are read from the pasted lines, even if those were joined" {
   long = "X-Note: this one is long and wordy enough to be taken for a line of some prose"
   text = "{long}\nX-Also: and so is this\nFrom: Priya\n\nHi."
-  expect read_text(text)[0].pasted.size == 2
+  expect read_text(text)[0].sources().size == 2
   expect replied(text, width: 30) == "Priya wrote:\n> Hi.\n\n‸"
 
   // The joined line would pass for a header, though the second that was pasted doesn't.

@@ -4,6 +4,7 @@ import ./block { Block, Kind }
 import ./clues { clue_in }
 import ./layout { Layout }
 import ./line { body, depth, lead_size, margin_size }
+import ./past { Source }
 import ./stretches { dense_reason }
 import ./trim_mark { is_trim_mark }
 import ./wrap { Row }
@@ -90,7 +91,7 @@ fn accents_of(block: Block) -> List<Accent> {
     accents.push(Accent { from: margin_size(block.text), to: lead_size(block.text), ink: :marker })
   }
 
-  for index, line in block.pasted {
+  for index, Source { line, .. } in block.sources() {
     from = end + 1
     end = if index == 0 { line.trim_end().size } else { from + body(line).trim_end().size }
     if depth(line) != block.depth() { accents.push(Accent { from, to: end, ink: :mended }) }

@@ -33,7 +33,7 @@ fn sent_line(row: Str, block: Block) -> Str {
   claim is_sent_as(result, row, block)
 
   // Logs and tables stay exactly as pasted, and a patch may not apply without its spaces.
-  if block.is_unedited_output() { return row }
+  if block.is_intact_output() { return row }
   line = row.trim_end_chars(blanks)
   if row == block.text and opens_signature(block) { row[..line.size + 1] } else { line }
 }
@@ -50,7 +50,7 @@ fn opens_signature(block: Block) -> Bool {
 // The rules of sending, for one row of a block.
 spec fn is_sent_as(line: [u8], row: [u8], block: Block) -> Bool {
   is_shortened(line, row)
-    and if block.kind is :log | :tabular and block.pasted.size > 0 {
+    and if block.kind is :log | :tabular and block.source_lines().size > 0 {
       line == row
     } else if is_sign_off(block) and row == block.text {
       line == row[..margin_end(row) + 3]

@@ -80,7 +80,7 @@ fn checked_requote(before: Draft, direction: Direction) -> Draft {
 
 // The lines that a block came as. One that has been edited has only its text.
 fn origin(block: Block) -> Text {
-  if block.pasted.is_empty() { block.text } else { block.pasted.join("\n") }
+  if block.is_intact() { block.source_lines().join("\n") } else { block.text }
 }
 
 fn is_at_ink(draft: Draft) -> Bool {
@@ -104,10 +104,10 @@ fn checked_ruling(before: Draft, span: Span, ruling: Ruling, width: Int) -> Draf
   if is_at_ink(before) { expect is_at_ink(after) }
 
   // Whether a block is the writer's own goes by where its first word came from.
-  was_typed = were.flat_map(block => said(block.text).map(_ => block.is_typed))
+  was_by_writer = were.flat_map(block => said(block.text).map(_ => block.is_by_writer))
   for index, block in are {
     if not block.is_blank() {
-      expect block.is_typed == was_typed[said_in(are[..index]).size]
+      expect block.is_by_writer == was_by_writer[said_in(are[..index]).size]
     }
   }
 
@@ -124,7 +124,8 @@ fn checked_ruling(before: Draft, span: Span, ruling: Ruling, width: Int) -> Draf
   if ruling is :treat_as(kind) and not kind.wraps {
     expect are.all(block => block.kind == kind)
     if not were.any(
-      block => block.kind.wraps and (block.pasted.is_empty() or block.origins.has(:typed))
+      block => block.kind.wraps
+        and (not block.is_intact() or block.sources().any(source => source.origin == :written))
     ) {
       expect are.map(block => block.text).join("\n") == came
     }
@@ -168,7 +169,7 @@ fn expect_shown(draft: Draft, width: Int) {
 
 // A slow model of how one of a block's rows is sent.
 fn as_sent(row: Str, block: Block) -> Text {
-  if block.kind is :log | :tabular and not block.pasted.is_empty() { return row }
+  if block.kind is :log | :tabular and block.is_intact() { return row }
   is_sign_off = just_words(block.text) == ["--"]
     and row.contains("-- ")
     and (block.kind == :signature or not block.is_chosen)

@@ -37,7 +37,7 @@ fn check_signatures(lines: [Text]) {
   blocks = read_text(lines.join("\n"))
   kinds = blocks
     .filter(block => not block.is_blank())
-    .flat_map(block => block.pasted.map(_ => block.kind))
+    .flat_map(block => block.source_lines().map(_ => block.kind))
   var at = 0
   for run in runs_of(lines) {
     start = signature_start(run)

@@ -165,7 +165,7 @@ fn rest_of(block: Block, start: Size) -> List<Block> {
 
   line = block.text
   if start == line.size { return [] }
-  [Block(hang(line, block.kind == :item) + line[start..], is_typed: block.is_typed)]
+  [Block(hang(line, block.kind == :item) + line[start..], is_by_writer: block.is_by_writer)]
 }
 
 // A mark that has a count is a line of its log or table, like one that was pasted there.
@@ -177,7 +177,7 @@ fn mark_for(taken: [Block], marks: Str) -> Block {
   margin = "{marks.trim_end()} "
   count = line_count(taken) else return Block(margin + plain_mark)
   kind = taken.first_where(block => block.is_log_or_table())?.kind else :log
-  Block.pasted_as(margin + counted_mark(count), kind, false)
+  Block.pasted_as(margin + counted_mark(count), kind: kind)
 }
 
 // How many lines some blocks stand for. It's none unless all their words are in logs or tables, or

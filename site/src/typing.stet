@@ -145,13 +145,9 @@ fn split_block(edit draft: Draft, lead: Str) {
 fn half_of(draft: Draft, text: Str) -> Block {
   proved require not text.has('\n')
 
-  var half = draft.rewritten(draft.caret.block, text)
-  if draft.block().is_unedited_output() and not half.is_blank() {
-    half.kind = draft.block().kind
-    half.is_guessed_alone = draft.block().is_guessed_alone
-  }
-
-  half
+  (block, half) = (draft.block(), draft.rewritten(draft.caret.block, text))
+  if not block.is_intact_output() or half.is_blank() { return half }
+  half.with_kind(block.kind, is_guessed_alone: block.past.is_guessed_alone())
 }
 
 fn paste_text(edit draft: Draft, text: Str) {

@@ -1,6 +1,6 @@
 import ./drawn { Line, Lines, text_of }
 import ./helpers { draft_of, kernel_line, shown }
-import ./layout { lay_out }
+import ./layout { Spot, lay_out }
 import ./reader { read_text }
 import ./sections { spans }
 import ./sent { sent_text }

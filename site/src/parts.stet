@@ -1,8 +1,10 @@
-// Takes blocks apart, so that overruling can make others of them. A part is a block of one line. A
+// Takes blocks apart for overruling, and puts them together again. A part is a block of one line. A
 // pasted line is as it came. A written one is whole, since where it wraps is no line break, unless
 // it's to be kept as it's shown.
 import ./block { Block, first_wording, first_wording_of, is_part, message_wording, message_words }
+import ./gather { Guess, gather }
 import ./line { begins_item, body }
+import ./overrule_rules { says_its_source_lines }
 import ./past { Source }
 import ./wording { rows_rejoin, wording, wording_has_words, words }
 import ./wrap { wrap }
@@ -159,4 +161,33 @@ fn parts_of(block: Block) -> List<Block> {
   proof flat_map_same(parts, part => wording(part.text), lines, line => wording(line))
   proof flat_map_same(parts, part => words(part.text), lines, line => words(line))
   parts
+}
+
+// Joins parts as a paste would its lines, by a guess at each.
+pub fn regather(parts: [Block], guesses: [Guess]) -> List<Block> {
+  proved require every part in parts { is_part(part) }
+  proved require parts.map(part => part.text) == guesses.map(guess => guess.line)
+  claim message_words(result) == message_words(parts)
+  claim first_wording(result) == message_wording(parts)
+  claim real_lines(result) == parts.map(part => part.text)
+  claim if guesses.all(guess => guess.role != :mends) {
+    message_wording(result) == message_wording(parts)
+  }
+
+  blocks = gather(parts, guesses)
+  spec lines = parts.map(part => part.text)
+  proof says_its_source_lines(blocks)
+  proof flat_map_same(guesses, guess => wording(guess.line), lines, line => wording(line))
+  proof flat_map_same(parts, part => wording(part.text), lines, line => wording(line))
+  proof flat_map_same(parts, part => words(part.text), lines, line => words(line))
+  blocks
+}
+
+// A typed or edited line that stands by itself again is as it was before any choice.
+pub fn given_back(block: Block) -> Block {
+  if block.sources().size == 1 and block.origin() != :pasted {
+    block.with_text(block.text)
+  } else {
+    block
+  }
 }

@@ -8,16 +8,18 @@ import ./gather { Guess }
 import ./line { depth, is_bare, quote }
 import ./reader { guess_roles }
 
+// How much was copied of the lines that a selection touched.
+pub type Extent =
+  // All of their words.
+  | whole_lines
+  // Some of the words on one line of a log or a table, and no others.
+  | within_output_line
+  // Any other part of them.
+  | other_part
+
 // It `has_marks` if the selection took in the quote marks before its first word. If not, a ">" at
-// its start is a word. It `is_partial` if it left out some words of the lines that it touched. It
-// `is_excerpt` if its words are some, but not all, of those on one line of a log or a table.
-pub data Clip {
-  text: Text,
-  blocks: List<Block>,
-  has_marks: Bool,
-  is_partial: Bool,
-  is_excerpt: Bool,
-}
+// its start is a word.
+pub data Clip { text: Text, blocks: List<Block>, has_marks: Bool, extent: Extent }
 
 // `text` is what the browser copies, which is the selected part of the wrapped text.
 pub fn clip_selection(draft: Draft, text: Str) -> Clip {
@@ -25,10 +27,8 @@ pub fn clip_selection(draft: Draft, text: Str) -> Clip {
   first = draft.blocks[from.block].text
   is_at_word = from.offset >= quote(first).size and depth(first[from.offset..]) > 0
   has_marks = depth(text) > 0 and not is_at_word
-  is_partial =
-    not is_bare(first[..from.offset]) or not draft.blocks[to.block].text[to.offset..].is_blank()
 
-  var blocks = List<Block>(), cuts_output = false
+  var blocks = List<Block>()
   for index in from.block..=to.block {
     line = draft.blocks[index].text
     start = if index == from.block { from.offset } else { 0 }
@@ -38,15 +38,27 @@ pub fn clip_selection(draft: Draft, text: Str) -> Clip {
     is_quoted = has_marks or from.block < to.block
     marks = if is_quoted and start >= quote(line).size { quote(line) } else { "" }
     blocks.push(draft.rewritten(index, marks + line[start..end]))
-
-    is_whole = is_bare(line[..start]) and line[end..].is_blank()
-    if draft.blocks[index].is_log_or_table() and not is_whole and not is_bare(line[start..end]) {
-      cuts_output = true
-    }
   }
 
-  is_excerpt = cuts_output and blocks.count(block => not block.is_blank()) == 1
-  Clip { text, blocks, has_marks, is_partial, is_excerpt }
+  Clip { text, blocks, has_marks, extent: extent_of(draft, blocks) }
+}
+
+// `copies` are the selected parts of the draft's blocks.
+fn extent_of(draft: Draft, copies: [Block]) -> Extent {
+  (from, to) = draft.selection()
+  leaves_head = not is_bare(draft.blocks[from.block].text[..from.offset])
+  leaves_tail = not draft.blocks[to.block].text[to.offset..].is_blank()
+  if not leaves_head and not leaves_tail { return :whole_lines }
+
+  first = copies.find_where(block => not block.is_blank()) else return :other_part
+  index = from.block + first
+  is_cut = index == from.block and leaves_head or index == to.block and leaves_tail
+  has_no_more = copies[first + 1..].all(block => block.is_blank())
+  if is_cut and has_no_more and draft.blocks[index].is_log_or_table() {
+    :within_output_line
+  } else {
+    :other_part
+  }
 }
 
 // What's pasted at the draft's cursor. Words that owed their kind to something that wasn't copied
@@ -56,7 +68,7 @@ pub fn Clip.blocks_for(self, draft: Draft) -> List<Block> {
   claim result.size == @blocks.size
   claim every index, block in @blocks { result[index].text == block.text }
 
-  is_stray = if @is_excerpt and draft.block().is_blank() {
+  is_stray = if @extent == :within_output_line and draft.block().is_blank() {
     @blocks.map(block => not block.is_blank())
   } else {
     signature_strays(@blocks, draft)

@@ -323,7 +323,7 @@ fn expect_pasted_back(before: Draft, clip: Clip, after: Draft) {
   (line, blocks) = (before.block().text, clip.blocks_for(before))
   is_among_words = not said(line).is_empty() and not said_in(blocks).is_empty()
   is_apart = gets_own_line(before, clip.blocks)
-    and (not clip.is_partial or gets_own_line(before, read_text(clip.text)))
+    and (clip.extent == :whole_lines or gets_own_line(before, read_text(clip.text)))
     and (clip.has_marks or level_of(clip.text) == 0)
   if is_among_words and is_apart {
     expect_pasted(before, blocks, after)

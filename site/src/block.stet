@@ -255,6 +255,10 @@ pub spec fn first_wording_of(block: Block) -> List<(Int, List<u8>)> {
   }
 }
 
+pub spec fn is_pasted_output(block: Block) -> Bool {
+  block.kind is :log | :tabular and block.source_lines() == [block.text]
+}
+
 pub spec fn fixed_lines(blocks: [Block]) -> List<Text> {
   blocks.filter(block => not block.kind.wraps).map(block => block.text)
 }

@@ -1,4 +1,5 @@
 // The browser edits the wrapped text. This works out what it did, and does that to the message.
+import ./backspace { backspace }
 import ./clip { Clip }
 import ./draft { Draft }
 import ./layout { Layout }
@@ -19,33 +20,21 @@ pub fn change_between(before: Str, after: Str, selection: (Int, Int), cursor: Si
   Change { from, to: old_part.size, text: new_part[from..] }
 }
 
-// `layout` is the draft's, from before the change. For a paste, `clip` is what was last copied
-// here.
-pub fn apply(
-  edit draft: Draft,
-  layout: Layout,
-  change: Change,
-  is_backspace: Bool,
-  answers: Bool,
-  clip: Clip? = none,
-  had_selection: Bool = false,
-) {
+// How the writer made a change, where that matters.
+pub type Gesture =
+  | backspace(had_selection: Bool)
+  // The clip is what was last copied here, which may not be what's on the clipboard now.
+  | paste(Clip)
+  | other
+
+// `layout` is the draft's, from before the change.
+pub fn apply(edit draft: Draft, layout: Layout, change: Change, gesture: Gesture, answers: Bool) {
   draft.anchor = layout.spot_at(change.from)
   draft.caret = layout.spot_at(change.to)
-
-  // A quote mark that was selected is deleted on purpose.
-  takes_one_byte = is_backspace and not had_selection and change.to == change.from + 1
-  if takes_one_byte and draft.can_rejoin() { return draft.rejoin() }
-
-  // A later row's margin isn't part of the paragraph, so Backspace there deletes the space that the
-  // row was broken at.
-  if is_backspace and change.from < change.to and draft.anchor == draft.caret {
-    draft.anchor.offset -= 1
-  }
-
-  if clip is some(copied) and copied.text == change.text {
-    enter_clip(edit draft, copied, answers)
-  } else {
-    enter_text(edit draft, change.text, answers)
+  match gesture {
+    :backspace(had_selection) if change.text.is_empty() =>
+      backspace(edit draft, change.to - change.from, had_selection)
+    :paste(clip) if clip.text == change.text => enter_clip(edit draft, clip, answers)
+    else => enter_text(edit draft, change.text, answers)
   }
 }

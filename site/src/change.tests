@@ -20,8 +20,9 @@ expect change_between("é", "è", (0, 2), 2) == Change { from: 0, to: 2, text: "
 
 test "Backspace in a later row's margin joins the words, and Delete there doesn't" {
   is_backspace = each(true, false)
+  gesture: Gesture = if is_backspace { :backspace(false) } else { :other }
   var draft = draft_of("> one two‸")
   layout = lay_out(draft.blocks, 6)
-  apply(edit draft, layout, Change { from: 7, to: 8, text: "" }, is_backspace, true)
+  apply(edit draft, layout, Change { from: 7, to: 8, text: "" }, gesture, true)
   expect shown(draft) == if is_backspace { "> one‸two" } else { "> one ‸two" }
 }

@@ -1,6 +1,7 @@
 // What kind a copy gets when it's pasted, for every selection in a small message.
 import ./block { Block, Kind }
 import ./clip { Clip, clip_selection }
+import ./deletion { delete_selection }
 import ./draft { Draft }
 import ./drawn { just_words, said_in }
 import ./edits { at_each_spot }
@@ -105,7 +106,7 @@ test "words from a signature are one only with its -- line, or when they're past
 test "a line that's cut from the middle of a signature is one again when it's pasted back" {
   var draft = draft_of("-- \nPriya\n‸Build farm‸\nRoom 4")
   (blocks, clip) = (draft.blocks, copied(draft))
-  draft.delete_selection()
+  delete_selection(edit draft)
   enter_clip(edit draft, clip, true)
   expect draft.blocks == blocks
 }

@@ -2,7 +2,7 @@
 import storage
 import extra/undo
 import widgets/toasts
-import ./change { apply, change_between }
+import ./change { Gesture, apply, change_between }
 import ./clip { Clip, clip_selection }
 import ./cuts { cuts_between, reach_of }
 import ./draft { Draft }
@@ -86,15 +86,7 @@ pub fn take_input(text: Str, selection: (Int, Int), cursor: Size, input_type: St
     and @burst == Burst { input_type, caret: @draft.caret }
 
   var next = @draft
-  apply(
-    edit next,
-    @laid_out,
-    change,
-    input_type.ends_with("Backward"),
-    @answers,
-    clip: if input_type == "insertFromPaste" { @last_copied } else { none },
-    had_selection: selection.0 < selection.1,
-  )
+  apply(edit next, @laid_out, change, gesture_of(input_type, selection), @answers)
   is_changed = next.blocks != @draft.blocks
   commit(next, is_new_step: not goes_on)
 
@@ -102,6 +94,11 @@ pub fn take_input(text: Str, selection: (Int, Int), cursor: Size, input_type: St
   if is_changed and not change.text.ends_with(" ") {
     @burst = Burst { input_type, caret: @draft.caret }
   }
+}
+
+fn gesture_of(input_type: Str, selection: (Int, Int)) -> Gesture {
+  if input_type.ends_with("Backward") { return :backspace(selection.0 < selection.1) }
+  if input_type == "insertFromPaste" and @last_copied is some(clip) { :paste(clip) } else { :other }
 }
 
 pub fn rule(span: Span, ruling: Ruling) {

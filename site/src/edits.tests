@@ -1,7 +1,7 @@
 // What each edit has to do, and all that it has to leave alone. An edit is made as the browser
 // would make it, in the wrapped text, and is judged by a plain reading of the lines.
 import ./block { Block, Kind }
-import ./change { apply, change_between }
+import ./change { Gesture, apply, change_between }
 import ./clip { Clip, clip_selection }
 import ./draft { Draft }
 import ./drawn {
@@ -15,28 +15,12 @@ import ./reader { read_text }
 pub data Field { width: Int, answers: Bool }
 
 // Replaces the bytes `from..to` of the wrapped text.
-fn edited(
-  draft: Draft,
-  field: Field,
-  from: Int,
-  to: Int,
-  text: Str,
-  is_backspace: Bool = false,
-  clip: Clip? = none,
-) -> Draft {
+fn edited(draft: Draft, field: Field, from: Int, to: Int, text: Str, gesture: Gesture) -> Draft {
   layout = lay_out(draft.blocks, field.width)
   new_text = layout.text[..from] + text + layout.text[to..]
   change = change_between(layout.text, new_text, selected(draft, field), from + text.size)
   var after = draft
-  apply(
-    edit after,
-    layout,
-    change,
-    is_backspace,
-    field.answers,
-    clip: clip,
-    had_selection: draft.anchor != draft.caret,
-  )
+  apply(edit after, layout, change, gesture, field.answers)
   after
 }
 
@@ -108,7 +92,8 @@ pub fn checked_delete(draft: Draft, field: Field, is_backspace: Bool) -> Draft {
     }
   }
 
-  after = edited(draft, field, from, to, "", is_backspace: is_backspace)
+  gesture: Gesture = if is_backspace { :backspace(draft.anchor != draft.caret) } else { :other }
+  after = edited(draft, field, from, to, "", gesture)
   expect_deleted(draft, start, end, after)
   after
 }
@@ -126,7 +111,8 @@ fn is_at_rejoining_spot(draft: Draft) -> Bool {
 
 // Backspace behind a line's quote marks takes those and the line break, if it takes anything.
 fn checked_rejoin(before: Draft, field: Field, position: Int) -> Draft {
-  after = edited(before, field, position - 1, position, "", is_backspace: true)
+  after =
+    edited(before, field, position - 1, position, "", :backspace(before.anchor != before.caret))
   Spot { block: index, offset } = before.caret
   (first, last) = (before.blocks[index - 1], before.block())
   left = replacement(before.blocks, index - 1, index + 1, after.blocks)
@@ -186,7 +172,8 @@ fn expect_deleted(before: Draft, from: Spot, to: Spot, after: Draft) {
 pub fn checked_input(draft: Draft, field: Field, text: Str, clip: Clip? = none) -> Draft {
   (from, to) = selected(draft, field)
   if text.is_empty() and from == to { return draft }
-  after = edited(draft, field, from, to, text, clip: clip)
+  after =
+    edited(draft, field, from, to, text, clip.map(copied => Gesture.paste(copied)) else :other)
 
   var ready = if from < to { checked_delete(draft, field, false) } else { draft }
   is_answer = field.answers and is_quoted(ready.block()) and not text.is_empty()
@@ -223,7 +210,7 @@ fn solid(blocks: [Block]) -> List<Block> {
 
 fn checked_gap(before: Draft, field: Field) -> Draft {
   at = selected(before, field).0
-  after = edited(before, field, at, at, " ")
+  after = edited(before, field, at, at, " ", :other)
   (index, block) = (before.caret.block, before.block())
   expect after.anchor == after.caret and after.block().text == ""
   expect said_in(after.blocks) == said_in(before.blocks)
@@ -552,7 +539,7 @@ test "whole rows keep their words and depths when they're cut, and pasted back o
       if to < text.size and text[to] != '\n' and text[to - 1] != '\n' { continue }
       draft = Draft { blocks, anchor: layout.spot_at(from), caret: layout.spot_at(to) }
       clip = clip_selection(draft, text[from..to])
-      elsewhere = edited(Draft([]), field, 0, 0, clip.text, clip: clip)
+      elsewhere = edited(Draft([]), field, 0, 0, clip.text, :paste(clip))
       expect said_in(elsewhere.blocks) == said(clip.text)
 
       // That cut would join an item to a paragraph, and a paste then goes in after its marker.
@@ -560,9 +547,9 @@ test "whole rows keep their words and depths when they're cut, and pasted back o
         continue
       }
 
-      cut = edited(draft, field, from, to, "")
+      cut = edited(draft, field, from, to, "", :other)
       at = selected(cut, field).0
-      expect said_in(edited(cut, field, at, at, clip.text, clip: clip).blocks) == said(text)
+      expect said_in(edited(cut, field, at, at, clip.text, :paste(clip)).blocks) == said(text)
     }
   }
 }

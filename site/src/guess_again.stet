@@ -1,7 +1,7 @@
 // What "Guess again" does. A pasted line is guessed as it was when it was pasted, and a written one
 // as it was when it was typed.
 import ./block { Block, flowing_kind }
-import ./draft { typed_kind }
+import ./edit_guess { typed_kind }
 import ./gather { Guess }
 import ./overrule_rules {
   obeys, one_line_makes_one_block, same_lines_say_the_same, scraps_block_by_block,

@@ -1,3 +1,4 @@
+import ./deletion { delete_selection }
 import ./drawn { Line, Lines, text_of }
 import ./helpers { draft_of, kernel_line, shown }
 import ./layout { Spot, lay_out }
@@ -96,7 +97,7 @@ test "a quoted log is still a quotation after a ruling that it shared with a typ
   overrule(edit draft, Span { first: 0, end: 2 }, :treat_as(:tabular), 72)
   expect draft.blocks.map(block => block.is_by_writer) == [true, false]
   draft.caret = Spot { block: 1, offset: 0 }
-  draft.delete_selection()
+  delete_selection(edit draft)
   expect shown(draft) == "$ make all‸\n> $ ls"
 }
 

@@ -71,7 +71,7 @@ test "an answer that's typed anywhere in a thread is the only thing that changes
   layout = lay_out(blocks, 72)
   at = each(34..=layout.text.size)
   var draft = Draft(blocks)
-  apply(edit draft, layout, Change { from: at, to: at, text: "~" }, false, true)
+  apply(edit draft, layout, Change { from: at, to: at, text: "~" }, :other, true)
   after = said(lay_out(draft.blocks, 72).text)
   expect after.filter(((_, word)) => word == "~") == [(0, "~")]
   expect after.filter(((_, word)) => word != "~") == said(layout.text)

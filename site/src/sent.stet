@@ -1,7 +1,6 @@
 // The text that's copied or downloaded. Flowed mail takes a space at the end of a line to mean that
 // the next line goes on from it, so stray ones are left out.
-import ./block { Block }
-import ./draft { is_pasted_output }
+import ./block { Block, is_pasted_output }
 import ./layout { Layout, Wrapped, lay_out, row_texts }
 import ./line { body }
 import ./wording { looks_like_item, margin_end, quote_depth, spaces_add_no_words, words }

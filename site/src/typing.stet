@@ -1,6 +1,7 @@
 // Takes a key, Enter or a paste at the cursor, after making room for it.
 import ./answer { open_answer }
 import ./clip { Clip }
+import ./deletion { delete_selection }
 import ./draft { Draft, spares_the_rest }
 import ./enter { break_line }
 import ./paste { put_in }
@@ -9,7 +10,7 @@ import ./paste { put_in }
 pub fn enter_text(edit draft: Draft, text: Str, answers: Bool) {
   claim spares_the_rest(draft, old draft)
 
-  draft.delete_selection()
+  delete_selection(edit draft)
   if text.is_empty() { return }
   if answers and draft.block().is_quotation() {
     open_answer(edit draft)
@@ -26,7 +27,7 @@ pub fn enter_clip(edit draft: Draft, clip: Clip, answers: Bool) {
   require not clip.blocks.is_empty()
   claim spares_the_rest(draft, old draft)
 
-  draft.delete_selection()
+  delete_selection(edit draft)
   if answers and draft.block().is_quotation() { open_answer(edit draft) }
   put_in(edit draft, :copied(clip))
 }

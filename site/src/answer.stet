@@ -53,7 +53,7 @@ spec fn says_the_same(blocks: [Block], others: [Block]) -> Bool {
   message_wording(blocks) == message_wording(others) and fixed_lines(blocks) == fixed_lines(others)
 }
 
-fn is_spare(block: Block) -> Bool { block.is_blank() and block.kind.wraps }
+fn is_spare(block: Block) -> Bool { block.is_wordless() and block.kind.wraps }
 
 // What goes above the answer, and what goes below it. A log's line is never cut, and nor is a word.
 fn halves(block: Block, offset: Size) -> (List<Block>, List<Block>) {

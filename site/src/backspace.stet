@@ -3,7 +3,7 @@ import ./block { Block }
 import ./deletion { can_join, delete_selection, keeps_output_apart }
 import ./draft { Draft, spares_the_rest }
 import ./layout { Spot }
-import ./line { depth, is_bare, quote }
+import ./line { depth, is_wordless, quote }
 import ./wording { lettering, rejoin_keeps_letters }
 
 // What's selected is the part of the draft that the browser deleted, which was `size` bytes of the
@@ -22,7 +22,7 @@ pub fn backspace(edit draft: Draft, size: Int, had_selection: Bool) {
 fn can_rejoin(draft: Draft) -> Bool {
   (Spot { block: index, offset }, line) = (draft.caret, draft.block().text)
   index > 0
-    and not is_bare(line)
+    and not is_wordless(line)
     and depth(line) > 0
     and draft.blocks[index - 1].depth() == depth(line)
     and offset <= quote(line).size
@@ -43,7 +43,7 @@ fn rejoin(edit draft: Draft) {
 
   (above, offset) = (draft.caret.block - 1, draft.caret.offset)
   (first, last) = (draft.blocks[above], draft.block())
-  left: List<Block> = if first.is_blank() {
+  left: List<Block> = if first.is_wordless() {
     [last]
   } else if can_join(first, last) {
     [draft.rewritten(above, first.text + last.text[offset..])]
@@ -56,7 +56,7 @@ fn rejoin(edit draft: Draft) {
   prove message_lettering(left) == message_lettering([first, last])
   proof same_letters_between(draft.blocks[..above], left, [first, last], draft.blocks[above + 2..])
 
-  draft.move_to(above, if first.is_blank() { offset } else { first.text.size })
+  draft.move_to(above, if first.is_wordless() { offset } else { first.text.size })
   draft.splice(above, above + 2, left)
 }
 

@@ -1,7 +1,7 @@
 // A message is a list of blocks. A block is a whole paragraph or list item, kept as one long line
 // and wrapped only to be shown, or else a single line that's never wrapped.
 import json { Json }
-import ./line { begins_item, body, depth, is_bare }
+import ./line { begins_item, body, depth, is_wordless }
 import ./past { Origin, Past, Source, edited_past, lines_in }
 import ./wording { quote_depth, wording, words }
 
@@ -213,7 +213,7 @@ fn Block.origin_of(self, source: Source) -> Origin {
   if @is_by_writer { :retouched } else { :pasted }
 }
 
-pub fn Block.is_blank(self) -> Bool { is_bare(@text) }
+pub fn Block.is_wordless(self) -> Bool { is_wordless(@text) }
 
 pub fn Block.depth(self) -> Int { depth(@text) }
 
@@ -265,7 +265,7 @@ pub spec fn fixed_lines(blocks: [Block]) -> List<Text> {
 
 // All but the blank lines between paragraphs.
 pub spec fn solid(blocks: [Block]) -> List<Block> {
-  blocks.filter(block => not (block.is_blank() and block.kind.wraps))
+  blocks.filter(block => not (block.is_wordless() and block.kind.wraps))
 }
 
 pub proof fn wording_joins(a: [Block], b: [Block], c: [Block]) {

@@ -5,7 +5,7 @@ import ./block { Block, Kind }
 import ./clues { clue_in }
 import ./draft { Draft }
 import ./gather { Guess }
-import ./line { depth, is_bare, quote }
+import ./line { depth, is_wordless, quote }
 import ./reader { guess_roles }
 
 // How much was copied of the lines that a selection touched.
@@ -46,14 +46,14 @@ pub fn clip_selection(draft: Draft, text: Str) -> Clip {
 // `copies` are the selected parts of the draft's blocks.
 fn extent_of(draft: Draft, copies: [Block]) -> Extent {
   (from, to) = draft.selection()
-  leaves_head = not is_bare(draft.blocks[from.block].text[..from.offset])
+  leaves_head = not is_wordless(draft.blocks[from.block].text[..from.offset])
   leaves_tail = not draft.blocks[to.block].text[to.offset..].is_blank()
   if not leaves_head and not leaves_tail { return :whole_lines }
 
-  first = copies.find_where(block => not block.is_blank()) else return :other_part
+  first = copies.find_where(block => not block.is_wordless()) else return :other_part
   index = from.block + first
   is_cut = index == from.block and leaves_head or index == to.block and leaves_tail
-  has_no_more = copies[first + 1..].all(block => block.is_blank())
+  has_no_more = copies[first + 1..].all(block => block.is_wordless())
   if is_cut and has_no_more and draft.blocks[index].is_log_or_table() {
     :within_output_line
   } else {
@@ -68,8 +68,8 @@ pub fn Clip.blocks_for(self, draft: Draft) -> List<Block> {
   claim result.size == @blocks.size
   claim every index, block in @blocks { result[index].text == block.text }
 
-  is_stray = if @extent == :within_output_line and draft.block().is_blank() {
-    @blocks.map(block => not block.is_blank())
+  is_stray = if @extent == :within_output_line and draft.block().is_wordless() {
+    @blocks.map(block => not block.is_wordless())
   } else {
     signature_strays(@blocks, draft)
   }
@@ -97,7 +97,7 @@ fn guessed_as(block: Block, guess: Guess) -> Block {
 // they're pasted.
 fn signature_strays(blocks: [Block], draft: Draft) -> List<Bool> {
   // After some words, a line break at the start leaves no blank line.
-  is_after_words = not is_bare(draft.block().text[..draft.caret.offset])
+  is_after_words = not is_wordless(draft.block().text[..draft.caret.offset])
   first = Int(is_after_words and blocks.first()?.text == "")
 
   var found = List<Bool>()
@@ -119,9 +119,9 @@ fn signature_strays(blocks: [Block], draft: Draft) -> List<Bool> {
 // The empty line below a whole signature isn't in it, since that's where the writer goes on.
 fn is_in_signature(draft: Draft, level: Int) -> Bool {
   (index, block) = (draft.caret.block, draft.block())
-  if not is_bare(block.text[..draft.caret.offset]) { return is_signature_at(block, level) }
+  if not is_wordless(block.text[..draft.caret.offset]) { return is_signature_at(block, level) }
   above = draft.blocks.get(index - 1) else return false
-  goes_on = draft.blocks.get(index + Int(block.is_blank())) is some(below)
+  goes_on = draft.blocks.get(index + Int(block.is_wordless())) is some(below)
     and is_signature_at(below, level)
     and not is_sign_off(below)
   is_signature_at(above, level) and (goes_on or is_sign_off(above))

@@ -35,7 +35,7 @@ pub fn is_possible(deed: Deed) -> Bool {
   match deed {
     :undo => editor.history.can_undo()
     :redo => editor.history.can_redo()
-    :overrule => not editor.draft.block().is_blank()
+    :overrule => not editor.draft.block().is_wordless()
     :reply | :clear | :download | :copy_all | :compare => not editor.is_empty
     :quote | :palette => true
     :unquote => has_quoted_selection()

@@ -53,7 +53,7 @@ test "part of a line of output is guessed as if from outside, and whole lines ke
 
     parts = with_words(pasted)
     for index, part in pasted {
-      if parts.is_empty() or part.is_blank() { continue }
+      if parts.is_empty() or part.is_wordless() { continue }
       line = source.blocks[source.anchor.block + index]
       if just_words(part.text) == just_words(line.text) and part.depth() <= line.depth() {
         expect part.kind == line.kind

@@ -3,9 +3,8 @@ import ./block { Block }
 import ./draft { Draft }
 import ./hunks { hunk_margins }
 import ./layout { Spot }
-import ./line { begins_item, depth, is_margin, lead_size, margin_size, quote }
+import ./line { begins_item, depth, is_margin, lead_size, looks_wordless, margin_size, quote }
 import ./sections { Span }
-import ./sentences { looks_blank }
 import ./trim_mark { is_trim_mark }
 import ./wording { looks_like_item, margin_end, quote_depth }
 
@@ -39,7 +38,7 @@ pub spec fn is_safe(cut: Cut, blocks: [Block]) -> Bool {
 }
 
 pub spec fn is_own(block: Block) -> Bool {
-  quote_depth(block.text) == 0 and not looks_blank(block.text)
+  quote_depth(block.text) == 0 and not looks_wordless(block.text)
 }
 
 pub spec fn is_quote(marks: [u8]) -> Bool {
@@ -83,7 +82,7 @@ pub fn cuts_between(blocks: [Block], from: Spot, to: Spot) -> List<Cut> {
     }
 
     block = blocks[index]
-    if looks_blank(block.text) { continue }
+    if looks_wordless(block.text) { continue }
     marks = quotes[index]
     if marks.is_empty() {
       if open.take() is some(cut) { cuts.push(cut) }
@@ -161,7 +160,8 @@ fn is_mark_at(line: Str, level: Int) -> Bool { is_trim_mark(line) and depth(line
 
 // Where a block's words begin, apart from the marker of an item that has others.
 fn words_start(block: Block) -> Size {
-  claim result >= margin_end(block.text) and (block.is_blank() or begins_word(block.text, result))
+  claim result >= margin_end(block.text)
+    and (block.is_wordless() or begins_word(block.text, result))
 
   line = block.text
   has_marker = block.kind == :item and begins_item(line) and lead_size(line) < line.size

@@ -1,7 +1,7 @@
 // Deletes a selection, and decides what becomes of the words on each side of it.
 import ./block { Block, is_pasted_output }
 import ./draft { Draft, spares_the_rest }
-import ./line { body, is_bare, margin_size, quote }
+import ./line { body, is_wordless, margin_size, quote }
 import ./wording { margin_end }
 
 // What's done with the head of a selection's first block, and the tail of its last.
@@ -52,10 +52,10 @@ fn seam_of(draft: Draft) -> Seam {
   (first, last) = (draft.blocks[from.block], draft.blocks[to.block])
   (head, tail) = (first.text[..from.offset], last.text[to.offset..])
   marks = quote(last.text)
-  takes_marks = from.offset < marks.size < to.offset and not is_bare(tail)
+  takes_marks = from.offset < marks.size < to.offset and not is_wordless(tail)
   if from.block == to.block and not takes_marks or tail.is_empty() { return :closed }
-  if is_bare(head) { return :tail_only }
-  if not is_bare(tail) and not can_join(first, last) { return :kept_apart }
+  if is_wordless(head) { return :tail_only }
+  if not is_wordless(tail) and not can_join(first, last) { return :kept_apart }
   if last.depth() > first.depth() and not first.is_quotation() and last.is_by_writer {
     return :with_extra_marks
   }

@@ -2,7 +2,7 @@
 import ./block { Block, solid }
 import ./edit_guess { kind_after_edit }
 import ./layout { Spot }
-import ./line { is_bare }
+import ./line { is_wordless }
 
 // What's selected lies between `anchor` and `caret`. There's always at least one block.
 pub data Draft { blocks: List<Block>, anchor: Spot, caret: Spot }
@@ -76,7 +76,7 @@ pub fn Draft.rewritten(self, index: Size, text: Str) -> Block {
   block = @blocks[index]
   if text == block.text { return block }
   is_by_writer = block.is_by_writer or block.depth() == 0
-  if is_bare(text) { return Block(text, is_by_writer: is_by_writer) }
+  if is_wordless(text) { return Block(text, is_by_writer: is_by_writer) }
 
   // A line that an edit has given its kind owes that to none of the lines around it.
   kind = kind_after_edit(@blocks, index, text)

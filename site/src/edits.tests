@@ -452,7 +452,7 @@ test "a long line of a log or a table is a row, from wherever it's pasted into a
   clip: Clip? = if each(false, true) { clip_selection(source, line) } else { none }
   (blocks, field) = (small_message(), Field { width: 8, answers: each(true, false) })
   for caret in at_each_spot(blocks) {
-    if not blocks[caret.block].kind.wraps or blocks[caret.block].is_blank() { continue }
+    if not blocks[caret.block].kind.wraps or blocks[caret.block].is_wordless() { continue }
     after = checked_input(Draft { blocks, anchor: caret, caret }, field, line, clip: clip)
     expect lay_out(after.blocks, field.width).text.lines().has(line)
   }

@@ -11,12 +11,12 @@ pub fn break_line(edit draft: Draft) {
   (index, offset, block) = (draft.caret.block, draft.caret.offset, copy draft.block())
   line = block.text
   is_item = block.kind == :item and begins_item(line)
-  if block.is_blank() and block.depth() > 0 or is_item and lead_size(line) == line.size {
+  if block.is_wordless() and block.depth() > 0 or is_item and lead_size(line) == line.size {
     // Enter on an empty item ends the list, and on an empty quoted line it ends the quotation.
     ending = if is_item { quote(line) } else { "" }
     draft.blocks[index] = draft.rewritten(index, ending)
     draft.move_to(index, ending.size)
-  } else if offset <= margin_size(line) and not block.is_blank() {
+  } else if offset <= margin_size(line) and not block.is_wordless() {
     draft.splice(index, index, [draft.rewritten(index, quote(line).trim_end())])
     draft.move_to(index + 1, offset)
   } else {
@@ -30,7 +30,7 @@ fn new_lead(blocks: [Block], index: Size, offset: Size) -> Text {
 
   block = blocks[index]
   line = block.text
-  if block.is_blank() or not block.kind.wraps { return quote(line) }
+  if block.is_wordless() or not block.kind.wraps { return quote(line) }
   if block.kind != :item or not begins_item(line) or offset < lead_size(line) {
     return margin(line)
   }
@@ -59,6 +59,6 @@ fn half_of(draft: Draft, text: Str) -> Block {
   proved require not text.has('\n')
 
   (block, half) = (draft.block(), draft.rewritten(draft.caret.block, text))
-  if not block.is_intact_output() or half.is_blank() { return half }
+  if not block.is_intact_output() or half.is_wordless() { return half }
   half.with_kind(block.kind, is_guessed_alone: block.past.is_guessed_alone())
 }

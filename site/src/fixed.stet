@@ -3,8 +3,10 @@
 import ./block { Kind }
 import ./clues { clue_in, is_wordy, shape }
 import ./hunks { hunk_margins }
-import ./line { begins_item, body, columns, depth, first_word, indent, lead_size, margin_size }
-import ./sentences { ends_sentence, is_full, looks_blank, reads_as_prose, starts_lower }
+import ./line {
+  begins_item, body, columns, depth, first_word, indent, lead_size, looks_wordless, margin_size,
+}
+import ./sentences { ends_sentence, is_full, reads_as_prose, starts_lower }
 import ./trim_mark { is_counted_mark }
 
 // The kind of each line, or none for one that may be wrapped.
@@ -28,7 +30,7 @@ pub fn fixed_kinds(lines: [Text]) -> List<Kind?> {
 fn is_attached(lines: [Text], index: Int) -> Bool {
   if not 0 < index < lines.size { return false }
   (above, line) = (lines[index - 1], lines[index])
-  not looks_blank(above) and not looks_blank(line) and depth(above) == depth(line)
+  not looks_wordless(above) and not looks_wordless(line) and depth(above) == depth(line)
 }
 
 // Programs print "--" between their results, and SQL begins a comment with it. A signature is left
@@ -155,7 +157,7 @@ fn mark_repeats(lines: [Text], edit kinds: List<Kind?>) {
 fn mark_indented(lines: [Text], edit kinds: List<Kind?>) {
   var is_in_list = false
   for index, line in lines {
-    if looks_blank(line) or kinds[index] is not none { continue }
+    if looks_wordless(line) or kinds[index] is not none { continue }
     if begins_item(line) or indent(line) == 0 { is_in_list = begins_item(line) }
     goes_on =
       is_attached(lines, index) and kinds[index - 1] is none and indent(lines[index - 1]) >= 4

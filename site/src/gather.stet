@@ -1,7 +1,7 @@
 // Makes blocks of single lines. The guesses come from elsewhere and may be wrong, so what's claimed
 // here holds whatever they are.
 import ./block { Block, Kind, fixed_lines, is_part, message_wording }
-import ./line { body, depth, is_bare }
+import ./line { body, depth, is_wordless }
 import ./wording { at_depth, join_keeps_words, quote_depth, wording, words }
 
 // A line that `mends` continues a quotation, though earlier wrapping has cost it some quote marks.
@@ -114,7 +114,7 @@ fn kind_alone(guess: Guess) -> Kind {
 }
 
 fn can_join(block: Block, guess: Guess) -> Bool {
-  if not block.kind.wraps or block.is_blank() or is_bare(guess.line) { return false }
+  if not block.kind.wraps or block.is_wordless() or is_wordless(guess.line) { return false }
   match guess.role {
     :begins(_) => false
     :continues => depth(guess.line) == block.depth()
@@ -123,7 +123,7 @@ fn can_join(block: Block, guess: Guess) -> Bool {
 }
 
 fn joined(block: Block, part: Block) -> Block {
-  proved require not block.is_blank() and not part.is_blank()
+  proved require not block.is_wordless() and not part.is_wordless()
   proved require block.is_intact() and is_part(part) and part.depth() <= block.depth()
   claim words(result.text) == words(block.text) + words(part.text)
   claim quote_depth(result.text) == quote_depth(block.text)

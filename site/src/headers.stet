@@ -1,7 +1,6 @@
 // Reads the mail headers at the top of a message, to say who wrote it.
 import ./block { Block }
-import ./line { body, depth }
-import ./sentences { looks_blank }
+import ./line { body, depth, looks_wordless }
 
 data Header { name: Text, value: Text }
 
@@ -15,7 +14,7 @@ pub fn heading_of(blocks: [Block]) -> Heading? {
   for index, block in blocks {
     invariant end == blocks.size and every header in headers { not header.value.has('\n') }
 
-    if looks_blank(block.text) {
+    if looks_wordless(block.text) {
       is_past = true
     } else if is_past {
       end = index
@@ -72,7 +71,7 @@ fn sender(from: Str) -> Text {
 
   (name, bracketed) = from.cut('<')
   for choice in [name.replace("\"", ""), Text((bracketed else "").cut('>').0)] {
-    if not looks_blank(choice) { return body(choice).trim_end() }
+    if not looks_wordless(choice) { return body(choice).trim_end() }
   }
 
   body(from)

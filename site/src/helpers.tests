@@ -31,6 +31,6 @@ pub fn rewrapped(text: Str, width: Int = 72) -> Text { lay_out(read_text(text), 
 // The margin marks that it gets, from the top.
 pub fn marks_of(text: Str) -> Text {
   blocks = read_text(text)
-  firsts = spans(blocks).map(span => blocks[span.first]).filter(block => not block.is_blank())
+  firsts = spans(blocks).map(span => blocks[span.first]).filter(block => not block.is_wordless())
   firsts.map(block => if block.is_mended() { "mended" } else { block.kind.name }).join(" ")
 }

@@ -23,7 +23,11 @@ pub fn margin(line: Str) -> Str { line[..margin_size(line)] }
 pub fn body(line: Str) -> Str { line[margin_size(line)..] }
 
 // Whether a line has no words. It may still have quote marks.
-pub fn is_bare(line: Str) -> Bool { margin_size(line) == line.size }
+pub fn is_wordless(line: Str) -> Bool { margin_size(line) == line.size }
+
+// The same, if a no-break space or the like is no word. Some mail programs put one on an empty
+// line.
+pub fn looks_wordless(line: Str) -> Bool { body(line).is_blank() }
 
 pub fn depth(line: [u8]) -> Int {
   claim result == quote_depth(line)

@@ -9,7 +9,7 @@ test "a line is taken apart" {
 test "only the marks in the margin count toward the depth" {
   expect depth("a > b") == 0 and depth(">>tight") == 2 and depth(" > loose > er") == 1
   expect quote(">>tight") == ">>" and quote("  plain") == ""
-  expect is_bare("") and is_bare("> >") and not is_bare("> .")
+  expect is_wordless("") and is_wordless("> >") and not is_wordless("> .")
 }
 
 test "these words are markers" {

@@ -33,7 +33,7 @@ pub fn overrule(edit draft: Draft, span: Span, ruling: Ruling, width: Int) {
 // A paragraph can join a deeper one, which is how to mend a scrap that wasn't noticed.
 pub fn can_join_above(blocks: [Block], index: Size) -> Bool {
   index > 0
-    and blocks[index - 1..index + 1].all(block => block.kind.wraps and not block.is_blank())
+    and blocks[index - 1..index + 1].all(block => block.kind.wraps and not block.is_wordless())
     and blocks[index].depth() <= blocks[index - 1].depth()
 }
 

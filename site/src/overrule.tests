@@ -50,7 +50,7 @@ test "in an unedited message, guessing again gives back the first guess" (
 ) {
   blocks = read_text(text_of(lines))
   for first, block in blocks {
-    if block.is_blank() { continue }
+    if block.is_wordless() { continue }
     var draft = Draft(blocks)
     overrule(edit draft, Span { first, end: first + 1 }, :treat_as(kind), 72)
     end = first + 1 + draft.blocks.size - blocks.size
@@ -125,7 +125,7 @@ fn choose(edit draft: Draft, index: Size, ruling: Ruling, width: Int) {
   is_offered = match ruling {
     :join_above => can_join_above(draft.blocks, index)
     :unjoin => draft.blocks[index].sources().size > 1
-    else => not draft.blocks[index].is_blank()
+    else => not draft.blocks[index].is_wordless()
   }
 
   if is_offered { overrule(edit draft, span, ruling, width) }

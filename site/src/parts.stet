@@ -89,8 +89,8 @@ fn add_whole(edit parts: List<Block>, block: Block) {
 fn goes_on(above: Block, row: Block) -> Bool {
   above.origin() == :written
     and above.depth() == row.depth()
-    and not above.is_blank()
-    and not row.is_blank()
+    and not above.is_wordless()
+    and not row.is_wordless()
 }
 
 // A paragraph that was typed or edited is the rows that it has at `width`.

@@ -3,7 +3,7 @@ import ./block { Block }
 import ./breaks { lines_of }
 import ./clip { Clip }
 import ./draft { Draft, spares_the_rest }
-import ./line { begins_item, columns, depth, is_bare, margin_size, quote, unquoted }
+import ./line { begins_item, columns, depth, is_wordless, margin_size, quote, unquoted }
 import ./reader { read_lines, read_text }
 import ./trim_mark { is_trim_mark }
 import ./wrap { can_break, hang }
@@ -40,9 +40,9 @@ fn placement(draft: Draft, paste: Paste) -> Placement {
   // One line goes in as if it were typed, unless that would spoil it. But where there are no words
   // yet, it's given a kind if it can be.
   if not text.has('\n')
-      and (not here.is_blank() or paste.is_too_slight_for_a_kind())
+      and (not here.is_wordless() or paste.is_too_slight_for_a_kind())
       and not paste.needs_own_line(here) {
-    if not paste.has_marks() or is_bare(text) { return :among_words(text) }
+    if not paste.has_marks() or is_wordless(text) { return :among_words(text) }
 
     // Quoted words go in among others only at their own depth, and leave their marks behind.
     if depth(text) == here.depth() and draft.caret.offset >= quote(here.text).size {
@@ -51,16 +51,16 @@ fn placement(draft: Draft, paste: Paste) -> Placement {
   }
 
   // What's pasted after a ">" that has no words is pasted as a quotation.
-  if here.is_blank() and here.text[..draft.caret.offset].has('>') {
+  if here.is_wordless() and here.text[..draft.caret.offset].has('>') {
     return :in_place_of_line(read_lines(lines_of(text).map(line => here.text + line)))
   }
 
   blocks = paste.blocks(draft)
-  if here.is_blank() and here.depth() == 0 { return :in_place_of_line(blocks) }
+  if here.is_wordless() and here.depth() == 0 { return :in_place_of_line(blocks) }
 
   // One paragraph of unquoted prose becomes part of another, however many lines it came in.
   is_plain_paragraph = blocks is [only] and only.kind == :prose and only.depth() == 0
-  if is_plain_paragraph and here.kind.wraps and not here.is_blank() {
+  if is_plain_paragraph and here.kind.wraps and not here.is_wordless() {
     return :among_words(blocks[0].text)
   }
 
@@ -87,7 +87,7 @@ fn Paste.has_marks(self) -> Bool { self is :copied(clip) and clip.has_marks }
 fn Paste.is_too_slight_for_a_kind(self) -> Bool {
   match self {
     :foreign(text) => text.char_count() <= 1
-    :copied(clip) => clip.blocks.all(block => block.is_blank())
+    :copied(clip) => clip.blocks.all(block => block.is_wordless())
   }
 }
 
@@ -129,7 +129,7 @@ fn paste_between(edit draft: Draft, take blocks: List<Block>) {
   offset = safe_cut(block.text, draft.caret.offset)
   (head, tail) = (block.text[..offset], block.text[offset..])
   var above = List<Block>(), below = List<Block>()
-  if is_bare(head) {
+  if is_wordless(head) {
     below.push(block)
   } else if tail.is_blank() {
     above.push(block)

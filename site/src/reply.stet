@@ -2,8 +2,8 @@
 import ./block { Block }
 import ./draft { Draft }
 import ./headers { heading_of }
+import ./line { looks_wordless }
 import ./quoting { is_requoted, quote_all }
-import ./sentences { looks_blank }
 
 // The flags say what was left out.
 pub data Reply { draft: Draft, had_headers: Bool, had_signature: Bool }
@@ -30,7 +30,7 @@ pub fn reply_to(blocks: [Block]) -> Reply {
 }
 
 fn is_senders_signature(block: Block) -> Bool {
-  block.kind == :signature and block.depth() == 0 and not block.is_blank()
+  block.kind == :signature and block.depth() == 0 and not block.is_wordless()
 }
 
 // Leaves out the last unquoted signature, and the blank lines directly above it.
@@ -39,13 +39,13 @@ fn without_signature(blocks: [Block]) -> List<Block> {
 
   last = blocks.find_last_where(is_senders_signature) else return blocks.list()
   first = (blocks[..last].find_last_where(block => not is_senders_signature(block)) else -1) + 1
-  end = (blocks[..first].find_last_where(block => not looks_blank(block.text)) else -1) + 1
+  end = (blocks[..first].find_last_where(block => not looks_wordless(block.text)) else -1) + 1
   prove blocks == blocks[..end] + blocks[end..last + 1] + blocks[last + 1..]
   blocks[..end] + blocks[last + 1..]
 }
 
 spec fn must_stay(block: Block) -> Bool {
-  not looks_blank(block.text) and (block.kind != :signature or block.depth() > 0)
+  not looks_wordless(block.text) and (block.kind != :signature or block.depth() > 0)
 }
 
 pub fn Reply.notice(self) -> Str? {

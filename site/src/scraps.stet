@@ -8,8 +8,8 @@
 // Each careless reply can leave another, below the last and deeper than it. A scrap has to be told
 // from a short answer, which mustn't be put in someone else's mouth.
 import ./block { Kind }
-import ./line { begins_item, body, columns, depth }
-import ./sentences { ends_sentence, is_full, looks_blank, starts_lower, starts_upper }
+import ./line { begins_item, body, columns, depth, looks_wordless }
+import ./sentences { ends_sentence, is_full, starts_lower, starts_upper }
 import ./trim_mark { is_trim_mark }
 import ./wording { looks_like_item }
 
@@ -63,7 +63,7 @@ fn is_scrap(paragraph: [Text], line: Str, below: Str) -> Bool {
 }
 
 fn has_scrap_shape(line: Str) -> Bool {
-  not looks_blank(line)
+  not looks_wordless(line)
     and not begins_item(line)
     and not is_trim_mark(line)
     and columns(body(line)) <= widest_scrap
@@ -71,4 +71,4 @@ fn has_scrap_shape(line: Str) -> Bool {
 }
 
 // Whether a quotation at `level` goes on with `line`.
-fn resumes(line: Str, level: Int) -> Bool { depth(line) == level and not looks_blank(line) }
+fn resumes(line: Str, level: Int) -> Bool { depth(line) == level and not looks_wordless(line) }

@@ -37,8 +37,8 @@ pub fn spans(blocks: [Block]) -> List<Span> {
 fn is_same_run(above: Block, block: Block) -> Bool {
   not block.kind.wraps
     and above.kind == block.kind
-    and not above.is_blank()
-    and not block.is_blank()
+    and not above.is_wordless()
+    and not block.is_wordless()
 }
 
 pub fn section(blocks: [Block], layout: Layout, span: Span) -> Section {
@@ -51,7 +51,7 @@ pub fn section(blocks: [Block], layout: Layout, span: Span) -> Section {
 
   first = blocks[span.first]
   Section {
-    kind: if first.is_blank() { none } else { first.kind },
+    kind: if first.is_wordless() { none } else { first.kind },
     is_mended: first.is_mended(),
     is_chosen: blocks[span.first..span.end].any(block => block.is_chosen),
     rows,

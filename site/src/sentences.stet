@@ -1,17 +1,14 @@
 // How a line reads to a person, which is the evidence for where paragraphs begin and end.
 import unicode
 import ./clues { is_wordy }
-import ./line { body, columns, first_word }
+import ./line { body, columns, first_word, looks_wordless }
 import ./trim_mark { is_trim_mark }
 
 // Mail is seldom wrapped at fewer columns than this.
 const narrowest_wrap = 56
 
-// Some mail programs put a no-break space on an empty line.
-pub fn looks_blank(line: Str) -> Bool { body(line).is_blank() }
-
 // Whether a line is no part of any paragraph.
-pub fn stands_alone(line: Str) -> Bool { looks_blank(line) or is_trim_mark(line) }
+pub fn stands_alone(line: Str) -> Bool { looks_wordless(line) or is_trim_mark(line) }
 
 pub fn ends_sentence(line: Str) -> Bool {
   text = unicode.trim_where(line, is_closer)

@@ -35,7 +35,7 @@ pub fn follows_letter(blocks: [Block], index: Size) -> Bool {
   item = blocks[index]
   before = blocks[..index].last_where(
     block => block.kind.wraps
-      and not block.is_blank()
+      and not block.is_wordless()
       and block.depth() == item.depth()
       and indent(block.text) <= indent(item.text)
   ) else return false

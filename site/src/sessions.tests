@@ -106,7 +106,7 @@ fn checked_ruling(before: Draft, span: Span, ruling: Ruling, width: Int) -> Draf
   // Whether a block is the writer's own goes by where its first word came from.
   was_by_writer = were.flat_map(block => said(block.text).map(_ => block.is_by_writer))
   for index, block in are {
-    if not block.is_blank() {
+    if not block.is_wordless() {
       expect block.is_by_writer == was_by_writer[said_in(are[..index]).size]
     }
   }
@@ -140,7 +140,7 @@ fn ruled(draft: Draft, ruling: Ruling, is_one_line: Bool, width: Int) -> Draft {
   whole = spans(draft.blocks).first_where(span => span.has(index)) else panic("no span")
   span = if is_one_line { Span { first: index, end: index + 1 } } else { whole }
   is_offered = ruling != :join_above or can_join_above(draft.blocks, index)
-  if draft.block().is_blank() or not is_offered { return draft }
+  if draft.block().is_wordless() or not is_offered { return draft }
   checked_ruling(draft, span, ruling, width)
 }
 

@@ -36,7 +36,7 @@ fn signature_start(run: [Text]) -> Int {
 fn check_signatures(lines: [Text]) {
   blocks = read_text(lines.join("\n"))
   kinds = blocks
-    .filter(block => not block.is_blank())
+    .filter(block => not block.is_wordless())
     .flat_map(block => block.source_lines().map(_ => block.kind))
   var at = 0
   for run in runs_of(lines) {

@@ -9,7 +9,7 @@ pub view StatusBar() {
 
   <footer class="status-bar">
     <DeedButton deed={:overrule} class="ghost small">
-      if block.is_blank() {
+      if block.is_wordless() {
         "Blank line"
       } else {
         <KindIcon kind={block.kind}/>

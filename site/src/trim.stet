@@ -3,7 +3,7 @@ import ./block { Block, message_wording }
 import ./cuts { Cut, begins_word, cuts_between, is_own, is_quote, is_safe, may_begin_line }
 import ./draft { Draft }
 import ./layout { Spot }
-import ./sentences { looks_blank }
+import ./line { looks_wordless }
 import ./trim_mark { count_in, counted_mark, is_trim_mark, plain_mark }
 import ./wording {
   at_depth, end_spaces_say_nothing, looks_like_item, margin_end, parts_between_words, quote_depth,
@@ -193,5 +193,5 @@ fn line_count(taken: [Block]) -> Int? {
 
 fn lines_in(block: Block) -> Int? {
   if is_trim_mark(block.text) { return count_in(block.text) }
-  if block.is_log_or_table() or looks_blank(block.text) { 1 } else { none }
+  if block.is_log_or_table() or looks_wordless(block.text) { 1 } else { none }
 }

@@ -2,7 +2,7 @@
 import ./block { Block }
 import ./layout { Spot }
 import ./line { margin_size }
-import ./sections { Span }
+import ./span { Span }
 
 // Where a spot is once `old_blocks` have become `blocks`. They have the same words, so it's found
 // by counting the bytes of those, which here are called ink.

@@ -12,7 +12,7 @@ test "a selection is replaced whole, even by text that begins as it did" {
   expect change_between("a cat!", "a c!", (2, 5), 3) == Change { from: 2, to: 5, text: "c" }
 }
 
-test "text that's dropped far from the selection changes nothing in between" {
+test "text that comes in far from the selection changes nothing in between" {
   expect change_between("one two", "one two!", (0, 1), 8) == Change { from: 7, to: 7, text: "!" }
 }
 

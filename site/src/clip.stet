@@ -108,7 +108,7 @@ fn signature_strays(blocks: [Block], draft: Draft) -> List<Bool> {
       } else if index > 0 and is_signature_at(blocks[index - 1], block.depth()) {
         found[index - 1]
       } else {
-        not is_sign_off(block) and not (index == first and is_in_signature(draft, block.depth()))
+        not is_just_dashes(block) and not (index == first and is_in_signature(draft, block.depth()))
       }
     )
   }
@@ -123,12 +123,12 @@ fn is_in_signature(draft: Draft, level: Int) -> Bool {
   above = draft.blocks.get(index - 1) else return false
   goes_on = draft.blocks.get(index + Int(block.is_wordless())) is some(below)
     and is_signature_at(below, level)
-    and not is_sign_off(below)
-  is_signature_at(above, level) and (goes_on or is_sign_off(above))
+    and not is_just_dashes(below)
+  is_signature_at(above, level) and (goes_on or is_just_dashes(above))
 }
 
 fn is_signature_at(block: Block, level: Int) -> Bool {
   block.kind == :signature and block.depth() == level
 }
 
-fn is_sign_off(block: Block) -> Bool { clue_in(block.text) == :sign_off }
+fn is_just_dashes(block: Block) -> Bool { clue_in(block.text) == :dashes }

@@ -2,21 +2,22 @@
 import ./block { Kind }
 import ./line { body, first_word }
 
-pub table Clue | kind: Kind | reason: Str {
-  sign_off     | :signature | "It begins with “--” on a line of its own."
-  masked       | :log       | "It has a quote mark behind a no-break space, so its depth is in doubt."
-  ruled        | :tabular   | "It has bars or rules between its cells."
-  header       | :tabular   | "It looks like a mail header."
-  prompt       | :log       | "It has a shell prompt."
-  timestamp    | :log       | "It has a timestamp."
-  level        | :log       | "It has a log level, such as ERROR."
-  location     | :log       | "It begins with a file or a tool, and a colon."
-  progress     | :log       | "It counts the steps of a build."
-  stack        | :log       | "It looks like a stack trace."
-  familiar     | :log       | "It has words that a build tool prints."
-  record       | :log       | "It’s a record with named fields."
-  patch        | :log       | "It looks like a patch."
-  code         | :log       | "It looks like code or a command."
+// `kind_alone` is the kind of a line that has the clue, if there's nothing else to go by.
+pub table Clue | kind_alone: Kind | reason: Str {
+  dashes       | :signature       | "It begins with “--” on a line of its own."
+  masked       | :log             | "It has a quote mark behind a no-break space, so its depth is in doubt."
+  ruled        | :tabular         | "It has bars or rules between its cells."
+  header       | :tabular         | "It looks like a mail header."
+  prompt       | :log             | "It has a shell prompt."
+  timestamp    | :log             | "It has a timestamp."
+  level        | :log             | "It has a log level, such as ERROR."
+  location     | :log             | "It begins with a file or a tool, and a colon."
+  progress     | :log             | "It counts the steps of a build."
+  stack        | :log             | "It looks like a stack trace."
+  familiar     | :log             | "It has words that a build tool prints."
+  record       | :log             | "It’s a record with named fields."
+  patch        | :log             | "It looks like a patch."
+  code         | :log             | "It looks like code or a command."
 }
 
 pub fn clue_in(line: Str) -> Clue? {
@@ -27,7 +28,7 @@ pub fn clue_in(line: Str) -> Clue? {
 
 fn shows(text: Str, clue: Clue) -> Bool {
   match clue {
-    :sign_off => text == "--"
+    :dashes => text == "--"
     :masked => text.cut('>') is (before, some(_)) and before.is_blank()
     :ruled => is_ruled(text)
     :header => headers.has(first_word(text))

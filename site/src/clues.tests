@@ -1,5 +1,5 @@
 const examples: List<(Text, Clue)> = [
-  ("-- ", :sign_off),
+  ("-- ", :dashes),
   ("| host | jobs |", :ruled),
   ("+------+------+", :ruled),
   ("host | jobs | load", :ruled),

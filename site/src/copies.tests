@@ -9,7 +9,7 @@ import ./helpers { draft_of }
 import ./layout { lay_out }
 import ./overrule { overrule }
 import ./reader { read_text }
-import ./sections { Span }
+import ./span { Span }
 import ./typing { enter_clip, enter_text }
 
 fn each_selection(blocks: [Block]) -> List<Draft> {

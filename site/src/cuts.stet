@@ -4,7 +4,7 @@ import ./draft { Draft }
 import ./hunks { hunk_margins }
 import ./layout { Spot }
 import ./line { begins_item, depth, is_margin, lead_size, looks_wordless, margin_size, quote }
-import ./sections { Span }
+import ./span { Span }
 import ./trim_mark { is_trim_mark }
 import ./wording { looks_like_item, margin_end, quote_depth }
 

@@ -1,7 +1,7 @@
 import ./helpers { draft_of, kernel_line, shown }
 import ./layout { Spot }
 import ./overrule { overrule }
-import ./sections { Span }
+import ./span { Span }
 
 fn deleted(marked: Str) -> Text {
   var draft = draft_of(marked)

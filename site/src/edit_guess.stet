@@ -33,6 +33,6 @@ pub fn typed_kind(line: Str) -> Kind {
 }
 
 fn own_kind(line: Str) -> Kind {
-  if clue_in(line) is some(clue) { return clue.kind }
+  if clue_in(line) is some(clue) { return clue.kind_alone }
   if has_columns(line) { :tabular } else { flowing_kind(line) }
 }

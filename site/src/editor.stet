@@ -13,7 +13,7 @@ import ./reader { read_text }
 import ./reply { reply_to }
 import ./samples
 import ./saved { Saved, Width }
-import ./sections { Span, spans }
+import ./span { Span, spans }
 import ./trim { trim_between }
 
 live saved = storage.slot<Saved?>("message", none, on.outside_change: adopt_saved())
@@ -41,10 +41,10 @@ pub var is_at_cursor = false
 // These are apart from the draft, so that moving the cursor doesn't lay the message out again.
 pub live blocks = @draft.blocks
 pub live laid_out = lay_out(@blocks, @width)
-pub live section_spans = spans(@blocks)
+pub live passages = spans(@blocks)
 
-pub live cursor_span = @section_spans.first_where(span => span.has(@draft.caret.block))
-  else panic("every block is in a section")
+pub live cursor_span = @passages.first_where(span => span.has(@draft.caret.block))
+  else panic("every block is in a passage")
 
 // The reach is a value of its own, so that moving the cursor in a long log doesn't read it again.
 live reach = reach_of(@draft, @cursor_span)

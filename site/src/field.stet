@@ -72,7 +72,7 @@ fn note_copy(event: TextEvent) {
   if @composition is none and event.selection is some((from, to)) { editor.note_copy(from, to) }
 }
 
-// Dropped text is left to the browser, and comes as input.
+// A dropped file is opened. Dropped text is ignored, and never comes as input.
 fn open_dropped(event: TextEvent) {
   if event.files.is_empty() { return }
   event.prevent_default()

@@ -13,8 +13,7 @@ import ./trim_mark { is_counted_mark }
 pub fn fixed_kinds(lines: [Text]) -> List<Kind?> {
   claim result.size == lines.size and every kind in result { kind?.wraps != true }
 
-  var kinds = lines.map(line => clue_in(line)?.kind)
-  mark_dividers(lines, edit kinds)
+  var kinds = List.filled_by(lines.size, index => kind_by_clue(lines, index))
   excuse_prose(lines, edit kinds)
   mark_fences(lines, edit kinds)
   mark_hunks(lines, edit kinds)
@@ -33,13 +32,18 @@ fn is_attached(lines: [Text], index: Int) -> Bool {
   not looks_wordless(above) and not looks_wordless(line) and depth(above) == depth(line)
 }
 
+fn kind_by_clue(lines: [Text], index: Size) -> Kind? {
+  match try clue_in(lines[index]) {
+    :dashes => if dashes_open_signature(lines, index) { :signature } else { :log }
+    clue => clue.kind_alone
+  }
+}
+
 // Programs print "--" between their results, and SQL begins a comment with it. A signature is left
 // out of a reply, so without its space that opens one only where it can hardly be anything else.
-fn mark_dividers(lines: [Text], edit kinds: List<Kind?>) {
-  for index, line in lines {
-    if kinds[index] != :signature or body(line).starts_with("-- ") { continue }
-    if is_attached(lines, index) or has_dashes_below(lines, index) { kinds[index] = :log }
-  }
+fn dashes_open_signature(lines: [Text], index: Size) -> Bool {
+  body(lines[index]).starts_with("-- ")
+    or not is_attached(lines, index) and not has_dashes_below(lines, index)
 }
 
 // Whether a later line of the same run has "--" as its first word.

@@ -9,7 +9,7 @@ import ./overrule_rules {
 import ./parts { given_back, regather, whole_parts }
 import ./reader { first_guesses, guess_roles }
 import ./scraps { could_be_scrap }
-import ./sections { Span }
+import ./span { Span }
 
 // The blocks that take the place of a span's.
 pub fn guessed_again(message: [Block], span: Span) -> List<Block> {

@@ -5,9 +5,8 @@ import ./commands { Deed }
 import ./editor
 import ./marks { KindIcon }
 
-live firsts = editor.section_spans
-  .map(span => editor.blocks[span.first])
-  .filter(block => not block.is_wordless())
+live firsts =
+  editor.passages.map(span => editor.blocks[span.first]).filter(block => not block.is_wordless())
 
 pub view Guide() {
   <aside class="guide">

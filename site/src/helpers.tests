@@ -1,7 +1,7 @@
 import ./draft { Draft }
 import ./layout { lay_out }
 import ./reader { read_text }
-import ./sections { spans }
+import ./span { spans }
 
 pub const kernel_line =
   "03:12:44 arm-03 kernel: Out of memory: Killed process 88213 (ld.lld) total-vm:99887766kB"

@@ -5,7 +5,7 @@ import ./layout { Spot }
 import ./overrule { overrule }
 import ./quoting { requote_selection }
 import ./reader { read_text }
-import ./sections { Span }
+import ./span { Span }
 import ./typing { enter_text }
 
 const removed =

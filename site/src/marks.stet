@@ -9,7 +9,8 @@ import ./editor
 import ./field
 import ./line { body }
 import ./overrule { Ruling, can_join_above }
-import ./sections { Section, Span, reason }
+import ./sections { Section, reason }
+import ./span { Span }
 
 // `index` is the one block of the span that was pointed at. The menu closes if the message changes.
 data Opened { span: Span, index: Size, anchor: floating.Anchor, revision: Int }

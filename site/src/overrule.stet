@@ -7,7 +7,7 @@ import ./guess_again { guessed_again }
 import ./line { begins_item, indent }
 import ./overrule_rules { obeys, same_lines_say_the_same }
 import ./parts { given_back, regather, shown_parts, whole_parts }
-import ./sections { Span }
+import ./span { Span }
 import ./trim_mark { is_trim_mark }
 
 pub type Ruling = treat_as(Kind) | guess_again | unjoin | join_above

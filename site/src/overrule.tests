@@ -3,8 +3,8 @@ import ./drawn { Line, Lines, text_of }
 import ./helpers { draft_of, kernel_line, shown }
 import ./layout { Spot, lay_out }
 import ./reader { read_text }
-import ./sections { spans }
 import ./sent { sent_text }
+import ./span { spans }
 import ./typing { enter_text }
 
 const full = "The linker ran out of memory on all of the arm64 builders last"

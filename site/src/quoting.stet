@@ -5,7 +5,7 @@ import ./hunks { hunk_margins, opens_hunk }
 import ./layout { Spot }
 import ./line { depth, quote, unquoted }
 import ./past { Source }
-import ./sections { Span, spans }
+import ./span { Span, spans }
 import ./wording { margin_adds_marks, quote_depth, words }
 
 pub type Direction = deeper | shallower

@@ -6,7 +6,8 @@ import ./drawn { Lines, item_count, just_words, said, text_of, vocabulary }
 import ./layout { lay_out }
 import ./reader { read_text }
 import ./samples
-import ./sections { section, spans }
+import ./sections { section }
+import ./span { spans }
 
 test "pasted text comes out with the same words, and only scraps change depth" (
   lines: Lines,

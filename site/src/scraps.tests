@@ -4,7 +4,8 @@ import ./helpers { rewrapped }
 import ./layout { lay_out }
 import ./page_helpers { open_with }
 import ./reader { read_text }
-import ./sections { section, spans }
+import ./sections { section }
+import ./span { spans }
 
 const full = "The linker ran out of memory on all of the arm64 builders last"
 

@@ -1,18 +1,14 @@
-// What the sheet draws. A section is what one margin mark stands for: a paragraph, a list item, or
-// a run of lines that aren't wrapped.
+// What the sheet draws. A section is one passage, with its rows in their colors and its margin
+// mark.
 import ./block { Block, Kind }
 import ./clues { clue_in }
 import ./layout { Layout }
 import ./line { body, depth, lead_size, margin_size }
 import ./past { Source }
+import ./span { Span }
 import ./stretches { dense_reason }
 import ./trim_mark { is_trim_mark }
 import ./wrap { Row }
-
-// The blocks `first..end` of a message.
-pub data Span { first: Size, end: Size }
-
-pub fn Span.has(self, index: Int) -> Bool { @first <= index < @end }
 
 pub type Ink = plain | marker | mended | level(Int)
 
@@ -22,24 +18,6 @@ pub data Painted { depth: Int, is_muted: Bool, pieces: List<Piece> }
 
 // A blank line has no kind.
 pub data Section { kind: Kind?, is_mended: Bool, is_chosen: Bool, rows: List<Painted> }
-
-pub fn spans(blocks: [Block]) -> List<Span> {
-  var found = List<Span>(), first: Size = 0
-  for end in 1..=blocks.size {
-    if end < blocks.size and is_same_run(blocks[end - 1], blocks[end]) { continue }
-    found.push(Span { first, end })
-    first = end
-  }
-
-  found
-}
-
-fn is_same_run(above: Block, block: Block) -> Bool {
-  not block.kind.wraps
-    and above.kind == block.kind
-    and not above.is_wordless()
-    and not block.is_wordless()
-}
 
 pub fn section(blocks: [Block], layout: Layout, span: Span) -> Section {
   var rows = List<Painted>()
@@ -67,8 +45,9 @@ pub fn reason(blocks: [Block]) -> Text {
     return "The highlighted words had lost quote marks, and were put back."
   }
 
-  clue =
-    blocks.filter_map(block => clue_in(block.text)).first_where(found => found.kind == first.kind)
+  clue = blocks
+    .filter_map(block => clue_in(block.text))
+    .first_where(found => found.kind_alone == first.kind)
   if blocks.any(block => block.is_dense) {
     return if clue is some(found) { "{found.reason} {dense_reason}" } else { dense_reason }
   }

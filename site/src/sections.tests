@@ -1,11 +1,7 @@
 import ./layout { lay_out }
 import ./reader { read_text }
 import ./samples
-
-test "a run of log lines is one section, and each item is its own" {
-  blocks = read_text("$ make\n[1/2] cc\n\n- one\n- two")
-  expect spans(blocks).map(span => (span.first, span.end)) == [(0, 2), (2, 3), (3, 4), (4, 5)]
-}
+import ./span { spans }
 
 test "the pieces that are painted are just the text that's laid out" {
   blocks = read_text(samples.thread)

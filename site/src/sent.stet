@@ -51,7 +51,7 @@ spec fn is_sent_as(line: [u8], row: [u8], block: Block) -> Bool {
   is_shortened(line, row)
     and if block.kind is :log | :tabular and block.source_lines().size > 0 {
       line == row
-    } else if is_sign_off(block) and row == block.text {
+    } else if keeps_one_space(block) and row == block.text {
       line == row[..margin_end(row) + 3]
     } else {
       line.last() is not some(' ' | '\t')
@@ -65,7 +65,7 @@ spec fn is_shortened(line: [u8], row: [u8]) -> Bool {
     and every at in line.size..row.size { row[at] == ' ' or row[at] == '\t' }
 }
 
-spec fn is_sign_off(block: Block) -> Bool {
+spec fn keeps_one_space(block: Block) -> Bool {
   is_dashes_and_space(block.text) and not (block.is_chosen and block.kind != :signature)
 }
 

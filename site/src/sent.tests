@@ -4,7 +4,7 @@ import ./layout { lay_out }
 import ./overrule { Ruling, overrule }
 import ./reader { read_text }
 import ./reply { reply_to }
-import ./sections { Span }
+import ./span { Span }
 import ./typing { enter_text }
 
 fn sent_from(draft: Draft, width: Int = 72) -> Text {

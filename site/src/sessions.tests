@@ -12,8 +12,9 @@ import ./overrule { Ruling, can_join_above, overrule }
 import ./quoting { Direction, requote_selection }
 import ./reader { read_text }
 import ./samples
-import ./sections { Span, section, spans }
+import ./sections { section }
 import ./sent { sent_text }
+import ./span { Span, spans }
 import ./trims { checked_trim }
 
 // A column below 0 counts from the end of its row.
@@ -170,13 +171,13 @@ fn expect_shown(draft: Draft, width: Int) {
 // A slow model of how one of a block's rows is sent.
 fn as_sent(row: Str, block: Block) -> Text {
   if block.kind is :log | :tabular and block.is_intact() { return row }
-  is_sign_off = just_words(block.text) == ["--"]
+  keeps_one_space = just_words(block.text) == ["--"]
     and row.contains("-- ")
     and (block.kind == :signature or not block.is_chosen)
   var line = Text(row)
   while line.ends_with(" ") or line.ends_with("\t") { line.truncate(line.size - 1) }
 
-  if is_sign_off { "{line} " } else { line }
+  if keeps_one_space { "{line} " } else { line }
 }
 
 fn expect_sent(draft: Draft, width: Int) {

@@ -10,7 +10,7 @@ pub view Sheet() {
     <Ruler/>
     <div class="sheet" class.is-composing={field.composition is not none}>
       <Field/>
-      for index, span in editor.section_spans key index {
+      for index, span in editor.passages key index {
         <Passage
           passage={section(editor.blocks, editor.laid_out, span)}
           is_current={span == editor.cursor_span}

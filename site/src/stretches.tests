@@ -4,7 +4,8 @@ import ./helpers { marks_of, rewrapped }
 import ./overrule { Ruling, overrule }
 import ./page_helpers { open_with }
 import ./reader { read_text }
-import ./sections { Span, reason }
+import ./sections { reason }
+import ./span { Span }
 import ./typing { enter_text }
 
 const unpacking = """

@@ -4,7 +4,7 @@ import ./helpers { draft_of, marks_of, rewrapped, shown }
 import ./overrule { overrule }
 import ./page_helpers { open_with }
 import ./reader { read_text }
-import ./sections { Span }
+import ./span { Span }
 import ./typing { enter_text }
 
 test is_trim_mark {

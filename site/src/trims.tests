@@ -9,7 +9,7 @@ import ./edits { at_each_spot }
 import ./layout { Spot, lay_out }
 import ./quoting { quote_all }
 import ./reader { read_text }
-import ./sections { Span }
+import ./span { Span }
 import ./trim { trim_between }
 
 data Word { text: Text, is_cut: Bool }

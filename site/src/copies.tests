@@ -5,7 +5,7 @@ import ./deletion { delete_selection }
 import ./draft { Draft }
 import ./drawn { just_words, said_in }
 import ./edits { at_each_spot }
-import ./helpers { draft_of }
+import ./helpers { draft_of, type_into }
 import ./layout { lay_out }
 import ./overrule { overrule }
 import ./reader { read_text }
@@ -32,8 +32,7 @@ fn with_words(blocks: [Block]) -> List<Block> {
 }
 
 fn kinds_after_typing(take draft: Draft) -> List<Kind> {
-  for key in "1 is it".chars { enter_text(edit draft, "{key}", true) }
-
+  type_into(edit draft, "1 is it", answers: true)
   with_words(draft.blocks).map(block => block.kind)
 }
 

@@ -1,6 +1,6 @@
 import ./block { Kind }
 import ./draft { Draft }
-import ./helpers { marks_of, rewrapped, shown }
+import ./helpers { marks_of, rewrapped, ruler_width, shown }
 import ./layout { Spot }
 import ./overrule { overrule }
 import ./quoting { requote_selection }
@@ -229,7 +229,7 @@ test "every line of a hunk stays as pasted, and what's around it is read as usua
   lines.push((quoted("- An item.", level, style), :item))
   text = lines.map(((line, _)) => line).join("\n")
   expect read_text(text).map(block => (block.text, block.kind)) == lines
-  expect rewrapped(text, width: Int(width) % 67 + 30) == text
+  expect rewrapped(text, width: ruler_width(width)) == text
 }
 
 test "unquoting a hunk that was quoted once gives it back exactly, from any line on" (

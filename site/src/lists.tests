@@ -1,15 +1,13 @@
 // Lists of every kind of marker, as they're pasted, wrapped and typed.
 import ./draft { Draft }
 import ./drawn { romans }
-import ./helpers { marks_of, rewrapped, shown }
+import ./helpers { marks_of, rewrapped, shown, type_into }
 import ./reader { read_text }
-import ./typing { enter_text }
 
 // What shows at 72 columns once `text` has been pasted, and `keys` typed after it.
 fn typed_after(text: Str, keys: Str) -> Text {
   var draft = Draft(read_text(text))
-  for key in keys.chars { enter_text(edit draft, "{key}", false) }
-
+  type_into(edit draft, keys)
   shown(draft, width: 72)
 }
 

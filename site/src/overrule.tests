@@ -1,13 +1,10 @@
 import ./deletion { delete_selection }
 import ./drawn { Line, Lines, text_of }
-import ./helpers { draft_of, kernel_line, shown }
+import ./helpers { draft_of, full, kernel_line, passage_to_rule, ruler_width, shown, type_into }
 import ./layout { Spot, lay_out }
 import ./reader { read_text }
 import ./sent { sent_text }
 import ./span { spans }
-import ./typing { enter_text }
-
-const full = "The linker ran out of memory on all of the arm64 builders last"
 
 const one = Span { first: 0, end: 1 }
 
@@ -109,26 +106,15 @@ test "a ruling on several paragraphs keeps them all" {
 
 expect not can_join_above(read_text(each("a\n> b", "$ a\nb", "\nb")), 1)
 
-fn type_into(edit draft: Draft, keys: Str) {
-  for key in keys.chars { enter_text(edit draft, "{key}", false) }
-}
-
 fn typed(keys: Str) -> Draft {
   var draft = Draft([])
   type_into(edit draft, keys)
   draft
 }
 
-// What the margin's menu does for the passage that a block is in, if it offers that.
 fn choose(edit draft: Draft, index: Size, ruling: Ruling, width: Int) {
-  span = spans(draft.blocks).first_where(each => each.has(index)) else panic("no span")
-  is_offered = match ruling {
-    :join_above => can_join_above(draft.blocks, index)
-    :unjoin => draft.blocks[index].sources().size > 1
-    else => not draft.blocks[index].is_wordless()
-  }
-
-  if is_offered { overrule(edit draft, span, ruling, width) }
+  span = passage_to_rule(draft.blocks, index, ruling) else return
+  overrule(edit draft, span, ruling, width)
 }
 
 // The lines, their kinds, and what would be sent.
@@ -153,11 +139,11 @@ test "whatever was chosen, at whatever widths, guessing again gives back what wa
   original = typed(text_of(paragraphs))
   var draft = copy original
   for choice in choices {
-    choose(edit draft, choice.block % draft.blocks.size, choice.ruling, Int(choice.width) % 67 + 30)
+    choose(edit draft, choice.block % draft.blocks.size, choice.ruling, ruler_width(choice.width))
   }
 
   for span in reverse spans(draft.blocks) {
-    choose(edit draft, span.first, :guess_again, Int(width) % 67 + 30)
+    choose(edit draft, span.first, :guess_again, ruler_width(width))
   }
 
   expect outcome(draft) == outcome(original)

@@ -1,10 +1,6 @@
 import ./block { Kind }
 import ./drawn { Lines, text_of }
-import ./helpers { rewrapped }
-
-const full = "The linker ran out of memory on all of the arm64 builders last"
-
-fn texts(text: Str) -> List<Text> { read_text(text).map(block => block.text) }
+import ./helpers { full, rewrapped, texts }
 
 test "a wrapped paragraph becomes one block" {
   expect texts("> {full}\n> night.\n>\n> Again.") == ["> {full} night.", ">", "> Again."]

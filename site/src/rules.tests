@@ -3,6 +3,7 @@
 import ./change { Change, apply }
 import ./draft { Draft }
 import ./drawn { Lines, item_count, just_words, said, text_of, vocabulary }
+import ./helpers { ruler_width }
 import ./layout { lay_out }
 import ./reader { read_text }
 import ./samples
@@ -15,7 +16,7 @@ test "pasted text comes out with the same words, and only scraps change depth" (
 ) {
   text = text_of(lines)
   blocks = read_text(text)
-  shown = lay_out(blocks, Int(width) % 67 + 30).text
+  shown = lay_out(blocks, ruler_width(width)).text
   expect just_words(shown) == just_words(text)
   if not blocks.any(block => block.is_mended()) { expect said(shown) == said(text) }
   expect item_count(shown) <= item_count(text)
@@ -42,7 +43,7 @@ test "a word has changed its depth just if it's highlighted" (thread: Thread, wi
   }
 
   blocks = read_text(text)
-  layout = lay_out(blocks, Int(width) % 67 + 30)
+  layout = lay_out(blocks, ruler_width(width))
   expect just_words(layout.text) == just_words(text)
 
   // This is the screen with a "~" after each highlighted word.

@@ -1,15 +1,11 @@
 import test_tabs { css }
 import ./breaks { lines_of }
-import ./helpers { rewrapped }
+import ./helpers { full, rewrapped, texts }
 import ./layout { lay_out }
 import ./page_helpers { open_with }
 import ./reader { read_text }
 import ./sections { section }
 import ./span { spans }
-
-const full = "The linker ran out of memory on all of the arm64 builders last"
-
-fn texts(text: Str) -> List<Text> { read_text(text).map(block => block.text) }
 
 test "scraps go back into their quotation" {
   blocks = read_text("> > {full}\n> night,\n> > {full}\nTuesday.\n\nIt did.")

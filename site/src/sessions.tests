@@ -7,8 +7,9 @@ import ./drawn {
   Lines, ink, is_bullet, just_words, level_of, said, said_in, text_of, vocabulary, words_start,
 }
 import ./edits { Field, checked_delete, checked_input, ink_up_to, replacement, selected }
+import ./helpers { passage_to_rule, ruler_width }
 import ./layout { Layout, Spot, lay_out }
-import ./overrule { Ruling, can_join_above, overrule }
+import ./overrule { Ruling, overrule }
 import ./quoting { Direction, requote_selection }
 import ./reader { read_text }
 import ./samples
@@ -80,7 +81,7 @@ fn checked_requote(before: Draft, direction: Direction) -> Draft {
 }
 
 // The lines that a block came as. One that has been edited has only its text.
-fn origin(block: Block) -> Text {
+fn came_as(block: Block) -> Text {
   if block.is_intact() { block.source_lines().join("\n") } else { block.text }
 }
 
@@ -112,8 +113,8 @@ fn checked_ruling(before: Draft, span: Span, ruling: Ruling, width: Int) -> Draf
     }
   }
 
-  came = were.map(origin).join("\n")
-  expect said(are.map(origin).join("\n")) == said(came)
+  came = were.map(came_as).join("\n")
+  expect said(are.map(came_as).join("\n")) == said(came)
   match ruling {
     :treat_as(kind) if kind.wraps and were[0].kind.wraps => expect said_in(are) == said_in(were)
     :treat_as(_) | :unjoin => expect said_in(are) == said(came)
@@ -135,13 +136,11 @@ fn checked_ruling(before: Draft, span: Span, ruling: Ruling, width: Int) -> Draf
   after
 }
 
-// What the margin's menu would do for the line that the cursor is in, if it offers that.
+// A choice from the margin, for the cursor's passage or just its line.
 fn ruled(draft: Draft, ruling: Ruling, is_one_line: Bool, width: Int) -> Draft {
   index = draft.caret.block
-  whole = spans(draft.blocks).first_where(span => span.has(index)) else panic("no span")
-  span = if is_one_line { Span { first: index, end: index + 1 } } else { whole }
-  is_offered = ruling != :join_above or can_join_above(draft.blocks, index)
-  if draft.block().is_wordless() or not is_offered { return draft }
+  passage = passage_to_rule(draft.blocks, index, ruling) else return draft
+  span = if is_one_line { Span { first: index, end: index + 1 } } else { passage }
   checked_ruling(draft, span, ruling, width)
 }
 
@@ -160,7 +159,7 @@ fn expect_shown(draft: Draft, width: Int) {
     top += rows.size
     if not block.kind.wraps { expect rows == [block.text] }
     expect rows[1..].all(row => not is_bullet(just_words(row)[0]))
-    expect just_words(origin(block)) == just_words(block.text)
+    expect just_words(came_as(block)) == just_words(block.text)
   }
 
   painted = spans(draft.blocks).flat_map(span => section(draft.blocks, layout, span).rows)
@@ -220,7 +219,7 @@ fn play(blocks: [Block], moves: [Move]) {
         draft = checked_input(draft, field, clip.text, clip: clip)
       }
       :toggle_answers => field.answers = not field.answers
-      :resize(columns) => field.width = Int(columns) % 67 + 30
+      :resize(columns) => field.width = ruler_width(columns)
       :requote(direction) => draft = checked_requote(draft, direction)
       :trim => draft = checked_trim(draft)
       :rule(ruling, is_one_line) => draft = ruled(draft, ruling, is_one_line, field.width)

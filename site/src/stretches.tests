@@ -1,12 +1,11 @@
 import test_tabs { css }
 import ./draft { Draft }
-import ./helpers { marks_of, rewrapped }
+import ./helpers { marks_of, rewrapped, type_into }
 import ./overrule { Ruling, overrule }
 import ./page_helpers { open_with }
 import ./reader { read_text }
 import ./sections { reason }
 import ./span { Span }
-import ./typing { enter_text }
 
 const unpacking = """
   Preparing to unpack .../libfoo1_1.2.3-4_amd64.deb ...
@@ -97,10 +96,7 @@ test "editing a stretch leaves its kind and its reason" {
 
 test "what's typed isn't a stretch, even when it's guessed again" {
   var draft = Draft([])
-  for key in unpacking.replace("\n", each("\n", " ")).chars {
-    enter_text(edit draft, "{key}", true)
-  }
-
+  type_into(edit draft, unpacking.replace("\n", each("\n", " ")), answers: true)
   expect draft.blocks.all(block => block.kind == :prose)
   for ruling in [Ruling.treat_as(:log), :guess_again] {
     overrule(edit draft, Span { first: 0, end: draft.blocks.size }, ruling, 72)

@@ -1,11 +1,10 @@
 import test_tabs { css }
-import ./helpers { draft_of, kernel_line, shown }
+import ./helpers { draft_of, kernel_line, shown, type_into }
 import ./page_helpers { open_with, press_times }
 
 fn typed(marked: Str, keys: Str, answers: Bool = true) -> Text {
   var draft = draft_of(marked)
-  for key in keys.chars { enter_text(edit draft, "{key}", answers) }
-
+  type_into(edit draft, keys, answers: answers)
   shown(draft)
 }
 
@@ -36,8 +35,7 @@ test "Enter goes on with a list, and a second Enter ends it" {
 
 test "Enter after a log starts a line of prose" {
   var draft = draft_of("$ make\nKilled‸")
-  for key in "\nOh".chars { enter_text(edit draft, "{key}", true) }
-
+  type_into(edit draft, "\nOh", answers: true)
   expect draft.blocks.map(block => block.kind) == [:log, :log, :prose]
 }
 

@@ -4,8 +4,7 @@ import ./clip { Clip, clip_selection }
 import ./deletion { delete_selection }
 import ./draft { Draft }
 import ./drawn { just_words, said_in }
-import ./edits { at_each_spot }
-import ./helpers { draft_of, type_into }
+import ./helpers { at_each_spot, draft_of, type_into }
 import ./layout { lay_out }
 import ./overrule { overrule }
 import ./reader { read_text }

@@ -78,6 +78,11 @@ pub fn said_in(blocks: [Block]) -> List<Said> { blocks.flat_map(block => said(bl
 
 pub fn just_words(text: Str) -> List<Text> { said(text).map(((_, word)) => word) }
 
+// Each character of the words, at its depth. A space may take the place of a deleted quote mark.
+pub fn letters(blocks: [Block]) -> List<(Int, Char)> {
+  said_in(blocks).flat_map(((level, word)) => word.chars.map(char => (level, char)))
+}
+
 // How many bytes some words have.
 pub fn ink(words: [Said]) -> Int { words.sum(((_, word)) => word.size) }
 

@@ -1,6 +1,6 @@
 import ./block { Block }
 import ./draft { Draft }
-import ./layout { lay_out }
+import ./layout { Spot, lay_out }
 import ./overrule { Ruling, can_join_above }
 import ./reader { read_text }
 import ./saved { narrowest, widest }
@@ -34,6 +34,17 @@ pub fn shown(draft: Draft, width: Int = 1000) -> Text {
   layout = lay_out(draft.blocks, width)
   at = layout.position(draft.caret)
   "{layout.text[..at]}‸{layout.text[at..]}"
+}
+
+pub fn at_each_spot(blocks: [Block]) -> List<Spot> {
+  var spots = List<Spot>()
+  for index, block in blocks {
+    for offset in 0..=block.text.size {
+      if block.text.first_bytes(offset).size == offset { spots.push(Spot { block: index, offset }) }
+    }
+  }
+
+  spots
 }
 
 // Presses each key in turn. If `answers` is true, Split quotes is on.

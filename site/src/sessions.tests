@@ -2,12 +2,14 @@
 // what would be sent.
 import ./block { Block }
 import ./clip { clip_selection }
+import ./deletion_model { checked_delete }
 import ./draft { Draft }
 import ./drawn {
   Lines, ink, is_bullet, just_words, level_of, said, said_in, text_of, vocabulary, words_start,
 }
-import ./edits { Field, checked_delete, checked_input, ink_up_to, replacement, selected }
+import ./edit_helpers { Field, ink_up_to, replacement, selected }
 import ./helpers { passage_to_rule, ruler_width }
+import ./input_model { checked_input }
 import ./layout { Layout, Spot, lay_out }
 import ./overrule { Ruling, overrule }
 import ./quoting { Direction, requote_selection }

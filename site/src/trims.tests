@@ -5,7 +5,7 @@ import ./draft { Draft }
 import ./drawn {
   Lines, is_bullet, is_mark, item_count, just_words, level_of, said, said_in, text_of, words_start,
 }
-import ./edits { at_each_spot }
+import ./helpers { at_each_spot }
 import ./layout { Spot, lay_out }
 import ./quoting { quote_all }
 import ./reader { read_text }

@@ -175,7 +175,7 @@ pub fn Block.with_text(self, take text: Text, take sources: List<Source> = []) -
   Block { ..self, text, past }
 }
 
-// It owes the new kind to the lines around it just if it did the old, unless it's told otherwise.
+// It stays intact if it was, and `is_guessed_alone` if it was, unless that's given.
 pub fn Block.with_kind(self, kind: Kind, is_guessed_alone: Bool? = none) -> Block {
   is_alone = is_guessed_alone else @past.is_guessed_alone()
   past = if @past is :intact(sources, _) {

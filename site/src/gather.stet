@@ -18,6 +18,9 @@ pub fn gather(parts: [Block], guesses: [Guess]) -> List<Block> {
   claim result.flat_map(block => block.source_lines()) == guesses.map(guess => guess.line)
   claim every block in result { is_faithful(block) }
 
+  // A line that's alone has the origin that it came with.
+  claim if parts is [only] { result.all(block => block.origin() == only.origin()) }
+
   // Only mending changes a word's depth.
   claim if guesses.all(guess => guess.role != :mends) {
     message_wording(result) == guesses.flat_map(guess => wording(guess.line))
@@ -34,6 +37,9 @@ pub fn gather(parts: [Block], guesses: [Guess]) -> List<Block> {
   for at, guess in guesses {
     invariant keeps_depths(shown_lines(blocks), guesses[..at])
     invariant message_wording(blocks) == shown_lines(blocks).flat_map(shown_wording)
+    invariant if at <= 1 {
+      blocks.map(block => block.origin()) == parts[..at].map(part => part.origin())
+    }
 
     add(edit blocks, parts[at], guess)
   }
@@ -51,6 +57,7 @@ fn add(edit blocks: List<Block>, part: Block, guess: Guess) {
     message_wording(blocks) == message_wording(old blocks) + wording(guess.line)
   }
 
+  claim if (old blocks).is_empty() { blocks is [only] and only.origin() == part.origin() }
   claim shown_lines(blocks) == shown_lines(old blocks) + [(last_depth(blocks), guess.line)]
   claim message_wording(blocks)
     == message_wording(old blocks) + at_depth(last_depth(blocks), words(guess.line))

@@ -4,10 +4,11 @@ import ./block { Block, flowing_kind }
 import ./edit_guess { typed_kind }
 import ./gather { Guess }
 import ./overrule_rules {
-  obeys, one_line_makes_one_block, same_lines_say_the_same, scraps_block_by_block,
+  has_only_scraps_mended, obeys, one_line_makes_one_block, same_lines_say_the_same,
+  scraps_block_by_block,
 }
 import ./parts { given_back, regather, whole_parts }
-import ./reader { first_guesses, guess_roles }
+import ./reader { first_guesses, guess_roles, mends_only_scraps }
 import ./scraps { could_be_scrap }
 import ./span { Span }
 
@@ -20,7 +21,17 @@ pub fn guessed_again(message: [Block], span: Span) -> List<Block> {
   blocks = guessed.map(block => given_back(block))
   proof same_lines_say_the_same(blocks, guessed)
   proof one_line_makes_one_block(guessed)
+  prove mends_only_scraps(guessed)
   proof scraps_block_by_block(guessed)
+  prove blocks.all(has_only_scraps_mended)
+  spec were = message[span.first..span.end]
+  prove if were is [only] and not only.is_intact() {
+    guessed.size == 1
+      and guessed[0].source_lines() == [only.text]
+      and guessed[0].origin() != :pasted
+      and guessed[0].text == only.text
+  }
+
   blocks
 }
 

@@ -5,7 +5,7 @@ import ./draft { Draft }
 import ./gather { Guess, Role }
 import ./guess_again { guessed_again }
 import ./line { begins_item, indent }
-import ./overrule_rules { obeys, same_lines_say_the_same }
+import ./overrule_rules { obeys, parts_are_real_lines, same_lines_say_the_same }
 import ./parts { given_back, regather, shown_parts, whole_parts }
 import ./span { Span }
 import ./trim_mark { is_trim_mark }
@@ -116,6 +116,7 @@ fn unjoined(blocks: [Block]) -> List<Block> {
   )
 
   proof same_lines_say_the_same(lines, parts)
+  proof parts_are_real_lines(parts)
   lines
 }
 

@@ -1,6 +1,6 @@
 // What every choice in the margin has to keep, and the lemmas about it. Nothing here runs in the
 // page.
-import ./block { Block, first_wording, fixed_lines, message_wording, message_words }
+import ./block { Block, first_wording, fixed_lines, is_part, message_wording, message_words }
 import ./gather { shown_lines, shown_wording }
 import ./overrule { Ruling }
 import ./parts { goes_back, real_lines }
@@ -43,7 +43,7 @@ spec fn adds_no_break(are: [Block], were: [Block]) -> Bool {
 }
 
 // A line keeps its depth, unless it's a scrap that has been mended.
-spec fn has_only_scraps_mended(block: Block) -> Bool {
+pub spec fn has_only_scraps_mended(block: Block) -> Bool {
   every line in block.source_lines() {
     quote_depth(line) == quote_depth(block.text)
       or quote_depth(line) < quote_depth(block.text) and could_be_scrap(line)
@@ -84,6 +84,12 @@ pub proof fn says_its_source_lines(blocks: [Block]) {
   claim message_words(blocks) == lines.flat_map(line => words(line))
   claim first_wording(blocks) == lines.flat_map(line => wording(line))
   claim real_lines(blocks) == lines
+}
+
+pub proof fn parts_are_real_lines(parts: [Block]) {
+  require every part in parts { is_part(part) }
+  claim first_wording(parts) == message_wording(parts)
+  claim real_lines(parts) == parts.map(part => part.text)
 }
 
 pub proof fn one_line_makes_one_block(blocks: [Block]) {

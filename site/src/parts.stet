@@ -139,6 +139,7 @@ fn rows_from(part: Block, is_item: Bool, width: Int) -> List<Block> {
   proof flat_map_same(rows, row => wording(row.text), lines, line => wording(line))
   proof wording_has_words(lines, part.text)
   proof flat_map_same(parts, row => wording(row.text), lines, line => wording(line))
+  proof flat_map_same(parts, row => words(row.text), lines, line => words(line))
   parts
 }
 

@@ -35,6 +35,7 @@ pub fn gather(parts: [Block], guesses: [Guess]) -> List<Block> {
 
   var blocks = List<Block>()
   for at, guess in guesses {
+    // Each line so far is shown at a depth that its guess allows.
     invariant keeps_depths(shown_lines(blocks), guesses[..at])
     invariant message_wording(blocks) == shown_lines(blocks).flat_map(shown_wording)
     invariant if at <= 1 {

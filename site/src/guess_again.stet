@@ -3,12 +3,9 @@
 import ./block { Block, flowing_kind }
 import ./edit_guess { typed_kind }
 import ./gather { Guess }
-import ./overrule_rules {
-  has_only_scraps_mended, obeys, one_line_makes_one_block, same_lines_say_the_same,
-  scraps_block_by_block,
-}
+import ./overrule_rules { guessing_again_obeys, obeys, one_line_makes_one_block }
 import ./parts { given_back, regather, whole_parts }
-import ./reader { first_guesses, guess_roles, mends_only_scraps }
+import ./reader { first_guesses, guess_roles }
 import ./scraps { could_be_scrap }
 import ./span { Span }
 
@@ -19,19 +16,8 @@ pub fn guessed_again(message: [Block], span: Span) -> List<Block> {
   parts = whole_parts(message[span.first..span.end])
   guessed = regather(parts, guesses_for(parts, message, span))
   blocks = guessed.map(block => given_back(block))
-  proof same_lines_say_the_same(blocks, guessed)
   proof one_line_makes_one_block(guessed)
-  prove mends_only_scraps(guessed)
-  proof scraps_block_by_block(guessed)
-  prove blocks.all(has_only_scraps_mended)
-  spec were = message[span.first..span.end]
-  prove if were is [only] and not only.is_intact() {
-    guessed.size == 1
-      and guessed[0].source_lines() == [only.text]
-      and guessed[0].origin() != :pasted
-      and guessed[0].text == only.text
-  }
-
+  proof guessing_again_obeys(blocks, guessed, message[span.first..span.end])
   blocks
 }
 

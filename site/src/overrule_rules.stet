@@ -43,7 +43,7 @@ spec fn adds_no_break(are: [Block], were: [Block]) -> Bool {
 }
 
 // A line keeps its depth, unless it's a scrap that has been mended.
-pub spec fn has_only_scraps_mended(block: Block) -> Bool {
+spec fn has_only_scraps_mended(block: Block) -> Bool {
   every line in block.source_lines() {
     quote_depth(line) == quote_depth(block.text)
       or quote_depth(line) < quote_depth(block.text) and could_be_scrap(line)
@@ -99,7 +99,22 @@ pub proof fn one_line_makes_one_block(blocks: [Block]) {
   claim if lines.size == 1 { blocks.size == 1 and blocks[0].source_lines() == lines }
 }
 
-pub proof fn scraps_block_by_block(blocks: [Block]) {
+// The blocks that there `were` have been `guessed` at, and given back as those that there `are`.
+pub proof fn guessing_again_obeys(are: [Block], guessed: [Block], were: [Block]) {
+  require have_same_lines(are, guessed) and mends_only_scraps(guessed)
+  require message_words(guessed) == message_words(were)
+  require first_wording(guessed) == first_wording(were) and adds_no_break(guessed, were)
+  require if were is [only] and not only.is_intact() {
+    are.size == 1 and are[0].text == only.text and not are[0].is_intact()
+  }
+
+  claim obeys(are, were, :guess_again)
+
+  same_lines_say_the_same(are, guessed)
+  scraps_block_by_block(guessed)
+}
+
+proof fn scraps_block_by_block(blocks: [Block]) {
   claim if mends_only_scraps(blocks) { blocks.all(has_only_scraps_mended) }
 
   prove every block in blocks {

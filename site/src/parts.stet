@@ -180,7 +180,6 @@ pub fn regather(parts: [Block], guesses: [Guess]) -> List<Block> {
   proof says_its_source_lines(blocks)
   proof flat_map_same(guesses, guess => wording(guess.line), lines, line => wording(line))
   proof flat_map_same(parts, part => wording(part.text), lines, line => wording(line))
-  proof flat_map_same(parts, part => words(part.text), lines, line => words(line))
   blocks
 }
 

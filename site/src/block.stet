@@ -175,6 +175,15 @@ pub fn Block.with_text(self, take text: Text, take sources: List<Source> = []) -
   Block { ..self, text, past }
 }
 
+// Takes in one more line, which leaves it with this text.
+pub fn Block.add_source(edit self, source: Source, take text: Text) {
+  proved require @is_intact() and is_sound(text, @source_lines() + [source.line])
+  claim @source_lines() == (old @source_lines()) + [source.line]
+
+  @text = text
+  if edit @past is :intact(sources, _) { sources.push(source) }
+}
+
 // It stays intact if it was, and `is_guessed_alone` if it was, unless that's given.
 pub fn Block.with_kind(self, kind: Kind, is_guessed_alone: Bool? = none) -> Block {
   is_alone = is_guessed_alone else @past.is_guessed_alone()

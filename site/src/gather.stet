@@ -72,9 +72,8 @@ fn add(edit blocks: List<Block>, part: Block, guess: Guess) {
     == fixed_lines(old blocks) + if is_fixed(guess) { [guess.line] } else { [] }
 
   if blocks.last() is some(last) and can_join(last, guess) {
-    longer = joined(last, part)
     prove blocks == blocks[..blocks.size - 1] + [last]
-    blocks.truncate(blocks.size - 1)
+    longer = joined(blocks.remove(blocks.size - 1), part)
     blocks.push(longer)
   } else {
     var begun = part.with_kind(kind_alone(guess))
@@ -130,16 +129,15 @@ fn can_join(block: Block, guess: Guess) -> Bool {
   }
 }
 
-fn joined(block: Block, part: Block) -> Block {
+fn joined(take block: Block, part: Block) -> Block {
   proved require not block.is_wordless() and not part.is_wordless()
   proved require block.is_intact() and is_part(part) and part.depth() <= block.depth()
-  claim words(result.text) == words(block.text) + words(part.text)
-  claim quote_depth(result.text) == quote_depth(block.text)
-  claim result.source_lines() == block.source_lines() + [part.text] and result.kind == block.kind
+  claim words(result.text) == words((old block).text) + words(part.text)
+  claim quote_depth(result.text) == quote_depth((old block).text)
+  claim result.source_lines() == (old block).source_lines() + [part.text]
+    and result.kind == (old block).kind
 
   proof join_keeps_words(block.text, body(part.text))
-  block.with_text(
-    "{block.text.trim_end()} {body(part.text)}",
-    sources: block.sources() + part.sources(),
-  )
+  block.add_source(part.sources()[0], "{block.text.trim_end()} {body(part.text)}")
+  block
 }

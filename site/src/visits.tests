@@ -1,5 +1,5 @@
 // Short visits to the page, in which what a line does depends on what has happened to it.
-import test_tabs { BrowserTab }
+import test_tabs { BrowserTab, css }
 import ./page_helpers { choose, open_empty, open_with, press_times, write }
 
 with test_tabs
@@ -94,4 +94,55 @@ test "the item that Enter begins has no leading zero, and is undone and redone b
   expect tab.value("Message") == "01. Drain it"
   tab.press("ctrl+y")
   expect tab.value("Message") == "01. Drain it\n2. "
+}
+
+const ragged = """
+  From: Priya Raman <priya@farm.example>
+  Subject: Nightly is red
+
+  > The linker ran out of memory on all of the arm64 builders last
+  night,
+  > and took the queue with it.
+
+  It happened again today. Can we cap the link jobs at four? That would
+  be
+  slower, but this is all that the log says:
+
+  03:12:44 arm-03 kernel: Out of memory: Killed process 88213 (ld.lld) vm:9988kB
+
+  --
+  Priya
+  """
+
+const answered = """
+  Priya Raman wrote:
+  > > The linker ran out of memory on all of the arm64 builders last
+  > > night, and took the queue with it.
+  >
+  > It happened again today. Can we cap the link jobs at four?
+
+  Yes, from tonight.
+
+  > That would be slower, but this is all that the log says:
+  >
+  > 03:12:44 arm-03 kernel: Out of memory: Killed process 88213 (ld.lld) vm:9988kB
+
+  Thanks for the log.
+  """
+
+test "the example in README.md gives the text that it shows" {
+  set_time_limit(120s)
+  tab = open_empty()
+  tab.paste("Message", ragged)
+  expect tab.texts(css(".mended")) == ["night,"]
+  tab.click("Quote all to reply")
+  write(tab, "Thanks for the log.")
+
+  // This puts the cursor after "four?", as a click would.
+  tab.press("ctrl+home")
+  press_times(tab, "down", 4)
+  tab.press("end")
+  press_times(tab, "left", " That would".size)
+  write(tab, "Yes, from tonight.")
+  expect sent(tab) == answered
 }
